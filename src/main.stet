@@ -1,0 +1,33 @@
+// fanout --listen HOST:PORT
+//
+// A broker that turns a database's row changes into each subscriber's additions, updates and
+// removals. README.md describes the protocol.
+
+import cli
+import net
+import tasks
+import server/config
+import server/listener
+import ./broker { Shared }
+import ./talk
+
+data Options is cli.Cli {
+  listen: net.Address,  // where the feeder and the subscribers connect
+}
+
+// The exit code is 2 for a bad option or setting, and 1 for any other failure.
+fn main() {
+  Options { listen: address } = cli.read<Options>("fanout")
+  tokens = talk.Tokens { feeders: config.tokens_from_env("FEEDER_TOKENS") }
+  with Shared = broker.new() {
+    has_listened = listener.serve(
+      address.host,
+      address.port,
+      talk.options,
+      port => Console.line("listening on {address.line_with_port(port)}"),
+      connection => talk.handle_connection(edit connection, tokens),
+      talk.send_goodbye,
+    )
+    if not has_listened { tasks.quit(1) }
+  }
+}

@@ -1,0 +1,102 @@
+// These tests run the real main on a simulated network and clock.
+import json
+import tasks
+import server/scenarios { checkpoint, send_sigterm, wait, write_bytes }
+
+with scenarios
+
+const feed_hello = `{"type":"feed","token":"feeder-token-0123456789"}`
+
+fn with_server(scenario: fn()) {
+  scenarios.run(
+    main,
+    settings: ["--listen", "127.0.0.1:8090", "FEEDER_TOKENS=db:feeder-token-0123456789"],
+    scenario,
+  )
+}
+
+// Sends bytes on the named connection, which stays open, and returns the lines that come back.
+fn exchange(connection: Str, text: Str) -> List<Text> {
+  write_bytes(connection, text, 1s).bytes().utf8_lossy().lines().map(line => copy line)
+}
+
+fn send(connection: Str, line: Str) -> List<Text> { exchange(connection, "{line}\n") }
+
+fn receive(connection: Str) -> List<Text> { exchange(connection, "") }
+
+// Expects the broker to answer `text` with nothing but an error and to hang up. Returns the code.
+fn refusal(connection: Str, text: Str) -> Text {
+  reply = write_bytes(connection, text, 1s)
+  expect reply.is_closed()
+  json.parse(reply.bytes()).at("code").text()
+}
+
+fn connect_feeder(connection: Str = "feeder") {
+  expect send(connection, feed_hello)[0].starts_with(`{"type":"ready"`)
+}
+
+fn batch(number: Int) -> Text { `{"batch":` + "{number}}" }
+
+fn accepted(number: Int) -> Text { `{"type":"accepted","batch":` + "{number}}" }
+
+fn duplicate(number: Int) -> Text { `{"type":"duplicate","batch":` + "{number}}" }
+
+test "a feeder that reconnects learns where it was, and a repeated batch is ignored" {
+  with_server(() => {
+    expect send("first", feed_hello) == [`{"type":"ready","last_batch":null}`]
+    expect send("first", batch(41)) == [accepted(41)]
+    expect send("second", feed_hello) == [`{"type":"ready","last_batch":41}`]
+    expect send("second", batch(41)) == [duplicate(41)]
+    expect send("second", batch(40)) == [duplicate(40)]
+    expect send("second", batch(42)) == [accepted(42)]
+  })
+}
+
+test "of several feeders that send one batch at once, just one is accepted" {
+  with_server(() => {
+    for i in 0..3 { connect_feeder("feeder-{i}") }
+    answers = simulate(only: [], () => tasks.map_index(3, i => send("feeder-{i}", batch(1))[0]))
+    expect answers.sorted() == [accepted(1), duplicate(1), duplicate(1)]
+  })
+}
+
+test "nobody feeds without a feeder's token" {
+  with_server(() => {
+    expect refusal("a", `{"type":"feed","token":"guess"}` + "\n{batch(1)}\n") == "bad_token"
+    expect refusal("b", "{batch(1)}\n") == "bad_message"
+    expect refusal("c", "x".repeat(70_000)) == "too_long"
+    expect send("feeder", feed_hello) == [`{"type":"ready","last_batch":null}`]
+  })
+}
+
+test "a batch that follows a refused one isn't accepted" {
+  with_server(() => {
+    connect_feeder()
+    expect refusal("feeder", "{batch(-1)}\n{batch(2)}\n") == "bad_message"
+    expect send("again", feed_hello) == [`{"type":"ready","last_batch":null}`]
+  })
+}
+
+test "a feeder may be quiet, but not before it signs in or in the middle of a batch" {
+  with_server(() => {
+    connect_feeder("quiet")
+    connect_feeder("stuck")
+    expect exchange("stuck", `{"batch":`).is_empty()
+    expect receive("stranger").is_empty()
+    wait(2m)
+    expect refusal("stuck", "") == "timed_out"
+    expect refusal("stranger", "") == "timed_out"
+    expect send("quiet", batch(1)) == [accepted(1)]
+  })
+}
+
+test "a shutdown doesn't wait for an idle feeder" {
+  with_server(() => {
+    connect_feeder()
+    since = checkpoint()
+    send_sigterm()
+    expect since.exit_codes() == [0]
+    expect checkpoint().at - since.at < 1000
+    expect refusal("feeder", "") == "shutting_down"
+  })
+}

@@ -1,0 +1,74 @@
+// Handles one connection: it signs the client in, and then serves it in its role.
+import json
+import net
+import shared_state
+import server/auth_throttle
+import server/config
+import server/listener { Connection }
+import ./broker { Shared }
+import ./replies { Refusal }
+import ./requests
+
+const max_hello_size = 64 << 10
+const max_batch_size = 16 << 20
+
+pub const options: listener.Options = listener.Options {
+  shutdown_timeout: 4s,
+  read_timeout: 60s,
+  files_per_connection: 0,
+  memory_per_connection: 256 << 10,
+}
+
+pub data Tokens { feeders: config.Tokens }
+
+// Any refusal ends the connection, so a batch that was sent behind a refused one can't overtake it.
+pub fn handle_connection(edit connection: Connection, tokens: Tokens) {
+  serve(edit connection, tokens) catch e {
+    refusal = match e {
+      Refusal(given) => given
+      json.Error(cause) => Refusal { code: :bad_message, message: cause.public_message() }
+      listener.EndReason(reason) => fail reason
+    }
+
+    connection.send(replies.error(refusal))
+  }
+}
+
+fn serve(edit connection: Connection, tokens: Tokens) {
+  connection.mark_idle()
+  hello = requests.parse_hello(connection.read_line(max_hello_size))
+  sign_in(connection.socket, hello.token, tokens.feeders)
+  connection.idle_timeout = forever  // A database may be quiet. TCP keepalive drops a dead client.
+  serve_feeder(edit connection)
+}
+
+fn sign_in(socket: net.Conn, token: Str, tokens: config.Tokens) {
+  match auth_throttle.verify_token_text(socket, token, tokens) {
+    :valid(_) => {}
+    :invalid => fail Refusal { code: :bad_token, message: "that token isn't valid for this role" }
+    :try_later => fail Refusal { code: :busy, message: "too many wrong tokens" }
+  }
+}
+
+fn serve_feeder(edit connection: Connection) {
+  connection.send(replies.ready(shared_state.read(Shared, state => state.last_batch)))
+  loop {
+    connection.mark_idle()
+    batch = requests.parse_batch(connection.read_line(max_batch_size))
+    receipt = shared_state.change(Shared, (state, _) => state.publish(batch.number))
+    connection.send(replies.receipt(receipt, batch.number))
+  }
+}
+
+// The listener calls this whenever a connection ends, unless handle_connection returned normally.
+pub fn send_goodbye(socket: net.Conn, reason: listener.EndReason) {
+  refusal = match reason {
+    :full => Refusal { code: :busy, message: "the broker is full" }
+    :idle => Refusal { code: :timed_out, message: "a message took too long to arrive" }
+    :draining => Refusal { code: :shutting_down, message: "the broker is shutting down" }
+    :too_long => Refusal { code: :too_long, message: "the line is too long" }
+    :stopped(_) | :closed | :aborted => return  // These may come partway through a line.
+  }
+
+  _ = Net.write(socket, replies.error(refusal))
+}
