@@ -35,7 +35,9 @@ fn connect_feeder(connection: Str = "feeder") {
   expect send(connection, feed_hello)[0].starts_with(`{"type":"ready"`)
 }
 
-fn batch(number: Int) -> Text { `{"batch":` + "{number}}" }
+fn batch(number: Int, changes: [Str] = []) -> Text {
+  `{"batch":` + "{number}" + `,"changes":[` + changes.join(",") + "]}"
+}
 
 fn accepted(number: Int) -> Text { `{"type":"accepted","batch":` + "{number}}" }
 
