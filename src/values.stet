@@ -12,7 +12,15 @@ pub fn read_value(node: json.Node) -> Value fails json.Error {
   match node.value() {
     :missing => fail node.error("is needed")
     :null | :bool(_) | :text(_) => Value { json: node.json() }
-    :number(_) | :list(_) | :object(_) | :raw => Value { json: json.normalize(node.json()) }
+    :number(written) => {
+      text = json.normalize(written)
+      if text.has('e') and compare_numbers(text, text) is none {
+        fail node.error("has an exponent of over 15 digits")
+      }
+
+      Value { json: text }
+    }
+    :list(_) | :object(_) | :raw => Value { json: json.normalize(node.json()) }
   }
 }
 
@@ -36,3 +44,32 @@ pub fn Row.at(self, column: Str) -> read Value {
 
   @cells.get(column) else null
 }
+
+pub fn Value.has_order(self) -> Bool { @is_number() or @is_string() }
+
+fn Value.is_number(self) -> Bool { @json[0] is '-' | '0'..='9' }
+
+fn Value.is_string(self) -> Bool { @json[0] == '"' }
+
+pub type Order = less | same | greater
+
+// Numbers are ordered by their exact value, and strings by code point. No other pair has an order.
+pub fn Value.compare(self, other: Value) -> Order? {
+  if @is_number() and other.is_number() {
+    order_of(compare_numbers(@json, other.json) else panic("read_value checks the exponent"), 0)
+  } else if @is_string() and other.is_string() {
+    order_of(decoded(@json), decoded(other.json))
+  } else {
+    none
+  }
+}
+
+fn order_of<T: Ordered>(left: T, right: T) -> Order {
+  if left < right { :less } else if right < left { :greater } else { :same }
+}
+
+fn compare_numbers(left: Str, right: Str) -> Int? {
+  (try json.Number.of(left)).compare(try json.Number.of(right))
+}
+
+fn decoded(quoted: Str) -> Text { json.unquote(quoted) else panic("a Value holds valid JSON") }
