@@ -18,7 +18,11 @@ data Options is cli.Cli {
 // The exit code is 2 for a bad option or setting, and 1 for any other failure.
 fn main() {
   Options { listen: address } = cli.read<Options>("fanout")
-  tokens = talk.Tokens { feeders: config.tokens_from_env("FEEDER_TOKENS") }
+  tokens = talk.Tokens {
+    feeders: config.tokens_from_env("FEEDER_TOKENS"),
+    subscribers: config.tokens_from_env("SUBSCRIBER_TOKENS"),
+  }
+
   with Shared = broker.new() {
     has_listened = listener.serve(
       address.host,

@@ -10,7 +10,10 @@ const feed_hello = `{"type":"feed","token":"feeder-token-0123456789"}`
 fn with_server(scenario: fn()) {
   scenarios.run(
     main,
-    settings: ["--listen", "127.0.0.1:8090", "FEEDER_TOKENS=db:feeder-token-0123456789"],
+    settings: [
+      "--listen", "127.0.0.1:8090", "FEEDER_TOKENS=db:feeder-token-0123456789",
+      "SUBSCRIBER_TOKENS=screen:screen-token-0123456789",
+    ],
     scenario,
   )
 }
@@ -100,5 +103,116 @@ test "a shutdown doesn't wait for an idle feeder" {
     expect since.exit_codes() == [0]
     expect checkpoint().at - since.at < 1000
     expect refusal("feeder", "") == "shutting_down"
+  })
+}
+
+const open_titles = `"where":[{"column":"status","op":"=","value":"open"}],"columns":["title"]`
+
+fn subscribe_hello(view: Str = open_titles, table_name: Str = "tickets") -> Text {
+  `{"type":"subscribe","token":"screen-token-0123456789","table":"` + table_name + `",` + view + "}"
+}
+
+fn subscribe(connection: Str, view: Str = open_titles, table_name: Str = "tickets") {
+  expect send(connection, subscribe_hello(view, table_name))[0].starts_with(`{"type":"subscribed"`)
+}
+
+fn ticket(status: Str, title: Str, owner: Int = 1) -> Text {
+  json.object().put("status", status).put("title", title).put("owner", owner).finish()
+}
+
+fn change(key: Int, before: Str, after: Str, table_name: Str = "tickets") -> Text {
+  `{"table":"`
+    + table_name
+    + `","key":`
+    + "{key}"
+    + `,"before":`
+    + before
+    + `,"after":`
+    + after
+    + "}"
+}
+
+fn feed(number: Int, changes: [Str]) {
+  expect send("feeder", batch(number, changes)) == [accepted(number)]
+}
+
+fn share(number: Int, events: [Str]) -> Text {
+  `{"type":"changes","batch":` + "{number}" + `,"events":[` + events.join(",") + "]}"
+}
+
+fn added(key: Int, title: Str) -> Text {
+  `{"type":"add","key":` + "{key}" + `,"row":{"title":"` + title + `"}}`
+}
+
+test "each subscriber gets the net effect of a batch through its own view, on one line" {
+  with_server(() => {
+    connect_feeder()
+    subscribe("open")
+    subscribe("owners", `"columns":["owner","due"]`)
+    subscribe("users", `"columns":[]`, "users")
+    feed(1, [
+      change(1, ticket("open", "Jam"), ticket("closed", "Jam")),
+      change(2, "null", ticket("new", "Draft")),
+      change(3, "null", ticket("open", "Gone")),
+      change(4, ticket("open", "Slow"), ticket("open", "Slow", owner: 2)),
+      change(2, ticket("new", "Draft"), ticket("open", "Fire")),
+      change(3, ticket("open", "Gone"), "null"),
+      change(5, ticket("open", "Typo"), ticket("open", "Type")),
+    ])
+    expect receive("open") == [
+      share(1, [
+        `{"type":"remove","key":1}`,
+        added(2, "Fire"),
+        `{"type":"update","key":5,"row":{"title":"Type"}}`,
+      ]),
+    ]
+    expect receive("owners") == [
+      share(1, [
+        `{"type":"add","key":2,"row":{"owner":1,"due":null}}`,
+        `{"type":"update","key":4,"row":{"owner":2,"due":null}}`,
+      ]),
+    ]
+    expect receive("users").is_empty()
+
+    feed(2, [change(1, "null", ticket("open", "Ann"), "users")])
+    expect receive("users") == [share(2, [`{"type":"add","key":1,"row":{}}`])]
+    expect receive("open").is_empty()
+  })
+}
+
+test "a subscriber gets no earlier, repeated, refused or unfinished batch, nor an empty share" {
+  with_server(() => {
+    connect_feeder()
+    creation = change(1, "null", ticket("open", "Jam"))
+    feed(1, [creation])
+    expect send("screen", subscribe_hello()) == [`{"type":"subscribed","last_batch":1}`]
+    expect send("feeder", batch(1, [creation])) == [duplicate(1)]
+    feed(2, [change(2, "null", ticket("closed", "Old"))])
+    expect refusal("feeder", batch(3, [creation, "\{}"]) + "\n") == "bad_message"
+    connect_feeder("dying")
+    expect exchange("dying", batch(3, [creation])).is_empty()
+    scenarios.close("dying")
+    expect receive("screen").is_empty()
+  })
+}
+
+test "a token works only for its own role, and a subscriber can't feed" {
+  with_server(() => {
+    expect refusal("a", feed_hello.replace("feeder-", "screen-") + "\n") == "bad_token"
+    expect refusal("b", subscribe_hello().replace("screen-", "feeder-") + "\n") == "bad_token"
+    subscribe("c")
+    expect refusal("c", batch(1) + "\n") == "bad_message"
+  })
+}
+
+test "a quiet subscriber stays connected until a shutdown" {
+  with_server(() => {
+    connect_feeder()
+    subscribe("screen")
+    wait(5m)
+    feed(1, [change(1, "null", ticket("open", "Jam"))])
+    expect receive("screen") == [share(1, [added(1, "Jam")])]
+    send_sigterm()
+    expect refusal("screen", "") == "shutting_down"
   })
 }

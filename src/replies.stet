@@ -15,6 +15,10 @@ pub fn ready(last_batch: BatchNumber?) -> Text {
   line(message("ready").put("last_batch", last_batch))
 }
 
+pub fn subscribed(last_batch: BatchNumber?) -> Text {
+  line(message("subscribed").put("last_batch", last_batch))
+}
+
 pub fn receipt(outcome: Receipt, number: BatchNumber) -> Text {
   line(message(outcome.name).put("batch", number))
 }

@@ -1,20 +1,70 @@
 // Reads what clients send. Each message is a JSON object on a line of its own.
 import json
-import ./broker { BatchNumber }
+import ./broker { Batch }
 import ./changes { Change, NetChanges, net_effect }
 import ./replies { Refusal }
-import ./values { Row, read_row, read_value }
+import ./values { Row, Value, read_row, read_value }
+import ./views { Condition, Inequality, Test, View }
+
+const max_conditions = 64
+const max_columns = 2_000
 
 // A connection's first message, which says what kind of client it is.
-pub data Hello { token: Text }
+pub data Hello { token: Text, role: Role }
 
-pub data Batch { number: BatchNumber, tables: Map<Text, NetChanges> }
+pub type Role = feeder | subscriber(View)
 
 pub fn parse_hello(line: [u8]) -> Hello {
   message = parse_message(line)
-  message.deny_unknown_names(["type", "token"])
-  if message.at("type").text() != "feed" { fail message.at("type").error("must be feed") }
-  Hello { token: message.at("token").text() }
+  role: Role = match message.at("type").text() {
+    "feed" => {
+      message.deny_unknown_names(["type", "token"])
+      :feeder
+    }
+    "subscribe" => {
+      message.deny_unknown_names(["type", "token", "table", "where", "columns"])
+      :subscriber(read_view(message.root()))
+    }
+    else => fail message.at("type").error("must be feed or subscribe")
+  }
+
+  Hello { token: message.at("token").text(), role }
+}
+
+fn read_view(node: json.Node) -> View {
+  columns = node.at("columns").list(0, max_columns, column => column.text(min: 1))
+  if Set.of(columns).size < columns.size { fail node.at("columns").error("names a column twice") }
+  View {
+    table_name: node.at("table").text(min: 1),
+    conditions: node.at("where").opt_list(0, max_conditions, read_condition) else [],
+    columns,
+  }
+}
+
+fn read_condition(node: json.Node) -> Condition {
+  node.deny_unknown_names(["column", "op", "value"])
+  operand = node.at("value")
+  test: Test = match node.at("op").text() {
+    "=" => :one_of(Set.of([read_value(operand)]))
+    "!=" => :none_of(Set.of([read_value(operand)]))
+    "in" => :one_of(read_choices(operand))
+    "not in" => :none_of(read_choices(operand))
+    "<" => read_ordered(:below, operand)
+    "<=" => read_ordered(:at_most, operand)
+    ">" => read_ordered(:above, operand)
+    ">=" => read_ordered(:at_least, operand)
+    else => fail node.at("op").error("must be =, !=, <, <=, >, >=, in or not in")
+  }
+
+  Condition { column: node.at("column").text(min: 1), test }
+}
+
+fn read_choices(node: json.Node) -> Set<Value> { Set.of(node.items().map(read_value)) }
+
+fn read_ordered(inequality: Inequality, node: json.Node) -> Test {
+  bound = read_value(node)
+  if not bound.has_order() { fail node.error("must be a number or a string") }
+  :ordered(inequality, bound)
 }
 
 pub fn parse_batch(line: [u8]) -> Batch {
@@ -27,14 +77,16 @@ pub fn parse_batch(line: [u8]) -> Batch {
     by_table.get_or_insert(node.at("table").text(min: 1), []).push(read_change(node))
   }
 
-  var tables = Map<Text, NetChanges>()
+  var tables = Map<Text, Frozen<NetChanges>>()
   for name, list in take by_table {
-    tables[name] = net_effect(list) catch e {
+    net = net_effect(list) catch e {
       fail Refusal {
         code: :bad_message,
         message: "a change to row {e.key.json} of {name} doesn't start where the last one ended",
       }
     }
+
+    tables[name] = Frozen.of(net)
   }
 
   Batch { number, tables }

@@ -39,3 +39,22 @@ test "any line is parsed or refused" (line: List<u8>) {
   _ = parse_hello(line) catch _ {}
   _ = parse_batch(line) catch _ {}
 }
+
+fn view_of(members: Str) -> View {
+  hello = parse_hello(`{"type":"subscribe","token":"t","table":"tickets",` + members + "}")
+  :subscriber(view) = hello.role else panic("not a subscriber")
+  view
+}
+
+test "a subscription that can't be understood is refused" {
+  members = each(
+    `"where":[]`,
+    `"columns":["a","a"]`,
+    `"columns":[],"were":[]`,
+    `"columns":[],"where":[{"column":"a","op":"like","value":"x"}]`,
+    `"columns":[],"where":[{"column":"a","op":"="}]`,
+    `"columns":[],"where":[{"column":"a","op":"in","value":1}]`,
+    `"columns":[],"where":[{"column":"a","op":"<","value":null}]`,
+  )
+  expect view_of(members) fails json.Error { .. }
+}

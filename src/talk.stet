@@ -8,6 +8,7 @@ import server/listener { Connection }
 import ./broker { Shared }
 import ./replies { Refusal }
 import ./requests
+import ./subscribers
 
 const max_hello_size = 64 << 10
 const max_batch_size = 16 << 20
@@ -19,7 +20,7 @@ pub const options: listener.Options = listener.Options {
   memory_per_connection: 256 << 10,
 }
 
-pub data Tokens { feeders: config.Tokens }
+pub data Tokens { feeders: config.Tokens, subscribers: config.Tokens }
 
 // Any refusal ends the connection, so a batch that was sent behind a refused one can't overtake it.
 pub fn handle_connection(edit connection: Connection, tokens: Tokens) {
@@ -37,9 +38,17 @@ pub fn handle_connection(edit connection: Connection, tokens: Tokens) {
 fn serve(edit connection: Connection, tokens: Tokens) {
   connection.mark_idle()
   hello = requests.parse_hello(connection.read_line(max_hello_size))
-  sign_in(connection.socket, hello.token, tokens.feeders)
   connection.idle_timeout = forever  // A database may be quiet. TCP keepalive drops a dead client.
-  serve_feeder(edit connection)
+  match hello.role {
+    :feeder => {
+      sign_in(connection.socket, hello.token, tokens.feeders)
+      serve_feeder(edit connection)
+    }
+    :subscriber(view) => {
+      sign_in(connection.socket, hello.token, tokens.subscribers)
+      subscribers.serve(edit connection, view)
+    }
+  }
 }
 
 fn sign_in(socket: net.Conn, token: Str, tokens: config.Tokens) {
@@ -55,7 +64,7 @@ fn serve_feeder(edit connection: Connection) {
   loop {
     connection.mark_idle()
     batch = requests.parse_batch(connection.read_line(max_batch_size))
-    receipt = shared_state.change(Shared, (state, _) => state.publish(batch.number))
+    receipt = shared_state.change(Shared, (state, tx) => state.publish(edit tx, batch))
     connection.send(replies.receipt(receipt, batch.number))
   }
 }

@@ -1,0 +1,107 @@
+// Serves one subscriber. Only its own task writes to its socket, so a share is never interleaved
+// with another message, and nobody else waits for a slow reader.
+import json
+import shared_state
+import server/listener { Connection }
+import ./broker { Delivery, Shared }
+import ./replies { Refusal }
+import ./views { Cells, Event, View }
+
+const piece_size = 32 << 10
+
+// However the connection ends, even in a panic, this is dropped, and that frees its inbox.
+unique type Subscription { id: Int } cleanup unsubscribe(id)
+
+fn unsubscribe(id: Int) {
+  shared_state.change(Shared, (state, _) => state.unsubscribe(id))
+}
+
+pub fn serve(edit connection: Connection, view: View) {
+  (id, last_batch) =
+    shared_state.change(Shared, (state, _) => (state.subscribe(view.table_name), state.last_batch))
+  subscription = Subscription { id }
+  connection.send(replies.subscribed(last_batch))
+
+  var writer = ShareWriter.new(view.columns)
+  loop {
+    while shared_state.change(Shared, (state, _) => state.take_delivery(id)) is some(delivery) {
+      writer.write_share(edit connection, view, delivery)
+    }
+
+    writer.flush(edit connection)
+    wait_for_news(edit connection, subscription.id)
+  }
+}
+
+fn wait_for_news(edit connection: Connection, id: Int) {
+  connection.mark_idle()
+  woken_by = connection.wait_for_input_or(
+    broker.news_signal(id),
+    forever,
+    () => shared_state.read(Shared, state => state.has_news(id)),
+  )
+  if woken_by is :input {
+    fail Refusal { code: :bad_message, message: "a subscriber sends only its first line" }
+  }
+}
+
+// A share is one line however long it is. It's sent in pieces as it's worked out, so that each
+// subscriber needs little memory of its own.
+type ShareWriter {
+  labels: List<Text>,  // what goes before each column's value
+  pending: Text = "",
+}
+
+fn ShareWriter.new(columns: [Text]) -> ShareWriter {
+  ShareWriter { labels: columns.map(column => json.quote(column) + ":") }
+}
+
+fn ShareWriter.write_share(edit self, edit connection: Connection, view: View, delivery: Delivery) {
+  var has_begun = false
+  for key, change in delivery.changes.value {
+    event = view.event(change) else continue
+    if has_begun {
+      @pending.add(",")
+    } else {
+      @pending.add(`{"type":"changes","batch":` + "{delivery.number}" + `,"events":[`)
+      has_begun = true
+    }
+
+    @write_event(edit connection, key.json, event)
+  }
+
+  if has_begun { @pending.add("]}\n") }
+}
+
+fn ShareWriter.write_event(edit self, edit connection: Connection, key: Str, event: Event) {
+  @pending.add(match event {
+    :add(_) => `{"type":"add","key":`
+    :update(_) => `{"type":"update","key":`
+    :remove => `{"type":"remove","key":`
+  })
+
+  @write_value(edit connection, key)
+  if event is :add(cells) | :update(cells) { @write_row(edit connection, cells) }
+  @pending.add("}")
+}
+
+fn ShareWriter.write_row(edit self, edit connection: Connection, cells: Cells) {
+  @pending.add(`,"row":{`)
+  for index, cell in cells {
+    if index > 0 { @pending.add(",") }
+    @pending.add(@labels[index])
+    @write_value(edit connection, cell)
+  }
+
+  @pending.add("}")
+}
+
+fn ShareWriter.write_value(edit self, edit connection: Connection, value: Str) {
+  if @pending.size + value.size > piece_size { @flush(edit connection) }
+  if value.size > piece_size { connection.send(value) } else { @pending.add(value) }
+}
+
+fn ShareWriter.flush(edit self, edit connection: Connection) {
+  connection.send(@pending)
+  @pending.clear()
+}
