@@ -13,17 +13,50 @@ pub shared port Shared = SharedState<Broker>
 
 pub type BatchNumber = Int where it >= 0
 
-pub data Batch { number: BatchNumber, tables: Map<Text, Frozen<NetChanges>> }
+// `size` is the length of the line that the feeder sent.
+pub data Batch { number: BatchNumber, size: Size, tables: Map<Text, Frozen<NetChanges>> }
 
 // The part of a batch that's about one table.
-pub data Delivery { number: BatchNumber, changes: Frozen<NetChanges> }
+pub data Delivery { number: BatchNumber, size: Size, changes: Frozen<NetChanges> }
 
-type Subscriber { table_name: Text, inbox: Queue<Delivery> = Queue() }
+// Why a subscriber's view can't be kept right any longer.
+pub type Cutoff = too_slow | missed_batches
+
+type Subscriber {
+  table_name: Text,
+  inbox: Queue<Delivery> = Queue(),
+  backlog: Size = 0,  // the total size of the inbox's deliveries
+  cutoff: Cutoff? = none,
+}
+
+// Once a subscriber has missed a batch it's never given a later one. An empty inbox takes a batch
+// of any size, so a subscriber that keeps up is never cut off.
+fn Subscriber.offer(edit self, take delivery: Delivery, max_backlog: Size) {
+  if @cutoff is not none { return }
+  if @inbox.is_empty() or @backlog + delivery.size <= max_backlog {
+    @backlog += delivery.size
+    @inbox.push_back(delivery)
+  } else {
+    while @inbox.pop_front() is not none {}
+    @backlog = 0
+    @cutoff = :too_slow
+  }
+}
+
+fn Subscriber.take_news(edit self) -> News {
+  if @inbox.pop_front() is some(delivery) {
+    @backlog -= delivery.size
+    return :delivery(delivery)
+  }
+
+  if @cutoff is some(reason) { :cut_off(reason) } else { :nothing }
+}
 
 pub type Broker {
   pub readonly last_batch: BatchNumber? = none,
   subscribers: Table<Int, Subscriber> = Table(),
   next_id: Int = 0,
+  max_backlog: Size,
 }
 
 fn Subscriber.visit_tables(edit self, edit visitor: Visitor) { @inbox.visit(edit visitor) }
@@ -32,7 +65,9 @@ fn Broker.visit_tables(edit self, edit visitor: Visitor) {
   @subscribers.visit_with_rows(edit visitor, Subscriber.visit_tables)
 }
 
-pub fn new() -> SharedState<Broker> { shared_state.new(Broker {}, Broker.visit_tables) }
+pub fn new(max_backlog: Size) -> SharedState<Broker> {
+  shared_state.new(Broker { max_backlog }, Broker.visit_tables)
+}
 
 pub type Receipt = accepted | duplicate
 
@@ -42,15 +77,24 @@ pub fn Broker.publish(edit self, edit tx: Tx, batch: Batch) -> Receipt {
   claim @last_batch == if result is :accepted { some(batch.number) } else { old @last_batch }
 
   if @last_batch is some(last) and batch.number <= last { return :duplicate }
+  if @last_batch is some(last) and batch.number - last > 1 { @report_gap(edit tx) }
   @last_batch = batch.number
   for id in @subscribers.keys_where((_, subscriber) => batch.tables.has(subscriber.table_name)) {
     edit subscriber = @subscribers.at_to_edit(id)
     changes = batch.tables[subscriber.table_name]
-    subscriber.inbox.push_back(Delivery { number: batch.number, changes })
+    subscriber.offer(Delivery { number: batch.number, size: batch.size, changes }, @max_backlog)
     tx.wake_all(news_signal(id))
   }
 
   :accepted
+}
+
+// Nobody knows which tables the skipped batches changed, so every view may now be wrong.
+fn Broker.report_gap(edit self, edit tx: Tx) {
+  for id in @subscribers.keys_where((_, subscriber) => subscriber.cutoff is none) {
+    @subscribers.at_to_edit(id).cutoff = :missed_batches
+    tx.wake_all(news_signal(id))
+  }
 }
 
 // Returns the new subscriber's id.
@@ -65,8 +109,11 @@ pub fn Broker.unsubscribe(edit self, id: Int) { @subscribers.remove(id) }
 
 pub fn news_signal(id: Int) -> tasks.Notify { inbox_changed.derive(id) }
 
-pub fn Broker.has_news(self, id: Int) -> Bool { not @subscribers.at(id).inbox.is_empty() }
-
-pub fn Broker.take_delivery(edit self, id: Int) -> Delivery? {
-  @subscribers.at_to_edit(id).inbox.pop_front()
+pub fn Broker.has_news(self, id: Int) -> Bool {
+  subscriber = @subscribers.at(id)
+  not subscriber.inbox.is_empty() or subscriber.cutoff is not none
 }
+
+pub type News = delivery(Delivery) | cut_off(Cutoff) | nothing
+
+pub fn Broker.take_news(edit self, id: Int) -> News { @subscribers.at_to_edit(id).take_news() }

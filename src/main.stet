@@ -1,4 +1,4 @@
-// fanout --listen HOST:PORT
+// fanout --listen HOST:PORT [--max-backlog BYTES]
 //
 // A broker that turns a database's row changes into each subscriber's additions, updates and
 // removals. README.md describes the protocol.
@@ -12,18 +12,19 @@ import ./broker { Shared }
 import ./talk
 
 data Options is cli.Cli {
-  listen: net.Address,  // where the feeder and the subscribers connect
+  listen: net.Address,           // where the feeder and the subscribers connect
+  max_backlog: Size = 64 << 20,  // how many bytes of batches may wait for one subscriber
 }
 
 // The exit code is 2 for a bad option or setting, and 1 for any other failure.
 fn main() {
-  Options { listen: address } = cli.read<Options>("fanout")
+  Options { listen: address, max_backlog } = cli.read<Options>("fanout")
   tokens = talk.Tokens {
     feeders: config.tokens_from_env("FEEDER_TOKENS"),
     subscribers: config.tokens_from_env("SUBSCRIBER_TOKENS"),
   }
 
-  with Shared = broker.new() {
+  with Shared = broker.new(max_backlog) {
     has_listened = listener.serve(
       address.host,
       address.port,

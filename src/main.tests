@@ -11,7 +11,8 @@ fn with_server(scenario: fn()) {
   scenarios.run(
     main,
     settings: [
-      "--listen", "127.0.0.1:8090", "FEEDER_TOKENS=db:feeder-token-0123456789",
+      "--listen", "127.0.0.1:8090", "--max-backlog", "300000",
+      "FEEDER_TOKENS=db:feeder-token-0123456789",
       "SUBSCRIBER_TOKENS=screen:screen-token-0123456789",
     ],
     scenario,
@@ -214,5 +215,79 @@ test "a quiet subscriber stays connected until a shutdown" {
     expect receive("screen") == [share(1, [added(1, "Jam")])]
     send_sigterm()
     expect refusal("screen", "") == "shutting_down"
+  })
+}
+
+fn error_code(line: Str) -> Text { json.parse(line).at("code").text() }
+
+test "a subscriber that stops reading holds nobody up, and gets whole shares and then the reason" {
+  with_server(() => {
+    connect_feeder()
+    subscribe("stalled")
+    subscribe("reading")
+    title = "x".repeat(100_000)
+    for number in 1..=8 {
+      feed(number, [change(number, "null", ticket("open", title))])
+      expect receive("reading") == [share(number, [added(number, title)])]
+    }
+
+    lines = receive("stalled")
+    expect lines.size == 2
+    expect lines[0] == share(1, [added(1, title)])
+    expect error_code(lines[1]) == "too_slow"
+  })
+}
+
+test "a subscriber that pauses catches up, even on a batch that's larger than the backlog's limit" {
+  with_server(() => {
+    connect_feeder()
+    subscribe("screen")
+    var expected = List<Text>()
+    for number, size in [400_000, 100_000, 10, 100_000] {
+      title = "x".repeat(size)
+      feed(number, [change(number, "null", ticket("open", title))])
+      expected.push(share(number, [added(number, title)]))
+    }
+
+    expect receive("screen") == expected
+  })
+}
+
+test "when the feeder skips a batch, every subscriber gets what came before and is cut off" {
+  with_server(() => {
+    connect_feeder()
+    subscribe("tickets")
+    subscribe("users", table_name: "users")
+    first = batch(1, [change(1, "null", ticket("open", "Jam"))])
+    third = batch(3, [change(3, "null", ticket("open", "Fire"))])
+    expect send("feeder", "{first}\n{third}") == [accepted(1), accepted(3)]
+
+    lines = receive("tickets")
+    expect lines.size == 2 and lines[0] == share(1, [added(1, "Jam")])
+    expect error_code(lines[1]) == "missed_batches"
+    expect refusal("users", "") == "missed_batches"
+
+    subscribe("again")
+    feed(4, [change(4, "null", ticket("open", "Leak"))])
+    expect receive("again") == [share(4, [added(4, "Leak")])]
+  })
+}
+
+test "subscribers that join while two feeders race get each later batch once, in order" {
+  with_server(() => {
+    connect_feeder("client-0")
+    connect_feeder("client-1")
+    numbers = [1, 2, 3]
+    stream = numbers.map(n => batch(n, [change(n, "null", ticket("open", "Jam"))])).join("\n")
+    answers = simulate(only: [], () => tasks.map_index(4, i => {
+      send("client-{i}", if i < 2 { stream } else { subscribe_hello() })
+    }))
+
+    for i in 2..4 {
+      lines = answers[i] + receive("client-{i}")
+      joined_after = json.parse(lines[0]).at("last_batch").opt_int() else 0
+      later = numbers.filter(n => n > joined_after)
+      expect lines[1..] == later.map(n => share(n, [added(n, "Jam")]))
+    }
   })
 }

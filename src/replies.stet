@@ -2,7 +2,15 @@
 import json
 import ./broker { BatchNumber, Receipt }
 
-pub type ErrorCode = bad_message | bad_token | too_long | busy | timed_out | shutting_down
+pub type ErrorCode =
+  | bad_message
+  | bad_token
+  | too_long
+  | busy
+  | timed_out
+  | shutting_down
+  | too_slow
+  | missed_batches
 
 // Why the broker ends a connection. It's the last thing that the client is sent.
 pub data Refusal { code: ErrorCode, message: Text }

@@ -89,7 +89,7 @@ pub fn parse_batch(line: [u8]) -> Batch {
     tables[name] = Frozen.of(net)
   }
 
-  Batch { number, tables }
+  Batch { number, size: line.size, tables }
 }
 
 fn read_change(node: json.Node) -> Change {

@@ -3,7 +3,7 @@
 import json
 import shared_state
 import server/listener { Connection }
-import ./broker { Delivery, Shared }
+import ./broker { Cutoff, Delivery, Shared }
 import ./replies { Refusal }
 import ./views { Cells, Event, View }
 
@@ -24,12 +24,24 @@ pub fn serve(edit connection: Connection, view: View) {
 
   var writer = ShareWriter.new(view.columns)
   loop {
-    while shared_state.change(Shared, (state, _) => state.take_delivery(id)) is some(delivery) {
-      writer.write_share(edit connection, view, delivery)
+    match shared_state.change(Shared, (state, _) => state.take_news(subscription.id)) {
+      :delivery(delivery) => writer.write_share(edit connection, view, delivery)
+      :nothing => {
+        writer.flush(edit connection)
+        wait_for_news(edit connection, subscription.id)
+      }
+      :cut_off(reason) => {
+        writer.flush(edit connection)
+        fail refusal_for(reason)
+      }
     }
+  }
+}
 
-    writer.flush(edit connection)
-    wait_for_news(edit connection, subscription.id)
+fn refusal_for(reason: Cutoff) -> Refusal {
+  match reason {
+    :too_slow => Refusal { code: :too_slow, message: "you fell too far behind" }
+    :missed_batches => Refusal { code: :missed_batches, message: "the feeder skipped a batch" }
   }
 }
 

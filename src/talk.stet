@@ -64,6 +64,10 @@ fn serve_feeder(edit connection: Connection) {
   loop {
     connection.mark_idle()
     batch = requests.parse_batch(connection.read_line(max_batch_size))
+    if not config.has_memory_for_growth() {
+      fail Refusal { code: :busy, message: "the broker is short of memory" }
+    }
+
     receipt = shared_state.change(Shared, (state, tx) => state.publish(edit tx, batch))
     connection.send(replies.receipt(receipt, batch.number))
   }
