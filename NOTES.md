@@ -17,4 +17,5 @@
 5. If I apply what I'm sent, my view is what the database would show me. No batch is skipped,
    repeated or out of order while my connection lasts.
 6. I'm sent only rows that match my conditions, and only the columns that I asked for.
-7. Another subscriber can't forge a change, or hold mine up by not reading.
+7. Another subscriber can't forge a change, or hold mine up for more than a few seconds by not
+   reading.

@@ -29,18 +29,17 @@ type Subscriber {
   cutoff: Cutoff? = none,
 }
 
-// Once a subscriber has missed a batch it's never given a later one. An empty inbox takes a batch
-// of any size, so a subscriber that keeps up is never cut off.
-fn Subscriber.offer(edit self, take delivery: Delivery, max_backlog: Size) {
+// Once a subscriber has missed a batch, it's never given a later one.
+fn Subscriber.offer(edit self, take delivery: Delivery) {
   if @cutoff is not none { return }
-  if @inbox.is_empty() or @backlog + delivery.size <= max_backlog {
-    @backlog += delivery.size
-    @inbox.push_back(delivery)
-  } else {
-    while @inbox.pop_front() is not none {}
-    @backlog = 0
-    @cutoff = :too_slow
-  }
+  @backlog += delivery.size
+  @inbox.push_back(delivery)
+}
+
+fn Subscriber.drop_backlog(edit self) {
+  while @inbox.pop_front() is not none {}
+  @backlog = 0
+  @cutoff = :too_slow
 }
 
 fn Subscriber.take_news(edit self) -> News {
@@ -56,7 +55,6 @@ pub type Broker {
   pub readonly last_batch: BatchNumber? = none,
   subscribers: Table<Int, Subscriber> = Table(),
   next_id: Int = 0,
-  max_backlog: Size,
 }
 
 fn Subscriber.visit_tables(edit self, edit visitor: Visitor) { @inbox.visit(edit visitor) }
@@ -65,9 +63,7 @@ fn Broker.visit_tables(edit self, edit visitor: Visitor) {
   @subscribers.visit_with_rows(edit visitor, Subscriber.visit_tables)
 }
 
-pub fn new(max_backlog: Size) -> SharedState<Broker> {
-  shared_state.new(Broker { max_backlog }, Broker.visit_tables)
-}
+pub fn new() -> SharedState<Broker> { shared_state.new(Broker {}, Broker.visit_tables) }
 
 pub type Receipt = accepted | duplicate
 
@@ -82,7 +78,7 @@ pub fn Broker.publish(edit self, edit tx: Tx, batch: Batch) -> Receipt {
   for id in @subscribers.keys_where((_, subscriber) => batch.tables.has(subscriber.table_name)) {
     edit subscriber = @subscribers.at_to_edit(id)
     changes = batch.tables[subscriber.table_name]
-    subscriber.offer(Delivery { number: batch.number, size: batch.size, changes }, @max_backlog)
+    subscriber.offer(Delivery { number: batch.number, size: batch.size, changes })
     tx.wake_all(news_signal(id))
   }
 
@@ -94,6 +90,17 @@ fn Broker.report_gap(edit self, edit tx: Tx) {
   for id in @subscribers.keys_where((_, subscriber) => subscriber.cutoff is none) {
     @subscribers.at_to_edit(id).cutoff = :missed_batches
     tx.wake_all(news_signal(id))
+  }
+}
+
+pub fn Broker.has_backlog_over(self, limit: Int) -> Bool {
+  @subscribers.any((_, subscriber) => subscriber.backlog > limit)
+}
+
+// A subscriber with a backlog isn't waiting for news, so it needs no waking.
+pub fn Broker.cut_off_backlogs_over(edit self, limit: Int) {
+  for id in @subscribers.keys_where((_, subscriber) => subscriber.backlog > limit) {
+    @subscribers.at_to_edit(id).drop_backlog()
   }
 }
 

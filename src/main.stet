@@ -24,13 +24,13 @@ fn main() {
     subscribers: config.tokens_from_env("SUBSCRIBER_TOKENS"),
   }
 
-  with Shared = broker.new(max_backlog) {
+  with Shared = broker.new() {
     has_listened = listener.serve(
       address.host,
       address.port,
       talk.options,
       port => Console.line("listening on {address.line_with_port(port)}"),
-      connection => talk.handle_connection(edit connection, tokens),
+      connection => talk.handle_connection(edit connection, tokens, max_backlog),
       talk.send_goodbye,
     )
     if not has_listened { tasks.quit(1) }

@@ -134,7 +134,8 @@ fn change(key: Int, before: Str, after: Str, table_name: Str = "tickets") -> Tex
 }
 
 fn feed(number: Int, changes: [Str]) {
-  expect send("feeder", batch(number, changes)) == [accepted(number)]
+  reply = write_bytes("feeder", batch(number, changes) + "\n", 6s)
+  expect reply.bytes() == accepted(number) + "\n"
 }
 
 fn share(number: Int, events: [Str]) -> Text {
@@ -220,17 +221,19 @@ test "a quiet subscriber stays connected until a shutdown" {
 
 fn error_code(line: Str) -> Text { json.parse(line).at("code").text() }
 
-test "a subscriber that stops reading holds nobody up, and gets whole shares and then the reason" {
+test "a subscriber that stops reading holds the rest up once, and gets whole shares and the reason" {
   with_server(() => {
     connect_feeder()
     subscribe("stalled")
     subscribe("reading")
     title = "x".repeat(100_000)
+    since = checkpoint()
     for number in 1..=8 {
       feed(number, [change(number, "null", ticket("open", title))])
       expect receive("reading") == [share(number, [added(number, title)])]
     }
 
+    expect 5000 <= checkpoint().at - since.at < 8000
     lines = receive("stalled")
     expect lines.size == 2
     expect lines[0] == share(1, [added(1, title)])
@@ -289,5 +292,21 @@ test "subscribers that join while two feeders race get each later batch once, in
       later = numbers.filter(n => n > joined_after)
       expect lines[1..] == later.map(n => share(n, [added(n, "Jam")]))
     }
+  })
+}
+
+test "the feeder waits for a subscriber that's behind, and goes on as soon as it catches up" {
+  with_server(() => {
+    connect_feeder()
+    subscribe("screen")
+    title = "x".repeat(200_000)
+    for number in 1..=3 {
+      feed(number, [change(number, "null", ticket("open", title))])
+    }
+
+    expect send("feeder", batch(4, [change(4, "null", ticket("open", title))])).is_empty()
+
+    expect receive("screen") == [1, 2, 3, 4].map(n => share(n, [added(n, title)]))
+    expect receive("feeder") == [accepted(4)]
   })
 }

@@ -2,6 +2,7 @@
 // with another message, and nobody else waits for a slow reader.
 import json
 import shared_state
+import tasks
 import server/listener { Connection }
 import ./broker { Cutoff, Delivery, Shared }
 import ./replies { Refusal }
@@ -71,6 +72,7 @@ fn ShareWriter.new(columns: [Text]) -> ShareWriter {
 fn ShareWriter.write_share(edit self, edit connection: Connection, view: View, delivery: Delivery) {
   var has_begun = false
   for key, change in delivery.changes.value {
+    if not tasks.yield_now() { fail listener.EndReason.aborted }
     event = view.event(change) else continue
     if has_begun {
       @pending.add(",")

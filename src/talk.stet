@@ -1,17 +1,15 @@
 // Handles one connection: it signs the client in, and then serves it in its role.
 import json
 import net
-import shared_state
 import server/auth_throttle
 import server/config
 import server/listener { Connection }
-import ./broker { Shared }
+import ./feeders
 import ./replies { Refusal }
 import ./requests
 import ./subscribers
 
 const max_hello_size = 64 << 10
-const max_batch_size = 16 << 20
 
 pub const options: listener.Options = listener.Options {
   shutdown_timeout: 4s,
@@ -23,8 +21,8 @@ pub const options: listener.Options = listener.Options {
 pub data Tokens { feeders: config.Tokens, subscribers: config.Tokens }
 
 // Any refusal ends the connection, so a batch that was sent behind a refused one can't overtake it.
-pub fn handle_connection(edit connection: Connection, tokens: Tokens) {
-  serve(edit connection, tokens) catch e {
+pub fn handle_connection(edit connection: Connection, tokens: Tokens, max_backlog: Size) {
+  serve(edit connection, tokens, max_backlog) catch e {
     refusal = match e {
       Refusal(given) => given
       json.Error(cause) => Refusal { code: :bad_message, message: cause.public_message() }
@@ -35,14 +33,14 @@ pub fn handle_connection(edit connection: Connection, tokens: Tokens) {
   }
 }
 
-fn serve(edit connection: Connection, tokens: Tokens) {
+fn serve(edit connection: Connection, tokens: Tokens, max_backlog: Size) {
   connection.mark_idle()
   hello = requests.parse_hello(connection.read_line(max_hello_size))
   connection.idle_timeout = forever  // A database may be quiet. TCP keepalive drops a dead client.
   match hello.role {
     :feeder => {
       sign_in(connection.socket, hello.token, tokens.feeders)
-      serve_feeder(edit connection)
+      feeders.serve(edit connection, max_backlog)
     }
     :subscriber(view) => {
       sign_in(connection.socket, hello.token, tokens.subscribers)
@@ -56,20 +54,6 @@ fn sign_in(socket: net.Conn, token: Str, tokens: config.Tokens) {
     :valid(_) => {}
     :invalid => fail Refusal { code: :bad_token, message: "that token isn't valid for this role" }
     :try_later => fail Refusal { code: :busy, message: "too many wrong tokens" }
-  }
-}
-
-fn serve_feeder(edit connection: Connection) {
-  connection.send(replies.ready(shared_state.read(Shared, state => state.last_batch)))
-  loop {
-    connection.mark_idle()
-    batch = requests.parse_batch(connection.read_line(max_batch_size))
-    if not config.has_memory_for_growth() {
-      fail Refusal { code: :busy, message: "the broker is short of memory" }
-    }
-
-    receipt = shared_state.change(Shared, (state, tx) => state.publish(edit tx, batch))
-    connection.send(replies.receipt(receipt, batch.number))
   }
 }
 

@@ -1,0 +1,49 @@
+// Serves one feeder: it reads each batch, publishes it, and answers.
+import shared_state
+import tasks
+import server/config
+import server/listener { Connection }
+import ./broker { Shared }
+import ./replies { Refusal }
+import ./requests
+
+const max_batch_size = 16 << 20
+const pause = 10ms
+const max_pauses = 500
+
+pub fn serve(edit connection: Connection, max_backlog: Size) {
+  connection.send(replies.ready(shared_state.read(Shared, state => state.last_batch)))
+  loop {
+    connection.mark_idle()
+    batch = requests.parse_batch(connection.read_line(max_batch_size))
+    if has_backlog_over(max_backlog) {
+      connection.flush()
+      shrink_backlogs_to(max_backlog / 2)
+    }
+
+    if not config.has_memory_for_growth() {
+      fail Refusal { code: :busy, message: "the broker is short of memory" }
+    }
+
+    receipt = shared_state.change(Shared, (state, tx) => state.publish(edit tx, batch))
+    connection.send(replies.receipt(receipt, batch.number))
+  }
+}
+
+fn has_backlog_over(limit: Int) -> Bool {
+  shared_state.read(Shared, state => state.has_backlog_over(limit))
+}
+
+// Waits for subscribers to catch up, and cuts off those that don't. The caller asks for half of the
+// limit, so slow subscribers can't take turns to delay every batch.
+//
+// The wait is counted in pauses and not by the clock. On a busy broker a pause lasts until the
+// other tasks have had a turn, so a subscriber isn't blamed for the time that its neighbors take.
+fn shrink_backlogs_to(limit: Int) {
+  for _ in 0..max_pauses {
+    if not has_backlog_over(limit) { return }
+    if tasks.sleep(pause) is not :woke { fail listener.EndReason.aborted }
+  }
+
+  shared_state.change(Shared, (state, _) => state.cut_off_backlogs_over(limit))
+}
