@@ -1,13 +1,15 @@
 // Serves one feeder: it reads each batch, publishes it, and answers.
+import cores
 import shared_state
 import tasks
 import server/config
 import server/listener { Connection }
-import ./broker { Shared }
+import ./broker { Batch, Shared }
 import ./replies { Refusal }
 import ./requests
 
 const max_batch_size = 16 << 20
+const max_inline_parse_size = 64 << 10
 const pause = 10ms
 const max_pauses = 500
 
@@ -15,7 +17,7 @@ pub fn serve(edit connection: Connection, max_backlog: Size) {
   connection.send(replies.ready(shared_state.read(Shared, state => state.last_batch)))
   loop {
     connection.mark_idle()
-    batch = requests.parse_batch(connection.read_line(max_batch_size))
+    batch = parse(connection.read_line(max_batch_size))
     if has_backlog_over(max_backlog) {
       connection.flush()
       shrink_backlogs_to(max_backlog / 2)
@@ -28,6 +30,12 @@ pub fn serve(edit connection: Connection, max_backlog: Size) {
     receipt = shared_state.change(Shared, (state, tx) => state.publish(edit tx, batch))
     connection.send(replies.receipt(receipt, batch.number))
   }
+}
+
+// The largest batch takes a second or so, which the other connections mustn't wait for.
+fn parse(line: [u8]) -> Batch {
+  if line.size <= max_inline_parse_size { return requests.parse_batch(line) }
+  cores.compute(() => requests.parse_batch(line)) else fail listener.EndReason.aborted
 }
 
 fn has_backlog_over(limit: Int) -> Bool {

@@ -58,7 +58,7 @@ pub fn Value.compare(self, other: Value) -> Order? {
   if @is_number() and other.is_number() {
     order_of(compare_numbers(@json, other.json) else panic("read_value checks the exponent"), 0)
   } else if @is_string() and other.is_string() {
-    order_of(decoded(@json), decoded(other.json))
+    compare_strings(@json, other.json)
   } else {
     none
   }
@@ -69,7 +69,16 @@ fn order_of<T: Ordered>(left: T, right: T) -> Order {
 }
 
 fn compare_numbers(left: Str, right: Str) -> Int? {
+  if left.to_int() is some(a) and right.to_int() is some(b) {
+    return if a < b { -1 } else if a > b { 1 } else { 0 }
+  }
+
   (try json.Number.of(left)).compare(try json.Number.of(right))
+}
+
+fn compare_strings(left: Str, right: Str) -> Order {
+  if left.has('\\') or right.has('\\') { return order_of(decoded(left), decoded(right)) }
+  order_of(left[1..left.size - 1], right[1..right.size - 1])
 }
 
 fn decoded(quoted: Str) -> Text { json.unquote(quoted) else panic("a Value holds valid JSON") }
