@@ -2,7 +2,7 @@
 import json
 
 // It's kept in JSON's normal spelling, so that 1.50 equals 1.5 and no digit is rounded away.
-pub type Value { pub readonly json: Text }
+pub type Value { pub readonly json: Text } where json.size > 0
 
 pub Value is Equal
 

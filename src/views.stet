@@ -37,9 +37,34 @@ pub type Cells = List<Str>
 
 pub type Event = add(Cells) | update(Cells) | remove
 
+spec fn is_in_view(view: View, image: Row?) -> Bool {
+  image is some(row)
+    and every condition in view.conditions { condition.test.passes(row.at(condition.column)) }
+}
+
+spec fn touches_columns(view: View, change: Change) -> Bool {
+  change.before is some(before)
+    and change.after is some(after)
+    and any column in view.columns { before.at(column) != after.at(column) }
+}
+
+spec fn shows(view: View, image: Row?, cells: [Str]) -> Bool {
+  image is some(row)
+    and cells.size == view.columns.size
+    and every i in 0..cells.size { cells[i] == row.at(view.columns[i]).json }
+}
+
 // Returns what the subscriber has to be told about a row's net change, if anything.
 pub fn View.event(self, change: Change) -> Event? {
   from change
+  spec was_in = is_in_view(self, change.before)
+  spec is_in = is_in_view(self, change.after)
+  claim (result is some(:remove)) == (was_in and not is_in)
+  claim (result is some(:add(_))) == (is_in and not was_in)
+  claim (result is some(:update(_))) == (was_in and is_in and touches_columns(self, change))
+
+  // Whatever is sent holds the wanted columns of the row as it is now, and nothing else.
+  claim if result is some(:add(cells) | :update(cells)) { shows(self, change.after, cells) }
 
   if change.after is some(after) and @matches(after) {
     if change.before is some(before) and @matches(before) {
@@ -55,8 +80,34 @@ pub fn View.event(self, change: Change) -> Event? {
 
 fn View.cells(self, row: Row) -> Cells {
   from row
+  claim shows(self, row, result)
 
   var cells = Cells()
   for column in @columns { cells.push(row.at(column).json) }
   cells
+}
+
+// A subscriber's copy of a row is right if it shows the row, or is absent when the row is outside
+// the view.
+spec fn is_right(view: View, image: Row?, held: Cells?) -> Bool {
+  if held is some(cells) {
+    is_in_view(view, image) and shows(view, image, cells)
+  } else {
+    not is_in_view(view, image)
+  }
+}
+
+// The harm to rule out is a screen that's left wrong. Each event also has to make sense for what
+// the subscriber holds, and has to change it.
+pub proof fn a_copy_stays_right(view: View, change: Change, held: Cells?, sent: Event?) {
+  require is_right(view, change.before, held)
+  require sent == view.event(change)
+
+  claim match sent {
+    none => is_right(view, change.after, held)
+    some(:add(cells)) => held is none and is_right(view, change.after, cells)
+    some(:update(cells)) =>
+      held is some(stale) and stale != cells and is_right(view, change.after, cells)
+    some(:remove) => held is not none and is_right(view, change.after, none)
+  }
 }
