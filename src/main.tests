@@ -310,3 +310,145 @@ test "the feeder waits for a subscriber that's behind, and goes on as soon as it
     expect receive("feeder") == [accepted(4)]
   })
 }
+
+test "a shutdown lets a subscriber finish the batches that were accepted" {
+  with_server(() => {
+    connect_feeder()
+    subscribe("screen")
+    title = "x".repeat(100_000)
+    for number in 1..=2 {
+      feed(number, [change(number, "null", ticket("open", title))])
+    }
+
+    var lines = List<Text>()
+    tasks.all(
+      () => {
+        wait(1s)
+        lines = receive("screen")
+      },
+      () => send_sigterm(),
+    )
+    expect lines.size == 3 and lines[..2] == [1, 2].map(n => share(n, [added(n, title)]))
+    expect error_code(lines[2]) == "shutting_down"
+  })
+}
+
+// A plain model, which never looks at a change. It keeps the whole database, queries it before and
+// after each batch, and compares the two answers.
+type Small = Int where 0 <= it <= 2
+
+data Record { a: Small?, b: Small? }
+
+type Column = a | b
+
+type Operator = equal | unequal | below | at_most | above | at_least | listed | unlisted
+
+data Filter { column: Column, operator: Operator, operand: Small }
+
+data Query { filters: [Filter?; 2], wants_a: Bool, wants_b: Bool }
+
+// Puts a record at a key, or deletes what's there.
+data Write { is_other_table: Bool, key: Small, record: Record?, commits: Bool }
+
+type Database = Map<(Text, Int), Record>
+
+fn cell_json(cell: Small?) -> Text {
+  if cell is some(n) { "{n}" } else { "null" }
+}
+
+fn record_json(record: Record?) -> Text {
+  Record { a, b } = record else return "null"
+  `{"a":` + cell_json(a) + `,"b":` + cell_json(b) + "}"
+}
+
+fn Filter.json(self) -> Text {
+  (op, operand) = match @operator {
+    :equal => ("=", "{@operand}.0")
+    :unequal => ("!=", "{@operand}")
+    :below => ("<", "{@operand}")
+    :at_most => ("<=", "{@operand}")
+    :above => (">", "{@operand}")
+    :at_least => (">=", "{@operand}")
+    :listed => ("in", "[{@operand},null]")
+    :unlisted => ("not in", "[{@operand},null]")
+  }
+
+  `{"column":"` + @column.name + `","op":"` + op + `","value":` + operand + "}"
+}
+
+fn Filter.keeps(self, record: Record) -> Bool {
+  cell =
+    (if @column is :a { record.a } else { record.b }) else return @operator is :unequal | :listed
+  match @operator {
+    :equal | :listed => cell == @operand
+    :unequal | :unlisted => cell != @operand
+    :below => cell < @operand
+    :at_most => cell <= @operand
+    :above => cell > @operand
+    :at_least => cell >= @operand
+  }
+}
+
+fn Query.json(self) -> Text {
+  filters = @filters.filter_map(filter => filter.map(given => given.json()))
+  columns = [`"a"`, `"b"`].filter(name => if name == `"a"` { @wants_a } else { @wants_b })
+  `"where":[` + filters.join(",") + `],"columns":[` + columns.join(",") + "]"
+}
+
+fn Query.select(self, database: Database, key: Int) -> Text? {
+  record = try database.get(("tickets", key))
+  if @filters.any(filter => filter is some(given) and not given.keeps(record)) { return none }
+  var cells = List<Text>()
+  if @wants_a { cells.push(`"a":` + cell_json(record.a)) }
+  if @wants_b { cells.push(`"b":` + cell_json(record.b)) }
+  "\{" + cells.join(",") + "}"
+}
+
+fn Query.differences(self, before: Database, after: Database, keys: [Int]) -> List<Text> {
+  keys.filter_map(key => {
+    (was, now) = (@select(before, key), @select(after, key))
+    if was == now { return none }
+    row = now else return `{"type":"remove","key":` + "{key}}"
+    kind = if was is none { "add" } else { "update" }
+    `{"type":"` + kind + `","key":` + "{key}" + `,"row":` + row + "}"
+  })
+}
+
+test "subscribers are sent the difference between their queries before and after each batch" (
+  queries: [Query; 3],
+  writes: List<Write>,
+) {
+  var database = Database(), committed = Database(), batches = List<Text>()
+  var pending = List<Text>(), touched = List<Int>(), expected = List.filled(3, List<Text>())
+  for index, write in writes {
+    table_name = if write.is_other_table { "users" } else { "tickets" }
+    id: (Text, Int) = (table_name, write.key)
+    (before, after) = (record_json(database.get(id)), record_json(write.record))
+    if write.record is some(record) { database[id] = record } else { database.swap_remove(id) }
+    if before != "null" or after != "null" {
+      pending.push(change(write.key, before, after, table_name))
+      if not write.is_other_table { touched.push_unique(write.key) }
+    }
+
+    if not write.commits and index < writes.size - 1 { continue }
+    number = batches.size
+    batches.push(batch(number, pending.map(text => text[..])) + "\n")
+    for i, query in queries {
+      events = query.differences(committed, database, touched)
+      if not events.is_empty() {
+        expected[i].push(share(number, events.map(text => text[..])))
+      }
+    }
+
+    committed = database
+    pending.clear()
+    touched.clear()
+  }
+
+  with_server(() => {
+    connect_feeder()
+    for i, query in queries { subscribe("screen-{i}", query.json()) }
+    expect exchange("feeder", batches.join("")) == List.filled_by(batches.size, accepted)
+    for i in 0..3 { expect receive("screen-{i}") == expected[i] }
+  })
+}
