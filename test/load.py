@@ -1,0 +1,137 @@
+#!/usr/bin/env python3
+"""Runs the built broker on real sockets, with the largest messages and many subscribers."""
+import json
+import os
+import socket
+import subprocess
+from concurrent.futures import ThreadPoolExecutor
+
+PORT = int(os.environ["PORT"])
+FEEDER_TOKEN = "feeder-token-0123456789"
+SUBSCRIBER_TOKEN = "screen-token-0123456789"
+MAX_HELLO = 64 << 10
+MAX_BATCH = 16 << 20
+
+
+def line(message, size=0):
+    """Encodes a message, padded with spaces to `size` bytes."""
+    return json.dumps(message, separators=(",", ":")).encode().ljust(size) + b"\n"
+
+
+class Client:
+    def __init__(self, hello, size=0):
+        self.socket = socket.create_connection(("127.0.0.1", PORT), timeout=120)
+        self.input = self.socket.makefile("rb")
+        self.greeting = self.ask(line(hello, size))
+
+    def ask(self, request):
+        self.socket.sendall(request)
+        return self.read()
+
+    def read(self):
+        return json.loads(self.input.readline())
+
+
+class Feeder(Client):
+    def __init__(self):
+        super().__init__({"type": "feed", "token": FEEDER_TOKEN})
+        self.number = self.greeting["last_batch"] or 0
+
+    def feed(self, changes, size=0):
+        self.number += 1
+        answer = self.ask(line({"batch": self.number, "changes": changes}, size))
+        assert answer == {"type": "accepted", "batch": self.number}, answer
+
+
+def subscriber(table, columns, where=(), size=0):
+    hello = {"type": "subscribe", "token": SUBSCRIBER_TOKEN, "table": table}
+    return Client({**hello, "columns": columns, "where": where}, size)
+
+
+def condition(column, op, value):
+    return {"column": column, "op": op, "value": value}
+
+
+def creation(table, key, row):
+    return {"table": table, "key": key, "before": None, "after": row}
+
+
+def largest_batch():
+    rows = 190_000
+    everything = subscriber("tickets", ["n"])
+    first_few = subscriber("tickets", [], [condition("n", "<", 3)] * 64)
+    feeder = Feeder()
+    feeder.feed([creation("tickets", n, {"status": "open", "n": n}) for n in range(rows)], MAX_BATCH)
+    assert everything.read()["events"] == [
+        {"type": "add", "key": n, "row": {"n": n}} for n in range(rows)
+    ]
+    assert [event["key"] for event in first_few.read()["events"]] == [0, 1, 2]
+    assert feeder.ask(line({"batch": 9, "changes": []}, MAX_BATCH + 1))["code"] == "too_long"
+
+
+def largest_subscription():
+    columns = [f"column_{n}" for n in range(2000)]
+    wide = subscriber("wide", columns, size=MAX_HELLO)
+    row = {name: n for n, name in enumerate(columns)}
+    Feeder().feed([creation("wide", 1, row)])
+    assert wide.read()["events"] == [{"type": "add", "key": 1, "row": row}]
+    assert subscriber("wide", [], size=MAX_HELLO + 1).greeting["code"] == "too_long"
+    assert subscriber("wide", columns + ["more"]).greeting["code"] == "bad_message"
+    assert subscriber("wide", [], [condition("n", "=", 1)] * 65).greeting["code"] == "bad_message"
+
+
+def many_subscribers():
+    owners = [subscriber("tasks", ["owner"], [condition("owner", "=", n)]) for n in range(500)]
+    feeder = Feeder()
+    feeder.feed([creation("tasks", n, {"owner": n}) for n in range(500)])
+    feeder.feed([
+        {"table": "tasks", "key": n, "before": {"owner": n}, "after": {"owner": -1}}
+        for n in range(500)
+    ])
+    for n, owner in enumerate(owners):
+        assert owner.read()["events"] == [{"type": "add", "key": n, "row": {"owner": n}}]
+        assert owner.read()["events"] == [{"type": "remove", "key": n}]
+
+
+def burst_beyond_the_backlog():
+    """Those who read get all of it, and the one who doesn't gets whole shares and the reason."""
+    body = "x" * 16_000_000
+    stalled = subscriber("files", ["body"])
+    readers = [subscriber("files", ["body"]) for _ in range(4)]
+    feeder = Feeder()
+
+    def is_share(message, key):
+        return message["events"] == [{"type": "add", "key": key, "row": {"body": body}}]
+
+    def reads_all(reader):
+        return all(is_share(reader.read(), key) for key in range(8))
+
+    with ThreadPoolExecutor(len(readers)) as pool:
+        results = pool.map(reads_all, readers)
+        for key in range(8):
+            feeder.feed([creation("files", key, {"body": body})])
+        assert all(results)
+
+    # The system's buffers decide how many shares were on their way before it was cut off.
+    key = 0
+    while (message := stalled.read())["type"] == "changes":
+        assert is_share(message, key)
+        key += 1
+    assert key > 0 and message["code"] == "too_slow", message
+
+
+broker = subprocess.Popen(
+    [os.environ["PROGRAM"], "--listen", f"127.0.0.1:{PORT}"],
+    env={"FEEDER_TOKENS": f"db:{FEEDER_TOKEN}", "SUBSCRIBER_TOKENS": f"screen:{SUBSCRIBER_TOKEN}"},
+    stdout=subprocess.PIPE,
+)
+try:
+    assert broker.stdout.readline().startswith(b"listening on")
+    largest_batch()
+    largest_subscription()
+    many_subscribers()
+    burst_beyond_the_backlog()
+    broker.terminate()
+    assert broker.wait(10) == 0
+finally:
+    broker.kill()
