@@ -19,3 +19,25 @@
 6. I'm sent only rows that match my conditions, and only the columns that I asked for.
 7. Another subscriber can't forge a change, or hold mine up for more than a few seconds by not
    reading.
+
+## Other rules
+- A column that a row lacks is null, so a misspelled column isn't an error. Names are case-sensitive.
+- Null is an ordinary value, unlike in SQL: `!= "open"` matches a row whose status is null.
+- Numbers are compared by exact value and strings by code point. `1` equals `1.0`, but not `"1"`.
+- Values are sent in one spelling, with nothing rounded: `1.50` becomes `1.5`, and `1E21` becomes
+  `1e+21`. A subscriber that needs a decimal's exact spelling should be fed it as a string.
+- A row's key is always sent, even if its columns weren't asked for.
+- Events are in the order that the batch first touched their rows.
+- A row that's deleted and created again in one batch counts as updated, if anything differs.
+- A batch is refused if a change's `before` isn't the `after` of that row's previous change in the
+  batch. The broker can't check that from one batch to the next.
+- A message is refused if it has an unknown or repeated member or half of a surrogate pair, or if a
+  value is a number whose exponent has over 15 digits.
+- All feeders share one numbering. To number from a lower start, restart the broker.
+- `accepted` means that a batch is queued in memory, and not that subscribers have it.
+- A batch counts toward the backlog of its tables' subscribers by the length of its whole line.
+- A subscriber that's cut off is first sent the rest of the share that it's on. After a skipped
+  batch, it's also sent its share of all that came before.
+- A client is dropped after a minute of silence before its first line or in the middle of one, or
+  after a minute of reading nothing that it's being sent. Otherwise it may be quiet for any time.
+- At SIGTERM, subscribers have about three seconds to read what's queued for them.
