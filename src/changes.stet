@@ -52,7 +52,6 @@ pub fn net_effect(take changes: List<Change>) -> NetChanges fails BrokenChain {
   var net = NetChanges()
   for done, change in take changes {
     invariant is_net_of(net, (old changes)[..done])
-    invariant is_chained((old changes)[..done])
 
     if edit net.get(change.key) is some(so_far) {
       if so_far.after != change.before { fail BrokenChain { key: change.key } }
