@@ -333,6 +333,34 @@ test "a shutdown lets a subscriber finish the batches that were accepted" {
   })
 }
 
+test "a share that's broken off isn't followed by an error" {
+  is_shutdown = each(true, false)
+  with_server(() => {
+    connect_feeder()
+    subscribe("stalled")
+    title = "x".repeat(200_000)
+    feed(1, [change(1, "null", ticket("open", title))])
+    scenarios.close("feeder")
+    if is_shutdown { send_sigterm() } else { wait(2m) }
+
+    expect write_bytes("stalled", "", 1s).is_closed()
+
+    // The reset would hide an error from the subscriber, so look at what the broker wrote.
+    expect not Net.write.calls.any(call => call.args.bytes.contains(`"error"`))
+  })
+}
+
+test "a column's name is escaped in a share" {
+  name = each(`"q\""`, `"back\\"`, `"line\nbreak"`, `"\u0000"`, `"é😀"`, `"a\":1,\"b"`)
+  with_server(() => {
+    connect_feeder()
+    subscribe("screen", `"columns":[` + name + "]")
+    row = "\{{name}:7}"
+    feed(1, [change(1, "null", row)])
+    expect receive("screen") == [share(1, [`{"type":"add","key":1,"row":` + row + "}"])]
+  })
+}
+
 // A plain model, which never looks at a change. It keeps the whole database, queries it before and
 // after each batch, and compares the two answers.
 type Small = Int where 0 <= it <= 2

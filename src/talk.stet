@@ -59,12 +59,16 @@ fn sign_in(socket: net.Conn, token: Str, tokens: config.Tokens) {
 
 // The listener calls this whenever a connection ends, unless handle_connection returned normally.
 pub fn send_goodbye(socket: net.Conn, reason: listener.EndReason) {
+  // These may come partway through a share, where an error would be taken for the rest of it.
+  claim if reason is :stopped(_) | :closed | :aborted { Net.write never called }
+  claim never uses network.io except [Net.write]
+
   refusal = match reason {
     :full => Refusal { code: :busy, message: "the broker is full" }
     :idle => Refusal { code: :timed_out, message: "a message took too long to arrive" }
     :draining => Refusal { code: :shutting_down, message: "the broker is shutting down" }
     :too_long => Refusal { code: :too_long, message: "the line is too long" }
-    :stopped(_) | :closed | :aborted => return  // These may come partway through a line.
+    :stopped(_) | :closed | :aborted => return
   }
 
   _ = Net.write(socket, replies.error(refusal))
