@@ -311,6 +311,80 @@ test "the feeder waits for a subscriber that's behind, and goes on as soon as it
   })
 }
 
+// Returns how many milliseconds the steps took.
+fn time_of(steps: fn()) -> Int {
+  since = checkpoint()
+  steps()
+  checkpoint().at - since.at
+}
+
+test "a subscriber that has left never holds the feeder" {
+  leaves_mid_share = each(false, true)
+  with_server(() => {
+    connect_feeder()
+    subscribe("gone")
+    row = ticket("open", "x".repeat(100_000))
+    if leaves_mid_share { feed(0, [change(0, "null", row)]) }
+    scenarios.close("gone")
+    for number in 1..=6 {
+      expect time_of(() => feed(number, [change(number, "null", row)])) < 200
+    }
+  })
+}
+
+// Subscribes to a table, on a connection of the same name, and feeds it batches `number` and
+// `number + 1`. The first fills its socket, and the second is a backlog of exactly `size` bytes.
+fn fall_behind(table_name: Str, number: Int, size: Size) {
+  subscribe(table_name, table_name: table_name)
+  feed(number, [change(1, "null", ticket("open", "x".repeat(100_000)), table_name)])
+  waiting = batch(number + 1, [change(2, "null", ticket("open", "Jam"), table_name)])
+  expect send("feeder", waiting.pad_end(size)) == [accepted(number + 1)]
+}
+
+// Reads what has come, and returns each line's error code or else its type.
+fn receive_kinds(connection: Str) -> List<Text> {
+  receive(connection).map(line => {
+    message = json.parse(line)
+    message.at("code").opt_text() else message.at("type").text()
+  })
+}
+
+test "a backlog that's just at the limit doesn't hold the feeder" {
+  with_server(() => {
+    connect_feeder()
+    fall_behind("at-limit", 1, 300_000)
+    expect time_of(() => feed(3, [])) < 200
+    expect receive_kinds("at-limit") == ["changes", "changes"]
+  })
+}
+
+test "a hold cuts off just the subscribers that are left with over half of the limit" {
+  with_server(() => {
+    connect_feeder()
+    fall_behind("at-half", 1, 150_000)
+    fall_behind("over-half", 3, 150_001)
+    fall_behind("over-limit", 5, 300_001)
+    expect 5000 <= time_of(() => feed(7, [])) < 5500
+    expect receive_kinds("at-half") == ["changes", "changes"]
+    expect receive_kinds("over-half") == ["changes", "too_slow"]
+    expect receive_kinds("over-limit") == ["changes", "too_slow"]
+  })
+}
+
+test "a hold ends when every backlog is down to half of the limit, and no sooner" {
+  with_server(() => {
+    connect_feeder()
+    fall_behind("at-half", 1, 150_000)
+    fall_behind("over-half", 3, 150_001)
+    fall_behind("over-limit", 5, 300_001)
+    expect send("feeder", batch(7)).is_empty()
+    expect receive_kinds("over-limit") == ["changes", "changes"]
+    expect receive("feeder").is_empty()
+    expect receive_kinds("over-half") == ["changes", "changes"]
+    expect receive("feeder") == [accepted(7)]
+  })
+}
+
 test "a shutdown lets a subscriber finish the batches that were accepted" {
   with_server(() => {
     connect_feeder()
