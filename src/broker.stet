@@ -6,6 +6,10 @@
 import shared_state { Queue, SharedState, Table, Tx, Visitor }
 import tasks
 import ./changes { NetChanges }
+import ./patience { Patience }
+
+// A subscriber has stopped reading if one write to it has taken this long.
+const stall_time = 250ms
 
 const inbox_changed = tasks.Notify.new()
 
@@ -27,6 +31,11 @@ type Subscriber {
   inbox: Queue<Delivery> = Queue(),
   backlog: Size = 0,  // the total size of the inbox's deliveries
   cutoff: Cutoff? = none,
+  writing_since: MonotonicTime? = none,
+}
+
+fn Subscriber.is_stalled(self, now: MonotonicTime) -> Bool {
+  @writing_since is some(start) and now - start >= stall_time
 }
 
 // Once a subscriber has missed a batch, it's never given a later one.
@@ -55,6 +64,7 @@ pub type Broker {
   pub readonly last_batch: BatchNumber? = none,
   subscribers: Table<Int, Subscriber> = Table(),
   next_id: Int = 0,
+  patience: Patience = Patience(),
 }
 
 fn Subscriber.visit_tables(edit self, edit visitor: Visitor) { @inbox.visit(edit visitor) }
@@ -97,6 +107,13 @@ pub fn Broker.has_backlog_over(self, limit: Int) -> Bool {
   @subscribers.any((_, subscriber) => subscriber.backlog > limit)
 }
 
+// Decides whether a feeder that's being held waits for another pause. It does for any subscriber
+// that's over `limit` and reading, but for those that have stopped only while its patience lasts.
+pub fn Broker.extend_hold(edit self, limit: Int, now: MonotonicTime) -> Bool {
+  @subscribers.any((_, subscriber) => subscriber.backlog > limit and not subscriber.is_stalled(now))
+    or (@has_backlog_over(limit) and @patience.spend(now))
+}
+
 // A subscriber with a backlog isn't waiting for news, so it needs no waking.
 pub fn Broker.cut_off_backlogs_over(edit self, limit: Int) {
   for id in @subscribers.keys_where((_, subscriber) => subscriber.backlog > limit) {
@@ -113,6 +130,10 @@ pub fn Broker.subscribe(edit self, table_name: Str) -> Int {
 }
 
 pub fn Broker.unsubscribe(edit self, id: Int) { @subscribers.remove(id) }
+
+pub fn Broker.set_writing_since(edit self, id: Int, start: MonotonicTime?) {
+  @subscribers.at_to_edit(id).writing_since = start
+}
 
 pub fn news_signal(id: Int) -> tasks.Notify { inbox_changed.derive(id) }
 

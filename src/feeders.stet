@@ -5,13 +5,12 @@ import tasks
 import server/config
 import server/listener { Connection }
 import ./broker { Batch, Shared }
+import ./patience { max_pauses, pause }
 import ./replies { Refusal }
 import ./requests
 
 const max_batch_size = 16 << 20
 const max_inline_parse_size = 64 << 10
-const pause = 10ms
-const max_pauses = 500
 
 pub fn serve(edit connection: Connection, max_backlog: Size) {
   connection.send(replies.ready(shared_state.read(Shared, state => state.last_batch)))
@@ -20,7 +19,7 @@ pub fn serve(edit connection: Connection, max_backlog: Size) {
     batch = parse(connection.read_line(max_batch_size))
     if has_backlog_over(max_backlog) {
       connection.flush()
-      shrink_backlogs_to(max_backlog / 2)
+      shrink_backlogs(max_backlog)
     }
 
     if not config.has_memory_for_growth() {
@@ -42,16 +41,25 @@ fn has_backlog_over(limit: Int) -> Bool {
   shared_state.read(Shared, state => state.has_backlog_over(limit))
 }
 
-// Waits for subscribers to catch up, and cuts off those that don't. The caller asks for half of the
-// limit, so slow subscribers can't take turns to delay every batch.
+// Waits for subscribers to catch up, and cuts off those that don't. They have to get down to half
+// of the limit, so that one that barely reads can't delay every batch.
 //
 // The wait is counted in pauses and not by the clock. On a busy broker a pause lasts until the
 // other tasks have had a turn, so a subscriber isn't blamed for the time that its neighbors take.
-fn shrink_backlogs_to(limit: Int) {
+fn shrink_backlogs(max_backlog: Size) {
+  goal = max_backlog / 2
   for _ in 0..max_pauses {
-    if not has_backlog_over(limit) { return }
+    if not shared_state.change(Shared, (state, _) => state.extend_hold(goal, Clock.monotonic())) {
+      // Any that are still behind didn't get their whole time, so they only have to fit the limit.
+      return cut_off_backlogs_over(max_backlog)
+    }
+
     if tasks.sleep(pause) is not :woke { fail listener.EndReason.aborted }
   }
 
+  cut_off_backlogs_over(goal)
+}
+
+fn cut_off_backlogs_over(limit: Int) {
   shared_state.change(Shared, (state, _) => state.cut_off_backlogs_over(limit))
 }

@@ -385,6 +385,94 @@ test "a hold ends when every backlog is down to half of the limit, and no sooner
   })
 }
 
+test "one new subscriber after another that never reads holds the feeder for a few seconds in all" {
+  with_server(() => {
+    connect_feeder()
+    subscribe("reading")
+    title = "x".repeat(100_000)
+    var times = List<Int>()
+    for number in 1..=25 {
+      subscribe("stalled-{number}")
+      times.push(time_of(() => feed(number, [change(number, "null", ticket("open", title))])))
+      expect receive("reading") == [share(number, [added(number, title)])]
+    }
+
+    held = times.sum(time => time - times[0])  // The first batch only took time to arrive.
+    expect 5000 <= held < 7000
+    for number in 1..=20 {
+      expect receive_kinds("stalled-{number}") == ["changes", "too_slow"]
+    }
+  })
+}
+
+test "subscribers that catch up or leave just in time share one allowance, which comes back" {
+  leaves = each(false, true)
+  with_server(() => {
+    connect_feeder()
+    fall_behind("first", 1, 300_001)
+    expect send("feeder", batch(3)).is_empty()
+    wait(3s)
+    if leaves { scenarios.close("first") } else { expect receive("first").size == 2 }
+    expect receive("feeder") == [accepted(3)]
+
+    fall_behind("at-limit", 4, 300_000)
+    fall_behind("second", 6, 300_001)
+    expect 1000 <= time_of(() => feed(8, [])) < 2000
+    expect receive_kinds("at-limit") == ["changes", "changes"]
+    expect receive_kinds("second") == ["changes", "too_slow"]
+
+    wait(1m)
+    fall_behind("third", 9, 300_001)
+    expect 5000 <= time_of(() => feed(11, [])) < 5500
+  })
+}
+
+test "feeders that are held together don't shorten a subscriber's time to catch up" {
+  with_server(() => {
+    connect_feeder()
+    for i in 0..3 { connect_feeder("feeder-{i}") }
+    fall_behind("screen", 1, 300_001)
+    expect tasks.map_index(3, i => send("feeder-{i}", batch(3))).all(lines => lines.is_empty())
+    wait(3500ms)
+    expect receive_kinds("screen") == ["changes", "changes"]
+    answers = tasks.map_index(3, i => receive("feeder-{i}")[0])
+    expect answers.sorted() == [accepted(3), duplicate(3), duplicate(3)]
+  })
+}
+
+// Subscribes, and reads `step` bytes every 50 ms until it has `line_count` lines or is cut off.
+fn read_steadily(step: Size, line_count: Int) -> List<Text> {
+  :ok(socket) = Net.connect("127.0.0.1", scenarios.port) else panic("the broker is listening")
+  expect Net.write(socket, subscribe_hello() + "\n") is :sent
+  var input = List<u8>(), lines_read = 0
+  while lines_read < line_count and Net.read(socket, edit input, step) is :ok(size) {
+    lines_read += input.last_items(size).count(byte => byte == '\n')
+    _ = tasks.sleep(50ms)
+  }
+
+  input.utf8_lossy().lines().map(line => copy line)
+}
+
+test "a subscriber that keeps reading is waited for, even after another has used up the allowance" {
+  with_server(() => {
+    connect_feeder()
+    fall_behind("stalled", 1, 300_001)
+    feed(3, [])
+
+    numbers = [4, 5, 6, 7, 8, 9]
+    title = "x".repeat(1_000_000)
+    var lines = List<Text>()
+    tasks.all(
+      () => lines = read_steadily(64 << 10, 1 + numbers.size),
+      () => {
+        wait(1s)
+        for n in numbers { feed(n, [change(n, "null", ticket("open", title))]) }
+      },
+    )
+    expect lines[1..] == numbers.map(n => share(n, [added(n, title)]))
+  })
+}
+
 test "a shutdown lets a subscriber finish the batches that were accepted" {
   with_server(() => {
     connect_feeder()

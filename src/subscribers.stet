@@ -9,6 +9,7 @@ import ./replies { Refusal }
 import ./views { Cells, Event, View }
 
 const piece_size = 32 << 10
+const max_write_size = 128 << 10
 
 // However the connection ends, even in a panic, this is dropped, and that frees its inbox.
 unique type Subscription { id: Int } cleanup unsubscribe(id)
@@ -23,7 +24,7 @@ pub fn serve(edit connection: Connection, view: View) {
   subscription = Subscription { id }
   connection.send(replies.subscribed(last_batch))
 
-  var writer = ShareWriter.new(view.columns)
+  var writer = ShareWriter.new(id, view.columns)
   loop {
     match shared_state.change(Shared, (state, _) => state.take_news(subscription.id)) {
       :delivery(delivery) => writer.write_share(edit connection, view, delivery)
@@ -61,12 +62,13 @@ fn wait_for_news(edit connection: Connection, id: Int) {
 // A share is one line however long it is. It's sent in pieces as it's worked out, so that each
 // subscriber needs little memory of its own.
 type ShareWriter {
+  subscriber_id: Int,
   labels: List<Text>,  // what goes before each column's value
   pending: Text = "",
 }
 
-fn ShareWriter.new(columns: [Text]) -> ShareWriter {
-  ShareWriter { labels: columns.map(column => json.quote(column) + ":") }
+fn ShareWriter.new(subscriber_id: Int, columns: [Text]) -> ShareWriter {
+  ShareWriter { subscriber_id, labels: columns.map(column => json.quote(column) + ":") }
 }
 
 fn ShareWriter.write_share(edit self, edit connection: Connection, view: View, delivery: Delivery) {
@@ -112,10 +114,24 @@ fn ShareWriter.write_row(edit self, edit connection: Connection, cells: Cells) {
 
 fn ShareWriter.write_value(edit self, edit connection: Connection, value: Str) {
   if @pending.size + value.size > piece_size { @flush(edit connection) }
-  if value.size > piece_size { connection.send(value) } else { @pending.add(value) }
+  if value.size > piece_size { @send(edit connection, value) } else { @pending.add(value) }
 }
 
 fn ShareWriter.flush(edit self, edit connection: Connection) {
-  connection.send(@pending)
+  @send(edit connection, @pending)
   @pending.clear()
+}
+
+// Each write is short and is timed, which is how the broker tells whether the subscriber is
+// reading.
+fn ShareWriter.send(self, edit connection: Connection, bytes: [u8]) {
+  for chunk in bytes.chunks(max_write_size) {
+    @set_writing_since(Clock.monotonic())
+    connection.send(chunk)
+    @set_writing_since(none)
+  }
+}
+
+fn ShareWriter.set_writing_since(self, start: MonotonicTime?) {
+  shared_state.change(Shared, (state, _) => state.set_writing_since(@subscriber_id, start))
 }

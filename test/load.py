@@ -1,59 +1,11 @@
 #!/usr/bin/env python3
 """Runs the built broker on real sockets, with the largest messages and many subscribers."""
-import json
-import os
-import socket
-import subprocess
 from concurrent.futures import ThreadPoolExecutor
 
-PORT = int(os.environ["PORT"])
-FEEDER_TOKEN = "feeder-token-0123456789"
-SUBSCRIBER_TOKEN = "screen-token-0123456789"
+from clients import Feeder, broker, condition, creation, line, subscriber
+
 MAX_HELLO = 64 << 10
 MAX_BATCH = 16 << 20
-
-
-def line(message, size=0):
-    """Encodes a message, padded with spaces to `size` bytes."""
-    return json.dumps(message, separators=(",", ":")).encode().ljust(size) + b"\n"
-
-
-class Client:
-    def __init__(self, hello, size=0):
-        self.socket = socket.create_connection(("127.0.0.1", PORT), timeout=120)
-        self.input = self.socket.makefile("rb")
-        self.greeting = self.ask(line(hello, size))
-
-    def ask(self, request):
-        self.socket.sendall(request)
-        return self.read()
-
-    def read(self):
-        return json.loads(self.input.readline())
-
-
-class Feeder(Client):
-    def __init__(self):
-        super().__init__({"type": "feed", "token": FEEDER_TOKEN})
-        self.number = self.greeting["last_batch"] or 0
-
-    def feed(self, changes, size=0):
-        self.number += 1
-        answer = self.ask(line({"batch": self.number, "changes": changes}, size))
-        assert answer == {"type": "accepted", "batch": self.number}, answer
-
-
-def subscriber(table, columns, where=(), size=0):
-    hello = {"type": "subscribe", "token": SUBSCRIBER_TOKEN, "table": table}
-    return Client({**hello, "columns": columns, "where": where}, size)
-
-
-def condition(column, op, value):
-    return {"column": column, "op": op, "value": value}
-
-
-def creation(table, key, row):
-    return {"table": table, "key": key, "before": None, "after": row}
 
 
 def largest_batch():
@@ -120,18 +72,8 @@ def burst_beyond_the_backlog():
     assert key > 0 and message["code"] == "too_slow", message
 
 
-broker = subprocess.Popen(
-    [os.environ["PROGRAM"], "--listen", f"127.0.0.1:{PORT}"],
-    env={"FEEDER_TOKENS": f"db:{FEEDER_TOKEN}", "SUBSCRIBER_TOKENS": f"screen:{SUBSCRIBER_TOKEN}"},
-    stdout=subprocess.PIPE,
-)
-try:
-    assert broker.stdout.readline().startswith(b"listening on")
+with broker():
     largest_batch()
     largest_subscription()
     many_subscribers()
     burst_beyond_the_backlog()
-    broker.terminate()
-    assert broker.wait(10) == 0
-finally:
-    broker.kill()

@@ -1,0 +1,73 @@
+"""Starts the built broker and talks to it, for the scripts in this folder."""
+import json
+import os
+import socket
+import subprocess
+from contextlib import contextmanager
+
+PORT = int(os.environ["PORT"])
+FEEDER_TOKEN = "feeder-token-0123456789"
+SUBSCRIBER_TOKEN = "screen-token-0123456789"
+
+
+def line(message, size=0):
+    """Encodes a message, padded with spaces to `size` bytes."""
+    return json.dumps(message, separators=(",", ":")).encode().ljust(size) + b"\n"
+
+
+class Client:
+    def __init__(self, hello, size=0):
+        self.socket = socket.create_connection(("127.0.0.1", PORT), timeout=120)
+        self.input = self.socket.makefile("rb")
+        self.greeting = self.ask(line(hello, size))
+
+    def ask(self, request):
+        self.socket.sendall(request)
+        return self.read()
+
+    def read(self):
+        return json.loads(self.input.readline())
+
+
+class Feeder(Client):
+    def __init__(self):
+        super().__init__({"type": "feed", "token": FEEDER_TOKEN})
+        self.number = self.greeting["last_batch"] or 0
+
+    def feed(self, changes, size=0):
+        self.number += 1
+        answer = self.ask(line({"batch": self.number, "changes": changes}, size))
+        assert answer == {"type": "accepted", "batch": self.number}, answer
+
+
+def subscriber(table, columns, where=(), size=0):
+    hello = {"type": "subscribe", "token": SUBSCRIBER_TOKEN, "table": table}
+    return Client({**hello, "columns": columns, "where": where}, size)
+
+
+def condition(column, op, value):
+    return {"column": column, "op": op, "value": value}
+
+
+def creation(table, key, row):
+    return {"table": table, "key": key, "before": None, "after": row}
+
+
+@contextmanager
+def broker(*options, **variables):
+    process = subprocess.Popen(
+        [os.environ["PROGRAM"], "--listen", f"127.0.0.1:{PORT}", *options],
+        env={
+            "FEEDER_TOKENS": f"db:{FEEDER_TOKEN}",
+            "SUBSCRIBER_TOKENS": f"screen:{SUBSCRIBER_TOKEN}",
+            **variables,
+        },
+        stdout=subprocess.PIPE,
+    )
+    try:
+        assert process.stdout.readline().startswith(b"listening on")
+        yield
+        process.terminate()
+        assert process.wait(10) == 0
+    finally:
+        process.kill()
