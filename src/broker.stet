@@ -12,6 +12,7 @@ import ./patience { Patience }
 const stall_time = 250ms
 
 const inbox_changed = tasks.Notify.new()
+pub const someone_evicted: tasks.Notify = tasks.Notify.new()
 
 pub shared port Shared = SharedState<Broker>
 
@@ -121,6 +122,15 @@ pub fn Broker.cut_off_backlogs_over(edit self, limit: Int) {
   }
 }
 
+// Ends the connections of those that have stopped reading. Being cut off isn't enough to free
+// memory, since a subscriber keeps the whole batch that it's partway through.
+pub fn Broker.evict_stalled(edit self, edit tx: Tx, now: MonotonicTime) {
+  for id in @subscribers.keys_where((_, subscriber) => subscriber.is_stalled(now)) {
+    @unsubscribe(id)
+    tx.wake_all(someone_evicted)
+  }
+}
+
 // Returns the new subscriber's id.
 pub fn Broker.subscribe(edit self, table_name: Str) -> Int {
   id = @next_id
@@ -131,17 +141,24 @@ pub fn Broker.subscribe(edit self, table_name: Str) -> Int {
 
 pub fn Broker.unsubscribe(edit self, id: Int) { @subscribers.remove(id) }
 
+pub fn Broker.is_subscribed(self, id: Int) -> Bool { @subscribers.has(id) }
+
 pub fn Broker.set_writing_since(edit self, id: Int, start: MonotonicTime?) {
-  @subscribers.at_to_edit(id).writing_since = start
+  edit subscriber = @subscribers.get_to_edit(id) else return
+  subscriber.writing_since = start
 }
 
 pub fn news_signal(id: Int) -> tasks.Notify { inbox_changed.derive(id) }
 
 pub fn Broker.has_news(self, id: Int) -> Bool {
-  subscriber = @subscribers.at(id)
+  subscriber = @subscribers.get(id) else return true
   not subscriber.inbox.is_empty() or subscriber.cutoff is not none
 }
 
 pub type News = delivery(Delivery) | cut_off(Cutoff) | nothing
 
-pub fn Broker.take_news(edit self, id: Int) -> News { @subscribers.at_to_edit(id).take_news() }
+// An evicted subscriber's task may get here, if its write ended at just that moment.
+pub fn Broker.take_news(edit self, id: Int) -> News {
+  edit subscriber = @subscribers.get_to_edit(id) else return :cut_off(:too_slow)
+  subscriber.take_news()
+}

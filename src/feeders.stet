@@ -10,9 +10,11 @@ import ./replies { Refusal }
 import ./requests
 
 const max_batch_size = 16 << 20
+const max_batch_memory = 10 * max_batch_size
 const max_inline_parse_size = 64 << 10
 
 pub fn serve(edit connection: Connection, max_backlog: Size) {
+  make_room()
   connection.send(replies.ready(shared_state.read(Shared, state => state.last_batch)))
   loop {
     connection.mark_idle()
@@ -29,6 +31,13 @@ pub fn serve(edit connection: Connection, max_backlog: Size) {
     receipt = shared_state.change(Shared, (state, tx) => state.publish(edit tx, batch))
     connection.send(replies.receipt(receipt, batch.number))
   }
+}
+
+// A shortage of memory ends a feeder's connection, and not always at the test above. So this runs
+// when it comes back, or a subscriber that isn't reading could have every retry refused too.
+fn make_room() {
+  if config.has_memory_for_growth(max_batch_memory) { return }
+  shared_state.change(Shared, (state, tx) => state.evict_stalled(edit tx, Clock.monotonic()))
 }
 
 // The largest batch takes a second or so, which the other connections mustn't wait for.

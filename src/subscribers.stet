@@ -23,14 +23,27 @@ pub fn serve(edit connection: Connection, view: View) {
     shared_state.change(Shared, (state, _) => (state.subscribe(view.table_name), state.last_batch))
   subscription = Subscription { id }
   connection.send(replies.subscribed(last_batch))
+  tasks.cancel_when(
+    () => send_shares(edit connection, view, subscription.id),
+    () => wait_for_eviction(id),
+  )
+}
 
+fn wait_for_eviction(id: Int) {
+  _ = broker.someone_evicted.wait_until(
+    forever,
+    () => not shared_state.read(Shared, state => state.is_subscribed(id)),
+  )
+}
+
+fn send_shares(edit connection: Connection, view: View, id: Int) {
   var writer = ShareWriter.new(id, view.columns)
   loop {
-    match shared_state.change(Shared, (state, _) => state.take_news(subscription.id)) {
+    match shared_state.change(Shared, (state, _) => state.take_news(id)) {
       :delivery(delivery) => writer.write_share(edit connection, view, delivery)
       :nothing => {
         writer.flush(edit connection)
-        wait_for_news(edit connection, subscription.id)
+        wait_for_news(edit connection, id)
       }
       :cut_off(reason) => {
         writer.flush(edit connection)

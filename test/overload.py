@@ -2,8 +2,9 @@
 """Runs the built broker with small limits, and with clients that use them up."""
 import time
 from concurrent.futures import ThreadPoolExecutor
+from contextlib import suppress
 
-from clients import Feeder, broker, creation, subscriber
+from clients import Feeder, broker, creation, line, subscriber
 
 
 def stalled_subscribers_take_turns():
@@ -23,5 +24,55 @@ def stalled_subscribers_take_turns():
     assert seconds < 20, seconds
 
 
+def a_backlog_fills_memory():
+    """The batch is refused whole, and a retry succeeds at the stalled subscriber's cost."""
+    row = {"body": "x" * 50_000}
+    stalled = subscriber("files", ["body"])
+    reader = subscriber("files", [])
+    feeder = Feeder()
+    for number in range(1, 2000):
+        changes = [creation("files", number, row)]
+        answer = feeder.ask(line({"batch": number, "changes": changes}))
+        if answer["type"] != "accepted":
+            break
+        assert reader.read()["batch"] == number
+    assert answer == busy("the broker is short of memory"), answer
+    assert feeder.input.read() == b""
+
+    time.sleep(0.5)
+    feeder = Feeder()
+    assert feeder.greeting["last_batch"] == number - 1
+    for retried in range(number, number + 100):
+        feeder.feed([creation("files", retried, row)])
+        assert reader.read()["batch"] == retried
+
+    # Its last line may be broken off, but holds nothing that isn't part of that share.
+    with suppress(ConnectionResetError):
+        for key, received in enumerate(stalled.input, 1):
+            events = [{"type": "add", "key": key, "row": row}]
+            assert line({"type": "changes", "batch": key, "events": events}).startswith(received)
+
+
+def the_listener_fills():
+    """A newcomer is refused, and those who were there keep their places."""
+    feeder = Feeder()
+    admitted = []
+    while (newcomer := subscriber("tickets", [])).greeting["type"] == "subscribed":
+        admitted.append(newcomer)
+        assert len(admitted) < 200
+    assert newcomer.greeting == busy("the broker is full"), newcomer.greeting
+    assert len(admitted) > 100
+    feeder.feed([creation("tickets", 1, {})])
+    assert all(client.read()["batch"] == 1 for client in admitted)
+
+
+def busy(message):
+    return {"type": "error", "code": "busy", "message": message}
+
+
 with broker("--max-backlog", "8000000"):
     stalled_subscribers_take_turns()
+with broker(STET_MEMORY="64M"):
+    a_backlog_fills_memory()
+with broker(STET_MEMORY="64M"):
+    the_listener_fills()
