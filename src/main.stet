@@ -9,7 +9,14 @@ import tasks
 import server/config
 import server/listener
 import ./broker { Shared }
+import ./feeders
 import ./talk
+import ./subscribers
+
+// The only way to publish a batch or be sent one is through the sign-in.
+claim never uses feeders.serve except [talk.serve]
+claim never uses subscribers.serve except [talk.serve]
+claim never uses broker.Broker.publish except [feeders.serve]
 
 data Options is cli.Cli {
   listen: net.Address,           // where the feeder and the subscribers connect

@@ -1,5 +1,6 @@
 // These tests run the real main on a simulated network and clock.
 import json
+import net
 import tasks
 import server/scenarios { checkpoint, send_sigterm, wait, write_bytes }
 
@@ -72,6 +73,23 @@ test "nobody feeds without a feeder's token" {
     expect refusal("b", "{batch(1)}\n") == "bad_message"
     expect refusal("c", "x".repeat(70_000)) == "too_long"
     expect send("feeder", feed_hello) == [`{"type":"ready","last_batch":null}`]
+  })
+}
+
+// Every client of a scene is local, and only public addresses are throttled.
+fn guess_from_internet(connection: Str, token: Str) -> Text {
+  socket_key = net.PeerKey { network: 7, subnet: 7, is_public: true }
+  expect receive(connection).is_empty()
+  Net.peer_key.answer_next(socket_key)
+  send(connection, feed_hello.replace("feeder-token-0123456789", token))[0]
+}
+
+test "an address that keeps guessing is refused as busy, but a real token still works there" {
+  with_server(() => {
+    codes = List.filled_by(100, i => error_code(guess_from_internet("guesser-{i}", "guess")))
+    expect codes[..30].all(code => code == "bad_token")
+    expect codes.has("busy")
+    expect guess_from_internet("feeder", "feeder-token-0123456789").starts_with(`{"type":"ready"`)
   })
 }
 

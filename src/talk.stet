@@ -34,6 +34,19 @@ pub fn handle_connection(edit connection: Connection, tokens: Tokens, max_backlo
 }
 
 fn serve(edit connection: Connection, tokens: Tokens, max_backlog: Size) {
+  // Nobody is served in a role without one of that role's tokens.
+  claim before feeders.serve(_, _) {
+    any auth_throttle.verify_token_text(_, _, known) returned outcome {
+      outcome is :valid(_) and identical(known, tokens.feeders)
+    }
+  }
+
+  claim before subscribers.serve(_, _) {
+    any auth_throttle.verify_token_text(_, _, known) returned outcome {
+      outcome is :valid(_) and identical(known, tokens.subscribers)
+    }
+  }
+
   connection.mark_idle()
   hello = requests.parse_hello(connection.read_line(max_hello_size))
   connection.idle_timeout = forever  // A database may be quiet. TCP keepalive drops a dead client.
