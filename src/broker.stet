@@ -3,9 +3,10 @@
 //
 // An inbox holds a table's net changes, which all of its subscribers share. Each subscriber's own
 // task applies its view, so a batch is in memory once however many of them there are.
-import shared_state { Queue, SharedState, Table, Tx, Visitor }
+import shared_state { SharedState, Table, Tx, Visitor }
 import tasks
 import ./changes { NetChanges }
+import ./inbox { BatchNumber, Delivery, Inbox, News }
 import ./patience { Patience }
 
 // A subscriber has stopped reading if one write to it has taken this long.
@@ -16,49 +17,13 @@ pub const someone_evicted: tasks.Notify = tasks.Notify.new()
 
 pub shared port Shared = SharedState<Broker>
 
-pub type BatchNumber = Int where it >= 0
-
 // `size` is the length of the line that the feeder sent.
 pub data Batch { number: BatchNumber, size: Size, tables: Map<Text, Frozen<NetChanges>> }
 
-// The part of a batch that's about one table.
-pub data Delivery { number: BatchNumber, size: Size, changes: Frozen<NetChanges> }
-
-// Why a subscriber's view can't be kept right any longer.
-pub type Cutoff = too_slow | missed_batches
-
-type Subscriber {
-  table_name: Text,
-  inbox: Queue<Delivery> = Queue(),
-  backlog: Size = 0,  // the total size of the inbox's deliveries
-  cutoff: Cutoff? = none,
-  writing_since: MonotonicTime? = none,
-}
+type Subscriber { table_name: Text, inbox: Inbox = Inbox(), writing_since: MonotonicTime? = none }
 
 fn Subscriber.is_stalled(self, now: MonotonicTime) -> Bool {
   @writing_since is some(start) and now - start >= stall_time
-}
-
-// Once a subscriber has missed a batch, it's never given a later one.
-fn Subscriber.offer(edit self, take delivery: Delivery) {
-  if @cutoff is not none { return }
-  @backlog += delivery.size
-  @inbox.push_back(delivery)
-}
-
-fn Subscriber.drop_backlog(edit self) {
-  while @inbox.pop_front() is not none {}
-  @backlog = 0
-  @cutoff = :too_slow
-}
-
-fn Subscriber.take_news(edit self) -> News {
-  if @inbox.pop_front() is some(delivery) {
-    @backlog -= delivery.size
-    return :delivery(delivery)
-  }
-
-  if @cutoff is some(reason) { :cut_off(reason) } else { :nothing }
 }
 
 pub type Broker {
@@ -68,7 +33,7 @@ pub type Broker {
   patience: Patience = Patience(),
 }
 
-fn Subscriber.visit_tables(edit self, edit visitor: Visitor) { @inbox.visit(edit visitor) }
+fn Subscriber.visit_tables(edit self, edit visitor: Visitor) { @inbox.visit_tables(edit visitor) }
 
 fn Broker.visit_tables(edit self, edit visitor: Visitor) {
   @subscribers.visit_with_rows(edit visitor, Subscriber.visit_tables)
@@ -89,7 +54,7 @@ pub fn Broker.publish(edit self, edit tx: Tx, batch: Batch) -> Receipt {
   for id in @subscribers.keys_where((_, subscriber) => batch.tables.has(subscriber.table_name)) {
     edit subscriber = @subscribers.at_to_edit(id)
     changes = batch.tables[subscriber.table_name]
-    subscriber.offer(Delivery { number: batch.number, size: batch.size, changes })
+    subscriber.inbox.offer(Delivery { number: batch.number, size: batch.size, changes })
     tx.wake_all(news_signal(id))
   }
 
@@ -98,27 +63,28 @@ pub fn Broker.publish(edit self, edit tx: Tx, batch: Batch) -> Receipt {
 
 // Nobody knows which tables the skipped batches changed, so every view may now be wrong.
 fn Broker.report_gap(edit self, edit tx: Tx) {
-  for id in @subscribers.keys_where((_, subscriber) => subscriber.cutoff is none) {
-    @subscribers.at_to_edit(id).cutoff = :missed_batches
+  for id in @subscribers.keys_where((_, subscriber) => subscriber.inbox.cutoff is none) {
+    @subscribers.at_to_edit(id).inbox.report_gap()
     tx.wake_all(news_signal(id))
   }
 }
 
 pub fn Broker.has_backlog_over(self, limit: Int) -> Bool {
-  @subscribers.any((_, subscriber) => subscriber.backlog > limit)
+  @subscribers.any((_, subscriber) => subscriber.inbox.backlog > limit)
 }
 
 // Decides whether a feeder that's being held waits for another pause. It does for any subscriber
 // that's over `limit` and reading, but for those that have stopped only while its patience lasts.
 pub fn Broker.extend_hold(edit self, limit: Int, now: MonotonicTime) -> Bool {
-  @subscribers.any((_, subscriber) => subscriber.backlog > limit and not subscriber.is_stalled(now))
-    or (@has_backlog_over(limit) and @patience.spend(now))
+  @subscribers.any(
+    (_, subscriber) => subscriber.inbox.backlog > limit and not subscriber.is_stalled(now)
+  ) or (@has_backlog_over(limit) and @patience.spend(now))
 }
 
 // A subscriber with a backlog isn't waiting for news, so it needs no waking.
 pub fn Broker.cut_off_backlogs_over(edit self, limit: Int) {
-  for id in @subscribers.keys_where((_, subscriber) => subscriber.backlog > limit) {
-    @subscribers.at_to_edit(id).drop_backlog()
+  for id in @subscribers.keys_where((_, subscriber) => subscriber.inbox.backlog > limit) {
+    @subscribers.at_to_edit(id).inbox.drop_backlog()
   }
 }
 
@@ -152,13 +118,11 @@ pub fn news_signal(id: Int) -> tasks.Notify { inbox_changed.derive(id) }
 
 pub fn Broker.has_news(self, id: Int) -> Bool {
   subscriber = @subscribers.get(id) else return true
-  not subscriber.inbox.is_empty() or subscriber.cutoff is not none
+  subscriber.inbox.has_news()
 }
-
-pub type News = delivery(Delivery) | cut_off(Cutoff) | nothing
 
 // An evicted subscriber's task may get here, if its write ended at just that moment.
 pub fn Broker.take_news(edit self, id: Int) -> News {
   edit subscriber = @subscribers.get_to_edit(id) else return :cut_off(:too_slow)
-  subscriber.take_news()
+  subscriber.inbox.take_news()
 }

@@ -1,6 +1,7 @@
 // Writes what the broker sends. Each message is a JSON object on a line of its own.
 import json
-import ./broker { BatchNumber, Receipt }
+import ./broker { Receipt }
+import ./inbox { BatchNumber }
 
 pub type ErrorCode =
   | bad_message

@@ -4,7 +4,8 @@ import json
 import shared_state
 import tasks
 import server/listener { Connection }
-import ./broker { Cutoff, Delivery, Shared }
+import ./broker { Shared }
+import ./inbox { Cutoff, Delivery }
 import ./replies { Refusal }
 import ./views { Cells, Event, View }
 
