@@ -32,6 +32,33 @@ pub type Broker {
   next_id: Int = 0,
   patience: Patience = Patience(),
 }
+  claim every id: Int { id < @next_id or not @subscribers.has(id) }
+
+  // Only a batch adds to what a subscriber is owed, and only its own task takes from that.
+  claim every method except [publish, take_news] {
+    every id: Int {
+      if (old @subscribers).get(id) is some(was) and @subscribers.get(id) is some(now) {
+        is_also_owed(was, now, [])
+      }
+    }
+  }
+
+spec fn is_also_owed(was: Subscriber, now: Subscriber, more: [Delivery]) -> Bool {
+  now.table_name == was.table_name
+    and now.inbox.taken == was.inbox.taken
+    and identical(now.inbox.owed, was.inbox.owed + more)
+}
+
+spec fn keeps_others(was: Broker, now: Broker, id: Int) -> Bool {
+  every other: Int {
+    other == id or identical(now.subscribers.get(other), was.subscribers.get(other))
+  }
+}
+
+spec fn part_for(batch: Batch, table_name: Str) -> [Delivery] {
+  changes = batch.tables.get(table_name) else return []
+  [Delivery { number: batch.number, size: batch.size, changes }]
+}
 
 fn Subscriber.visit_tables(edit self, edit visitor: Visitor) { @inbox.visit_tables(edit visitor) }
 
@@ -47,11 +74,42 @@ pub type Receipt = accepted | duplicate
 pub fn Broker.publish(edit self, edit tx: Tx, batch: Batch) -> Receipt {
   claim (result is :duplicate) == (old @last_batch is some(last) and batch.number <= last)
   claim @last_batch == if result is :accepted { some(batch.number) } else { old @last_batch }
+  claim if result is :duplicate { identical(self, old self) }
+
+  // An accepted batch is owed once to each subscriber of its tables, and to nobody else.
+  claim every id: Int {
+    if result is :accepted and (old @subscribers).get(id) is some(was) {
+      @subscribers.get(id) is some(now) and is_also_owed(was, now, part_for(batch, was.table_name))
+    }
+  }
+
+  // Everyone is cut off if a batch was skipped, and nobody otherwise. Nothing is queued after that.
+  spec is_gap = old @last_batch is some(last) and batch.number > last + 1
+  claim every id: Int {
+    if (old @subscribers).get(id) is some(was) and @subscribers.get(id) is some(now) {
+      (now.inbox.cutoff is none) == (was.inbox.cutoff is none and not is_gap)
+        and (now.inbox.cutoff is none or now.inbox.queued == was.inbox.queued)
+    }
+  }
 
   if @last_batch is some(last) and batch.number <= last { return :duplicate }
   if @last_batch is some(last) and batch.number - last > 1 { @report_gap(edit tx) }
   @last_batch = batch.number
-  for id in @subscribers.keys_where((_, subscriber) => batch.tables.has(subscriber.table_name)) {
+  spec before = @subscribers
+  readers = @ids_where(subscriber => batch.tables.has(subscriber.table_name))
+  for id in readers {
+    invariant every other: Int {
+      if readers.has(other) and not _rest.has(other) {
+        before.get(other) is some(was)
+          and @subscribers.get(other) is some(now)
+          and is_also_owed(was, now, part_for(batch, was.table_name))
+          and now.inbox.cutoff == was.inbox.cutoff
+          and (now.inbox.cutoff is none or now.inbox.queued == was.inbox.queued)
+      } else {
+        identical(@subscribers.get(other), before.get(other))
+      }
+    }
+
     edit subscriber = @subscribers.at_to_edit(id)
     changes = batch.tables[subscriber.table_name]
     subscriber.inbox.offer(Delivery { number: batch.number, size: batch.size, changes })
@@ -61,9 +119,46 @@ pub fn Broker.publish(edit self, edit tx: Tx, batch: Batch) -> Receipt {
   :accepted
 }
 
+// It's a Set so that a proof knows that no id comes twice.
+fn Broker.ids_where(self, matches: pure fn(Subscriber) -> Bool) -> Set<Int> {
+  claim every id: Int {
+    result.has(id) == (@subscribers.get(id) is some(subscriber) and matches(subscriber))
+  }
+
+  ids = @subscribers.keys_where((_, subscriber) => matches(subscriber))
+  prove every id in ids {
+    @subscribers.get(id) is some(subscriber) and matches(subscriber)
+  }
+
+  prove every id: Int {
+    if @subscribers.get(id) is some(subscriber) and matches(subscriber) { ids.has(id) }
+  }
+
+  Set.of(ids)
+}
+
 // Nobody knows which tables the skipped batches changed, so every view may now be wrong.
 fn Broker.report_gap(edit self, edit tx: Tx) {
-  for id in @subscribers.keys_where((_, subscriber) => subscriber.inbox.cutoff is none) {
+  claim every id: Int {
+    if (old @subscribers).get(id) is some(was) {
+      @subscribers.get(id) is some(now)
+        and is_also_owed(was, now, [])
+        and now.inbox.queued == was.inbox.queued
+        and now.inbox.cutoff is not none
+    }
+  }
+
+  affected = @ids_where(subscriber => subscriber.inbox.cutoff is none)
+  for id in affected {
+    invariant every other: Int {
+      if (old @subscribers).get(other) is some(was) {
+        @subscribers.get(other) is some(now)
+          and is_also_owed(was, now, [])
+          and now.inbox.queued == was.inbox.queued
+          and (now.inbox.cutoff is not none or _rest.has(other))
+      }
+    }
+
     @subscribers.at_to_edit(id).inbox.report_gap()
     tx.wake_all(news_signal(id))
   }
@@ -99,13 +194,23 @@ pub fn Broker.evict_stalled(edit self, edit tx: Tx, now: MonotonicTime) {
 
 // Returns the new subscriber's id.
 pub fn Broker.subscribe(edit self, table_name: Str) -> Int {
+  claim not (old @subscribers).has(result)
+  claim @subscribers.get(result) is some(added)
+    and added.table_name == table_name
+    and added.inbox.owed.size == 0
+    and added.inbox.cutoff is none
+
   id = @next_id
   @next_id += 1
   @subscribers.put(id, Subscriber { table_name })
   id
 }
 
-pub fn Broker.unsubscribe(edit self, id: Int) { @subscribers.remove(id) }
+pub fn Broker.unsubscribe(edit self, id: Int) {
+  claim not @subscribers.has(id) and keeps_others(old self, self, id)
+
+  @subscribers.remove(id)
+}
 
 pub fn Broker.is_subscribed(self, id: Int) -> Bool { @subscribers.has(id) }
 
@@ -123,6 +228,15 @@ pub fn Broker.has_news(self, id: Int) -> Bool {
 
 // An evicted subscriber's task may get here, if its write ended at just that moment.
 pub fn Broker.take_news(edit self, id: Int) -> News {
+  claim keeps_others(old self, self, id)
+  claim if (old @subscribers).get(id) is some(was) {
+    @subscribers.get(id) is some(now)
+      and now.table_name == was.table_name
+      and inbox.is_next_news(was.inbox, now.inbox, result)
+  } else {
+    result is :cut_off(_)
+  }
+
   edit subscriber = @subscribers.get_to_edit(id) else return :cut_off(:too_slow)
   subscriber.inbox.take_news()
 }

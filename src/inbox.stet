@@ -17,7 +17,7 @@ pub type News = delivery(Delivery) | cut_off(Cutoff) | nothing
 pub type Inbox {
   pub readonly owed: ProofOnly<List<Delivery>> = proof_only([]),
   pub readonly taken: Size = 0,
-  queued: Size = 0,
+  pub readonly queued: Size = 0,
   waiting: Table<Int, Delivery> = Table(),
   pub readonly backlog: Size = 0,
   pub readonly cutoff: Cutoff? = none,
@@ -59,17 +59,23 @@ pub fn Inbox.drop_backlog(edit self) {
 
 pub fn Inbox.has_news(self) -> Bool { @taken < @queued or @cutoff is not none }
 
-pub fn Inbox.take_news(edit self) -> News {
-  claim identical(@owed, old @owed) and @cutoff == old @cutoff
-  claim @taken == old @taken + Int(result is :delivery(_))
-  claim (result is :nothing) == not (old self).has_news()
+// No delivery is skipped, repeated or out of order, and nobody is wrongly told that it's up to
+// date.
+pub spec fn is_next_news(was: Inbox, now: Inbox, news: News) -> Bool {
+  identical(now.owed, was.owed)
+    and now.cutoff == was.cutoff
+    and now.queued == was.queued
+    and now.taken == was.taken + Int(news is :delivery(_))
+    and match news {
+      :delivery(delivery) => identical(some(delivery), was.owed.get(was.taken))
+      :cut_off(reason) => was.cutoff == reason and was.taken == was.queued
+      :nothing => was.cutoff is none and was.taken == was.owed.size
+    }
+}
 
-  // None is skipped, repeated or out of order, and nobody is left to think that it's up to date.
-  claim match result {
-    :delivery(delivery) => identical(delivery, @owed[old @taken])
-    :cut_off(reason) => @cutoff == reason and @taken == @queued
-    :nothing => @taken == @owed.size
-  }
+pub fn Inbox.take_news(edit self) -> News {
+  claim is_next_news(old self, self, result)
+  claim (result is :nothing) == not (old self).has_news()
 
   if @taken == @queued {
     return if @cutoff is some(reason) { :cut_off(reason) } else { :nothing }
