@@ -168,17 +168,60 @@ pub fn Broker.has_backlog_over(self, limit: Int) -> Bool {
   @subscribers.any((_, subscriber) => subscriber.inbox.backlog > limit)
 }
 
+spec fn is_reader_over(row: Subscriber?, limit: Int, now: MonotonicTime) -> Bool {
+  row is some(subscriber) and subscriber.inbox.backlog > limit and not subscriber.is_stalled(now)
+}
+
+fn Broker.has_reader_over(self, limit: Int, now: MonotonicTime) -> Bool {
+  claim every id: Int {
+    result or not is_reader_over(@subscribers.get(id), limit, now)
+  }
+
+  claim if result {
+    any id: Int { is_reader_over(@subscribers.get(id), limit, now) }
+  }
+
+  @subscribers.any(
+    (_, subscriber) => subscriber.inbox.backlog > limit and not subscriber.is_stalled(now)
+  )
+}
+
 // Decides whether a feeder that's being held waits for another pause. It does for any subscriber
 // that's over `limit` and reading, but for those that have stopped only while its patience lasts.
 pub fn Broker.extend_hold(edit self, limit: Int, now: MonotonicTime) -> Bool {
-  @subscribers.any(
-    (_, subscriber) => subscriber.inbox.backlog > limit and not subscriber.is_stalled(now)
-  ) or (@has_backlog_over(limit) and @patience.spend(now))
+  spec is_reader_behind = (old self).has_reader_over(limit, now)
+  claim if is_reader_behind { result and identical(self, old self) }
+  claim if result and not is_reader_behind { Patience.spend returned true }
+
+  @has_reader_over(limit, now) or (@has_backlog_over(limit) and @patience.spend(now))
+}
+
+spec fn is_cut_off_if_over(was: Subscriber, now: Subscriber, limit: Int) -> Bool {
+  if was.inbox.backlog <= limit { return identical(now, was) }
+  is_also_owed(was, now, []) and now.inbox.backlog == 0 and now.inbox.cutoff == :too_slow
 }
 
 // A subscriber with a backlog isn't waiting for news, so it needs no waking.
 pub fn Broker.cut_off_backlogs_over(edit self, limit: Int) {
-  for id in @subscribers.keys_where((_, subscriber) => subscriber.inbox.backlog > limit) {
+  claim every id: Int {
+    if (old @subscribers).get(id) is some(was) {
+      @subscribers.get(id) is some(now) and is_cut_off_if_over(was, now, limit)
+    }
+  }
+
+  behind = @ids_where(subscriber => subscriber.inbox.backlog > limit)
+  for id in behind {
+    invariant every other: Int {
+      if (old @subscribers).get(other) is some(was) {
+        @subscribers.get(other) is some(now)
+          and if _rest.has(other) {
+            identical(now, was)
+          } else {
+            is_cut_off_if_over(was, now, limit)
+          }
+      }
+    }
+
     @subscribers.at_to_edit(id).inbox.drop_backlog()
   }
 }

@@ -24,3 +24,30 @@ pub fn Patience.spend(edit self, now: MonotonicTime) -> Bool {
   @paid_until = now + pause
   true
 }
+
+// This is only here for its claim: whenever feeders ask between `start` and `end`, the pauses that
+// they're given come to at most five seconds, and five more a minute. One that begins during
+// another isn't counted.
+pub fn time_given(
+  edit patience: Patience,
+  asked_at: [MonotonicTime],
+  start: MonotonicTime,
+  end: MonotonicTime,
+) -> Duration {
+  require patience.paid_until <= start <= end
+  require end + 1m < MonotonicTime.distant_future()  // The clock stops there, in 18,000 years.
+  claim result <= 5s + (end - start) / 12
+
+  var given = 0s, paused_until = start
+  for now in asked_at {
+    invariant paused_until == max(patience.paid_until, start)
+    invariant given == 0s or (given > 0s and start + given * 12 <= patience.whole_at <= end + 1m)
+
+    if start <= now <= end and patience.spend(now) and now >= paused_until {
+      given += pause
+      paused_until = now + pause
+    }
+  }
+
+  given
+}

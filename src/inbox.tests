@@ -1,0 +1,12 @@
+// The claims say what's waiting, and would allow old deliveries to stay in memory beside it.
+test "an inbox keeps no delivery that it has handed out or dropped" {
+  var box = Inbox()
+  for number in 0..3 {
+    box.offer(Delivery { number, size: 100, changes: Frozen.of(NetChanges()) })
+  }
+
+  expect box.take_news() is :delivery(_)
+  expect box.waiting.size() == 2
+  box.drop_backlog()
+  expect box.waiting.is_empty()
+}
