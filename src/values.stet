@@ -41,6 +41,7 @@ pub fn read_row(node: json.Node) -> Row fails json.Error {
 
 pub fn Row.at(self, column: Str) -> read Value {
   from self
+  claim result.json == if @cells.has(column) { @cells[column].json } else { "null" }
 
   @cells.get(column) else null
 }
@@ -53,8 +54,38 @@ fn Value.is_string(self) -> Bool { @json[0] == '"' }
 
 pub type Order = less | same | greater
 
+spec fn is_number_text(text: Str) -> Bool { text.get(0) is some(c) and (c == '-' or c.is_digit()) }
+
+spec fn is_string_text(text: Str) -> Bool { text.starts_with(`"`) }
+
+spec fn says(order: Order, is_less: Bool, is_greater: Bool) -> Bool {
+  (order is :less) == is_less and (order is :greater) == is_greater
+}
+
+// Neither the closing quote nor an escape's spelling takes part. UTF-8 sorts by code point.
+spec fn orders_strings(order: Order, left: Str, right: Str) -> Bool {
+  if left.has('\\') or right.has('\\') {
+    json.unquote(left) is some(a) and json.unquote(right) is some(b) and says(order, a < b, a > b)
+  } else {
+    left.bytes.slice(1, left.size - 1) is some(a)
+      and right.bytes.slice(1, right.size - 1) is some(b)
+      and says(order, a < b, a > b)
+  }
+}
+
 // Numbers are ordered by their exact value, and strings by code point. No other pair has an order.
 pub fn Value.compare(self, other: Value) -> Order? {
+  spec are_numbers = is_number_text(@json) and is_number_text(other.json)
+  spec are_strings = is_string_text(@json) and is_string_text(other.json)
+  claim (result is not none) == (are_numbers or are_strings)
+  claim if are_numbers and @json.to_int() is some(a) and other.json.to_int() is some(b) {
+    result is some(order) and says(order, a < b, a > b)
+  }
+
+  claim if are_strings {
+    result is some(order) and orders_strings(order, @json, other.json)
+  }
+
   if @is_number() and other.is_number() {
     order_of(compare_numbers(@json, other.json) else panic("read_value checks the exponent"), 0)
   } else if @is_string() and other.is_string() {

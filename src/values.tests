@@ -45,3 +45,44 @@ test "a number is refused if it's too large to compare" {
   expect value("1e999999999999999").compare(value("-1e-999999999999999")) == :greater
   expect value("10e999999999999999") fails json.Error { .. }
 }
+
+fn expected_order<T: Ordered>(left: T, right: T) -> Order {
+  if left == right { :same } else if left > right { :greater } else { :less }
+}
+
+type Exponent = Int where 0 <= it <= 18
+
+test "numbers compare as their exact values do" (
+  digits: (Int, Int),
+  exponents: (Exponent, Exponent),
+  scale: i8,
+) {
+  // Unrelated numbers are seldom close, so also try the same digits and their neighbor.
+  other_digits = each(digits.1, digits.0, digits.0 ^ 1)
+  left = value("{digits.0}e{exponents.0 + scale}")
+  right = value("{other_digits}.0E{exponents.1 + scale}")
+  expected = expected_order(
+    i128(digits.0) * Int(10).pow(exponents.0),
+    i128(other_digits) * Int(10).pow(exponents.1),
+  )
+  expect left.compare(right) == expected
+  expect (left == right) == (expected is :same)
+}
+
+fn fully_escaped(text: Str) -> Text {
+  units = text.char_list().map(char => {
+    above = Int(char) - 0x1_0000
+    if above < 0 { return "\\u{Int(char).hex(4)}" }
+    "\\u{(0xd800 + above / 0x400).hex(4)}\\u{(0xdc00 + above % 0x400).hex(4)}"
+  })
+
+  `"` + units.join("") + `"`
+}
+
+test "strings compare as their code points do" (prefix: Text, endings: (Text, Text)) {
+  (a, b) = (prefix + endings.0, prefix + each(endings.1[..], endings.0[..], ""))
+  (left, right) = (value(json.quote(a)), value(fully_escaped(b)))
+  expected = expected_order(a.chars.map(char => Int(char)), b.chars.map(char => Int(char)))
+  expect left.compare(right) == expected
+  expect (left == right) == (expected is :same)
+}

@@ -20,6 +20,15 @@ table allows(inequality: Inequality, order: Order) -> Bool {
 }
 
 fn Test.passes(self, value: Value) -> Bool {
+  claim result == match self {
+    :one_of(choices) => any choice in choices { choice.json == value.json }
+    :none_of(choices) => every choice in choices { choice.json != value.json }
+    :ordered(:below, bound) => value.compare(bound) is some(:less)
+    :ordered(:at_most, bound) => value.compare(bound) is some(:less | :same)
+    :ordered(:above, bound) => value.compare(bound) is some(:greater)
+    :ordered(:at_least, bound) => value.compare(bound) is some(:greater | :same)
+  }
+
   match self {
     :one_of(choices) => choices.has(value)
     :none_of(choices) => not choices.has(value)
