@@ -139,16 +139,13 @@ fn ticket(status: Str, title: Str, owner: Int = 1) -> Text {
   json.object().put("status", status).put("title", title).put("owner", owner).finish()
 }
 
+fn keyed_change(key: Str, before: Str, after: Str, table_name: Str = "tickets") -> Text {
+  row = `{"table":"` + table_name + `","key":` + key
+  row + `,"before":` + before + `,"after":` + after + "}"
+}
+
 fn change(key: Int, before: Str, after: Str, table_name: Str = "tickets") -> Text {
-  `{"table":"`
-    + table_name
-    + `","key":`
-    + "{key}"
-    + `,"before":`
-    + before
-    + `,"after":`
-    + after
-    + "}"
+  keyed_change("{key}", before, after, table_name)
 }
 
 fn feed(number: Int, changes: [Str]) {
@@ -541,6 +538,51 @@ test "a column's name is escaped in a share" {
   })
 }
 
+type Kind = number | string | unordered
+
+// Numbers and strings are in rising order, and each value is next to those it's easiest to take
+// for.
+table Sample | kind: Kind | normal: Str              | respelled: Str {
+  huge_debt  | :number    | "-1e+400"                | "-10E399"
+  below_int  | :number    | "-9223372036854775809"   | "-9223372036854775809.0"
+  minus_ten  | :number    | "-10"                    | "-1e1"
+  fraction   | :number    | "-9.5"                   | "-9.50"
+  zero       | :number    | "0"                      | "-0.0"
+  one        | :number    | "1"                      | "1.0"
+  two        | :number    | "2"                      | "20e-1"
+  over_two   | :number    | "2.00000000000000000001" | "2.000000000000000000010"
+  ten        | :number    | "10"                     | "1E+1"
+  last_float | :number    | "9007199254740992"       | "9007199254740992.0"
+  past_float | :number    | "9007199254740993"       | "9.007199254740993e15"
+  last_int   | :number    | "9223372036854775807"    | "9223372036854775807.0"
+  past_int   | :number    | "9223372036854775808"    | "92233720368547758080e-1"
+  huge       | :number    | "1e+21"                  | "1000000000000000000000"
+  empty      | :string    | `""`                     | ` "" `
+  newline    | :string    | `"\n"`                   | `"\u000A"`
+  space      | :string    | `" "`                    | `"\u0020"`
+  quote      | :string    | `"\""`                   | `"\u0022"`
+  slash      | :string    | `"/"`                    | `"\/"`
+  digit      | :string    | `"1"`                    | `"\u0031"`
+  backslash  | :string    | `"\\"`                   | `"\u005c"`
+  null_word  | :string    | `"null"`                 | `"nul\u006c"`
+  longer     | :string    | `"null!"`                | `"\u006eull!"`
+  accented   | :string    | `"é"`                    | `"\u00e9"`
+  wide       | :string    | `"Ａ"`                   | `"\uff21"`
+  emoji      | :string    | `"😀"`                   | `"\ud83d\ude00"`
+  yes        | :unordered | "true"                   | " true "
+  pair       | :unordered | `["eu",7]`               | `[ "\u0065u", 7.0 ]`
+  text_pair  | :unordered | `["eu","7"]`             | `["eu", "\u0037"]`
+  swapped    | :unordered | `[7,"eu"]`               | `[70e-1, "eu"]`
+  object     | :unordered | `{"id":7,"q\"":null}`    | `{"q\u0022": null, "id": 7.0}`
+}
+
+// The model's three small numbers stand for a sample and the two after it.
+fn Sample.plus(self, offset: Int) -> Sample { Sample.all[(Int(self) + offset) % Sample.all.size] }
+
+fn Sample.spelled(self, is_normal: Bool) -> Str {
+  if is_normal { @normal } else { @respelled }
+}
+
 // A plain model, which never looks at a change. It keeps the whole database, queries it before and
 // after each batch, and compares the two answers.
 type Small = Int where 0 <= it <= 2
@@ -558,91 +600,121 @@ data Query { filters: [Filter?; 2], wants_a: Bool, wants_b: Bool }
 // Puts a record at a key, or deletes what's there.
 data Write { is_other_table: Bool, key: Small, record: Record?, commits: Bool }
 
-type Database = Map<(Text, Int), Record>
+type Database = Map<(Text, Sample), Record>
 
-fn cell_json(cell: Small?) -> Text {
-  if cell is some(n) { "{n}" } else { "null" }
+fn cell_json(cell: Small?, base: Sample, is_normal: Bool = true) -> Text {
+  if cell is some(n) { base.plus(n).spelled(is_normal) } else { "null" }
 }
 
-fn record_json(record: Record?) -> Text {
+fn record_json(record: Record?, base: Sample, is_normal: Bool) -> Text {
   Record { a, b } = record else return "null"
-  `{"a":` + cell_json(a) + `,"b":` + cell_json(b) + "}"
+  `{"a":` + cell_json(a, base, is_normal) + `,"b":` + cell_json(b, base, is_normal) + "}"
 }
 
-fn Filter.json(self) -> Text {
-  (op, operand) = match @operator {
-    :equal => ("=", "{@operand}.0")
-    :unequal => ("!=", "{@operand}")
-    :below => ("<", "{@operand}")
-    :at_most => ("<=", "{@operand}")
-    :above => (">", "{@operand}")
-    :at_least => (">=", "{@operand}")
-    :listed => ("in", "[{@operand},null]")
-    :unlisted => ("not in", "[{@operand},null]")
+fn condition_json(column: Column, operator: Operator, sample: Sample) -> Text {
+  (op, operand) = match operator {
+    :equal => ("=", "{sample.respelled}")
+    :unequal => ("!=", "{sample.normal}")
+    :below => ("<", "{sample.normal}")
+    :at_most => ("<=", "{sample.respelled}")
+    :above => (">", "{sample.respelled}")
+    :at_least => (">=", "{sample.normal}")
+    :listed => ("in", "[{sample.normal},null]")
+    :unlisted => ("not in", "[{sample.respelled},null]")
   }
 
-  `{"column":"` + @column.name + `","op":"` + op + `","value":` + operand + "}"
+  `{"column":"` + column.name + `","op":"` + op + `","value":` + operand + "}"
 }
 
-fn Filter.keeps(self, record: Record) -> Bool {
-  cell =
-    (if @column is :a { record.a } else { record.b }) else return @operator is :unequal | :listed
-  match @operator {
-    :equal | :listed => cell == @operand
-    :unequal | :unlisted => cell != @operand
-    :below => cell < @operand
-    :at_most => cell <= @operand
-    :above => cell > @operand
-    :at_least => cell >= @operand
+fn Operator.accepts(self, operand: Sample) -> Bool {
+  operand.kind != :unordered or self is :equal | :unequal | :listed | :unlisted
+}
+
+fn Operator.holds(self, cell: Sample?, operand: Sample) -> Bool {
+  sample = cell else return self is :unequal | :listed
+  has_order = sample.kind == operand.kind and sample.kind != :unordered
+  match self {
+    :equal | :listed => sample == operand
+    :unequal | :unlisted => sample != operand
+    :below => has_order and Int(sample) < Int(operand)
+    :at_most => has_order and Int(sample) <= Int(operand)
+    :above => has_order and Int(sample) > Int(operand)
+    :at_least => has_order and Int(sample) >= Int(operand)
   }
 }
 
-fn Query.json(self) -> Text {
-  filters = @filters.filter_map(filter => filter.map(given => given.json()))
+fn Filter.json(self, base: Sample) -> Text {
+  condition_json(@column, @operator, base.plus(@operand))
+}
+
+fn Filter.keeps(self, record: Record, base: Sample) -> Bool {
+  cell = if @column is :a { record.a } else { record.b }
+  @operator.holds(cell.map(n => base.plus(n)), base.plus(@operand))
+}
+
+fn Query.json(self, base: Sample) -> Text {
+  filters = @filters.filter_map(filter => filter.map(given => given.json(base)))
   columns = [`"a"`, `"b"`].filter(name => if name == `"a"` { @wants_a } else { @wants_b })
   `"where":[` + filters.join(",") + `],"columns":[` + columns.join(",") + "]"
 }
 
-fn Query.select(self, database: Database, key: Int) -> Text? {
+fn Query.is_valid(self, base: Sample) -> Bool {
+  @filters.all(
+    filter => filter.map(given => given.operator.accepts(base.plus(given.operand))) else true
+  )
+}
+
+fn Query.select(self, database: Database, key: Sample, base: Sample) -> Text? {
   record = try database.get(("tickets", key))
-  if @filters.any(filter => filter is some(given) and not given.keeps(record)) { return none }
+  if @filters.any(filter => filter is some(given) and not given.keeps(record, base)) { return none }
   var cells = List<Text>()
-  if @wants_a { cells.push(`"a":` + cell_json(record.a)) }
-  if @wants_b { cells.push(`"b":` + cell_json(record.b)) }
+  if @wants_a { cells.push(`"a":` + cell_json(record.a, base)) }
+  if @wants_b { cells.push(`"b":` + cell_json(record.b, base)) }
   "\{" + cells.join(",") + "}"
 }
 
-fn Query.differences(self, before: Database, after: Database, keys: [Int]) -> List<Text> {
+fn Query.differences(
+  self,
+  before: Database,
+  after: Database,
+  keys: [Sample],
+  base: Sample,
+) -> List<Text> {
   keys.filter_map(key => {
-    (was, now) = (@select(before, key), @select(after, key))
+    (was, now) = (@select(before, key, base), @select(after, key, base))
     if was == now { return none }
-    row = now else return `{"type":"remove","key":` + "{key}}"
+    row = now else return `{"type":"remove","key":` + "{key.normal}}"
     kind = if was is none { "add" } else { "update" }
-    `{"type":"` + kind + `","key":` + "{key}" + `,"row":` + row + "}"
+    `{"type":"` + kind + `","key":` + key.normal + `,"row":` + row + "}"
   })
 }
 
-test "subscribers are sent the difference between their queries before and after each batch" (
-  queries: [Query; 3],
-  writes: List<Write>,
-) {
+fn subscribe_if_valid(connection: Str, view: Str, is_valid: Bool) {
+  if is_valid { return subscribe(connection, view) }
+  expect refusal(connection, subscribe_hello(view) + "\n") == "bad_message"
+}
+
+fn check_against_model(queries: [Query; 3], writes: [Write], base: Sample, first_key: Sample) {
   var database = Database(), committed = Database(), batches = List<Text>()
-  var pending = List<Text>(), touched = List<Int>(), expected = List.filled(3, List<Text>())
+  var pending = List<Text>(), touched = List<Sample>(), expected = List.filled(3, List<Text>())
   for index, write in writes {
     table_name = if write.is_other_table { "users" } else { "tickets" }
-    id: (Text, Int) = (table_name, write.key)
-    (before, after) = (record_json(database.get(id)), record_json(write.record))
+    key = first_key.plus(write.key)
+    id: (Text, Sample) = (table_name, key)
+    is_normal = index % 2 == 0
+    before = record_json(database.get(id), base, is_normal)
+    after = record_json(write.record, base, not is_normal)
     if write.record is some(record) { database[id] = record } else { database.swap_remove(id) }
     if before != "null" or after != "null" {
-      pending.push(change(write.key, before, after, table_name))
-      if not write.is_other_table { touched.push_unique(write.key) }
+      pending.push(keyed_change(key.spelled(is_normal), before, after, table_name))
+      if not write.is_other_table { touched.push_unique(key) }
     }
 
     if not write.commits and index < writes.size - 1 { continue }
     number = batches.size
     batches.push(batch(number, pending.map(text => text[..])) + "\n")
     for i, query in queries {
-      events = query.differences(committed, database, touched)
+      events = query.differences(committed, database, touched, base)
       if not events.is_empty() {
         expected[i].push(share(number, events.map(text => text[..])))
       }
@@ -655,8 +727,64 @@ test "subscribers are sent the difference between their queries before and after
 
   with_server(() => {
     connect_feeder()
-    for i, query in queries { subscribe("screen-{i}", query.json()) }
+    for i, query in queries {
+      subscribe_if_valid("screen-{i}", query.json(base), query.is_valid(base))
+    }
+
     expect exchange("feeder", batches.join("")) == List.filled_by(batches.size, accepted)
-    for i in 0..3 { expect receive("screen-{i}") == expected[i] }
+    for i, query in queries {
+      if query.is_valid(base) { expect receive("screen-{i}") == expected[i] }
+    }
+  })
+}
+
+test "subscribers are sent the difference between their queries before and after each batch" (
+  queries: [Query; 3],
+  writes: List<Write>,
+) {
+  check_against_model(queries, writes, base: :zero, first_key: :zero)
+}
+
+test "the model also agrees on strings, escapes, long numbers and compound keys" (
+  queries: [Query; 3],
+  writes: List<Write>,
+  base: Sample,
+  first_key: Sample,
+) {
+  check_against_model(queries, writes, base, first_key)
+}
+
+test "each condition picks just its rows from all of the samples, however they're spelled" {
+  operator = each(Operator.all)
+  row = `{"a":VALUE}`
+
+  // Each row is created under one spelling of its key and value, and then written under the other.
+  changes = Sample.all.flat_map(sample => {
+    (first, second) = (row.replace("VALUE", sample.normal), row.replace("VALUE", sample.respelled))
+    [keyed_change(sample.respelled, "null", first), keyed_change(sample.normal, first, second)]
+  })
+
+  with_server(() => {
+    connect_feeder()
+    for operand in Sample.all {
+      view = `"columns":["a"],"where":[` + condition_json(:a, operator, operand) + "]"
+      subscribe_if_valid(operand.name, view, operator.accepts(operand))
+    }
+
+    feed(1, changes.map(text => text[..]))
+    for operand in Sample.all.filter(sample => operator.accepts(sample)) {
+      events = Sample.all
+        .filter(sample => operator.holds(sample, operand))
+        .map(
+          sample => `{"type":"add","key":VALUE,"row":{"a":VALUE}}`.replace("VALUE", sample.normal)
+        )
+      expected: List<Text> = if events.is_empty() {
+        []
+      } else {
+        [share(1, events.map(text => text[..]))]
+      }
+
+      expect receive(operand.name) == expected
+    }
   })
 }
