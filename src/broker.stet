@@ -9,9 +9,6 @@ import ./changes { NetChanges }
 import ./inbox { BatchNumber, Delivery, Inbox, News }
 import ./patience { Patience }
 
-// A subscriber has stopped reading if one write to it has taken this long.
-const stall_time = 250ms
-
 const inbox_changed = tasks.Notify.new()
 pub const someone_evicted: tasks.Notify = tasks.Notify.new()
 
@@ -20,11 +17,7 @@ pub shared port Shared = SharedState<Broker>
 // `size` is the length of the line that the feeder sent.
 pub data Batch { number: BatchNumber, size: Size, tables: Map<Text, Frozen<NetChanges>> }
 
-type Subscriber { table_name: Text, inbox: Inbox = Inbox(), writing_since: MonotonicTime? = none }
-
-fn Subscriber.is_stalled(self, now: MonotonicTime) -> Bool {
-  @writing_since is some(start) and now - start >= stall_time
-}
+type Subscriber { table_name: Text, inbox: Inbox = Inbox() }
 
 pub type Broker {
   pub readonly last_batch: BatchNumber? = none,
@@ -168,32 +161,30 @@ pub fn Broker.has_backlog_over(self, limit: Int) -> Bool {
   @subscribers.any((_, subscriber) => subscriber.inbox.backlog > limit)
 }
 
-spec fn is_reader_over(row: Subscriber?, limit: Int, now: MonotonicTime) -> Bool {
-  row is some(subscriber) and subscriber.inbox.backlog > limit and not subscriber.is_stalled(now)
+spec fn is_over(row: Subscriber?, limit: Int) -> Bool {
+  row is some(subscriber) and subscriber.inbox.backlog > limit
 }
 
-fn Broker.has_reader_over(self, limit: Int, now: MonotonicTime) -> Bool {
+fn Broker.has_reader_over(self, limit: Int, stalled: Set<Int>) -> Bool {
   claim every id: Int {
-    result or not is_reader_over(@subscribers.get(id), limit, now)
+    result or stalled.has(id) or not is_over(@subscribers.get(id), limit)
   }
 
   claim if result {
-    any id: Int { is_reader_over(@subscribers.get(id), limit, now) }
+    any id: Int { is_over(@subscribers.get(id), limit) and not stalled.has(id) }
   }
 
-  @subscribers.any(
-    (_, subscriber) => subscriber.inbox.backlog > limit and not subscriber.is_stalled(now)
-  )
+  @subscribers.any((id, subscriber) => subscriber.inbox.backlog > limit and not stalled.has(id))
 }
 
 // Decides whether a feeder that's being held waits for another pause. It does for any subscriber
 // that's over `limit` and reading, but for those that have stopped only while its patience lasts.
-pub fn Broker.extend_hold(edit self, limit: Int, now: MonotonicTime) -> Bool {
-  spec is_reader_behind = (old self).has_reader_over(limit, now)
+pub fn Broker.extend_hold(edit self, limit: Int, stalled: Set<Int>, now: MonotonicTime) -> Bool {
+  spec is_reader_behind = (old self).has_reader_over(limit, stalled)
   claim if is_reader_behind { result and identical(self, old self) }
   claim if result and not is_reader_behind { Patience.spend returned true }
 
-  @has_reader_over(limit, now) or (@has_backlog_over(limit) and @patience.spend(now))
+  @has_reader_over(limit, stalled) or (@has_backlog_over(limit) and @patience.spend(now))
 }
 
 spec fn is_cut_off_if_over(was: Subscriber, now: Subscriber, limit: Int) -> Bool {
@@ -228,8 +219,8 @@ pub fn Broker.cut_off_backlogs_over(edit self, limit: Int) {
 
 // Ends the connections of those that have stopped reading. Being cut off isn't enough to free
 // memory, since a subscriber keeps the whole batch that it's partway through.
-pub fn Broker.evict_stalled(edit self, edit tx: Tx, now: MonotonicTime) {
-  for id in @subscribers.keys_where((_, subscriber) => subscriber.is_stalled(now)) {
+pub fn Broker.evict(edit self, edit tx: Tx, stalled: Set<Int>) {
+  for id in stalled {
     @unsubscribe(id)
     tx.wake_all(someone_evicted)
   }
@@ -257,11 +248,6 @@ pub fn Broker.unsubscribe(edit self, id: Int) {
 
 pub fn Broker.is_subscribed(self, id: Int) -> Bool { @subscribers.has(id) }
 
-pub fn Broker.set_writing_since(edit self, id: Int, start: MonotonicTime?) {
-  edit subscriber = @subscribers.get_to_edit(id) else return
-  subscriber.writing_since = start
-}
-
 pub fn news_signal(id: Int) -> tasks.Notify { inbox_changed.derive(id) }
 
 pub fn Broker.has_news(self, id: Int) -> Bool {
@@ -272,6 +258,7 @@ pub fn Broker.has_news(self, id: Int) -> Bool {
 // An evicted subscriber's task may get here, if its write ended at just that moment.
 pub fn Broker.take_news(edit self, id: Int) -> News {
   claim keeps_others(old self, self, id)
+  claim (result is :nothing) == not (old self).has_news(id)
   claim if (old @subscribers).get(id) is some(was) {
     @subscribers.get(id) is some(now)
       and now.table_name == was.table_name

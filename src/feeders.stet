@@ -8,6 +8,7 @@ import ./broker { Batch, Shared }
 import ./patience { max_pauses, pause }
 import ./replies { Refusal }
 import ./requests
+import ./writes { Writes }
 
 const max_batch_size = 16 << 20
 const max_batch_memory = 10 * max_batch_size
@@ -37,7 +38,8 @@ pub fn serve(edit connection: Connection, max_backlog: Size) {
 // when it comes back, or a subscriber that isn't reading could have every retry refused too.
 fn make_room() {
   if config.has_memory_for_growth(max_batch_memory) { return }
-  shared_state.change(Shared, (state, tx) => state.evict_stalled(edit tx, Clock.monotonic()))
+  stalled = Writes.stalled(Clock.monotonic())
+  shared_state.change(Shared, (state, tx) => state.evict(edit tx, stalled))
 }
 
 // The largest batch takes a second or so, which the other connections mustn't wait for.
@@ -58,7 +60,7 @@ fn has_backlog_over(limit: Int) -> Bool {
 fn shrink_backlogs(max_backlog: Size) {
   goal = max_backlog / 2
   for _ in 0..max_pauses {
-    if not shared_state.change(Shared, (state, _) => state.extend_hold(goal, Clock.monotonic())) {
+    if not extend_hold(goal) {
       // Any that are still behind didn't get their whole time, so they only have to fit the limit.
       return cut_off_backlogs_over(max_backlog)
     }
@@ -67,6 +69,12 @@ fn shrink_backlogs(max_backlog: Size) {
   }
 
   cut_off_backlogs_over(goal)
+}
+
+fn extend_hold(limit: Int) -> Bool {
+  now = Clock.monotonic()
+  stalled = Writes.stalled(now)
+  shared_state.change(Shared, (state, _) => state.extend_hold(limit, stalled, now))
 }
 
 fn cut_off_backlogs_over(limit: Int) {

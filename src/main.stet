@@ -11,6 +11,7 @@ import server/listener
 import ./broker { Shared }
 import ./feeders
 import ./talk
+import ./writes { Writes }
 import ./subscribers
 
 // The only way to publish a batch or be sent one is through the sign-in.
@@ -31,7 +32,7 @@ fn main() {
     subscribers: config.tokens_from_env("SUBSCRIBER_TOKENS"),
   }
 
-  with Shared = broker.new() {
+  with Shared = broker.new(), Writes = writes.new() {
     has_listened = listener.serve(
       address.host,
       address.port,

@@ -5,9 +5,10 @@ import shared_state
 import tasks
 import server/listener { Connection }
 import ./broker { Shared }
-import ./inbox { Cutoff, Delivery }
+import ./inbox { Cutoff, Delivery, News }
 import ./replies { Refusal }
 import ./views { Cells, Event, View }
+import ./writes { Writes }
 
 const piece_size = 32 << 10
 const max_write_size = 128 << 10
@@ -16,6 +17,7 @@ const max_write_size = 128 << 10
 unique type Subscription { id: Int } cleanup unsubscribe(id)
 
 fn unsubscribe(id: Int) {
+  Writes.finish(id)
   shared_state.change(Shared, (state, _) => state.unsubscribe(id))
 }
 
@@ -40,7 +42,7 @@ fn wait_for_eviction(id: Int) {
 fn send_shares(edit connection: Connection, view: View, id: Int) {
   var writer = ShareWriter.new(id, view.columns)
   loop {
-    match shared_state.change(Shared, (state, _) => state.take_news(id)) {
+    match take_news(id) {
       :delivery(delivery) => writer.write_share(edit connection, view, delivery)
       :nothing => {
         writer.flush(edit connection)
@@ -54,6 +56,13 @@ fn send_shares(edit connection: Connection, view: View, id: Int) {
   }
 }
 
+fn has_news(id: Int) -> Bool { shared_state.read(Shared, state => state.has_news(id)) }
+
+fn take_news(id: Int) -> News {
+  if not has_news(id) { return :nothing }  // A read costs much less than a change.
+  shared_state.change(Shared, (state, _) => state.take_news(id))
+}
+
 fn refusal_for(reason: Cutoff) -> Refusal {
   match reason {
     :too_slow => Refusal { code: :too_slow, message: "you fell too far behind" }
@@ -63,11 +72,7 @@ fn refusal_for(reason: Cutoff) -> Refusal {
 
 fn wait_for_news(edit connection: Connection, id: Int) {
   connection.mark_idle()
-  woken_by = connection.wait_for_input_or(
-    broker.news_signal(id),
-    forever,
-    () => shared_state.read(Shared, state => state.has_news(id)),
-  )
+  woken_by = connection.wait_for_input_or(broker.news_signal(id), forever, () => has_news(id))
   if woken_by is :input {
     fail Refusal { code: :bad_message, message: "a subscriber sends only its first line" }
   }
@@ -140,12 +145,8 @@ fn ShareWriter.flush(edit self, edit connection: Connection) {
 // reading.
 fn ShareWriter.send(self, edit connection: Connection, bytes: [u8]) {
   for chunk in bytes.chunks(max_write_size) {
-    @set_writing_since(Clock.monotonic())
+    Writes.begin(@subscriber_id, Clock.monotonic())
     connection.send(chunk)
-    @set_writing_since(none)
+    Writes.finish(@subscriber_id)
   }
-}
-
-fn ShareWriter.set_writing_since(self, start: MonotonicTime?) {
-  shared_state.change(Shared, (state, _) => state.set_writing_since(@subscriber_id, start))
 }
