@@ -39,10 +39,19 @@ def a_backlog_fills_memory():
     assert answer == busy("the broker is short of memory"), answer
     assert feeder.input.read() == b""
 
-    time.sleep(0.5)
-    feeder = Feeder()
-    assert feeder.greeting["last_batch"] == number - 1
-    for retried in range(number, number + 100):
+    # One retry may not do, since the system can take more bytes for a subscriber that isn't reading.
+    deadline = time.monotonic() + 5
+    while answer["type"] != "accepted":
+        assert answer == busy("the broker is short of memory"), answer
+        assert time.monotonic() < deadline
+        time.sleep(0.1)
+        feeder = Feeder()
+        assert feeder.greeting["last_batch"] == number - 1
+        answer = feeder.ask(line({"batch": number, "changes": changes}))
+    assert reader.read()["batch"] == number
+
+    feeder.number = number
+    for retried in range(number + 1, number + 100):
         feeder.feed([creation("files", retried, row)])
         assert reader.read()["batch"] == retried
 
