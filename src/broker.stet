@@ -26,6 +26,7 @@ pub type Broker {
   patience: Patience = Patience(),
 }
   claim every id: Int { id < @next_id or not @subscribers.has(id) }
+  claim every method except [publish] { @last_batch == old @last_batch }
 
   // Only a batch adds to what a subscriber is owed, and only its own task takes from that.
   claim every method except [publish, take_news] {

@@ -29,8 +29,10 @@ def a_backlog_fills_memory():
     row = {"body": "x" * 50_000}
     stalled = subscriber("files", ["body"])
     reader = subscriber("files", [])
+    idle = subscriber("users", [])
     feeder = Feeder()
-    for number in range(1, 2000):
+    feeder.feed([creation("users", 1, {})])
+    for number in range(2, 2000):
         changes = [creation("files", number, row)]
         answer = feeder.ask(line({"batch": number, "changes": changes}))
         if answer["type"] != "accepted":
@@ -54,10 +56,12 @@ def a_backlog_fills_memory():
     for retried in range(number + 1, number + 100):
         feeder.feed([creation("files", retried, row)])
         assert reader.read()["batch"] == retried
+    feeder.feed([creation("users", 2, {})])
+    assert [idle.read()["batch"] for _ in range(2)] == [1, feeder.number]
 
     # Its last line may be broken off, but holds nothing that isn't part of that share.
     with suppress(ConnectionResetError):
-        for key, received in enumerate(stalled.input, 1):
+        for key, received in enumerate(stalled.input, 2):
             events = [{"type": "add", "key": key, "row": row}]
             assert line({"type": "changes", "batch": key, "events": events}).startswith(received)
 
