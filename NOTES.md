@@ -8,6 +8,11 @@
   a subscriber's token opens every table and column.
 - **What makes two changes the same row?** The feeder gives each change a key. It sends a change of
   primary key as a deletion and a creation.
+- **May a subscriber that reads slowly set everyone's pace?** Today it may, for as long as it gets
+  through half of `--max-backlog` in each hold of five seconds. Rule 7 covers only one that stops
+  reading. Telling the two apart takes a quarter of a second, so a stream of new subscribers that
+  never read can cap the feeder at about twice `--max-backlog` a second. Ruling either out would
+  mean cutting off subscribers that are reading whenever the feeder outruns them.
 
 ## Rules that must always hold
 1. A row that stops matching my conditions is always sent to me as a removal.
@@ -36,8 +41,9 @@
 - All feeders share one numbering. To number from a lower start, restart the broker.
 - `accepted` means that a batch is queued in memory, and not that subscribers have it.
 - A batch counts toward the backlog of its tables' subscribers by the length of its whole line.
-- A subscriber that's cut off is first sent the rest of the share that it's on. After a skipped
-  batch, it's also sent its share of all that came before.
+- A subscriber that's cut off is first sent the rest of the share that it's on, unless it has
+  stopped reading and memory is short. After a skipped batch, it's also sent its share of all that
+  came before.
 - A client is dropped after a minute of silence before its first line or in the middle of one, or
   after a minute of reading nothing that it's being sent. Otherwise it may be quiet for any time.
 - At SIGTERM, subscribers have about three seconds to read what's queued for them.
