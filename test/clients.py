@@ -3,7 +3,8 @@ import json
 import os
 import socket
 import subprocess
-from contextlib import contextmanager
+import time
+from contextlib import contextmanager, suppress
 
 PORT = int(os.environ["PORT"])
 FEEDER_TOKEN = "feeder-token-0123456789"
@@ -16,8 +17,8 @@ def line(message, size=0):
 
 
 class Client:
-    def __init__(self, hello, size=0):
-        self.socket = socket.create_connection(("127.0.0.1", PORT), timeout=120)
+    def __init__(self, hello, size=0, timeout=120):
+        self.socket = socket.create_connection(("127.0.0.1", PORT), timeout)
         self.input = self.socket.makefile("rb")
         self.greeting = self.ask(line(hello, size))
 
@@ -30,14 +31,32 @@ class Client:
 
 
 class Feeder(Client):
-    def __init__(self):
-        super().__init__({"type": "feed", "token": FEEDER_TOKEN})
+    def __init__(self, timeout=120):
+        super().__init__({"type": "feed", "token": FEEDER_TOKEN}, timeout=timeout)
         self.number = self.greeting["last_batch"] or 0
 
     def feed(self, changes, size=0):
         self.number += 1
         answer = self.ask(line({"batch": self.number, "changes": changes}, size))
         assert answer == {"type": "accepted", "batch": self.number}, answer
+
+    def try_to_feed(self, changes):
+        """Returns false if the broker is short of memory, which ends the connection."""
+        self.number += 1
+        with suppress(ConnectionError):
+            answer = self.ask(line({"batch": self.number, "changes": changes}))
+            if answer == {"type": "accepted", "batch": self.number}:
+                return True
+            assert answer["code"] == "busy", answer
+        return False
+
+
+def feed_with_retries(changes):
+    """Keeps trying, as README.md tells a feeder to, for the few seconds that rule 7 allows."""
+    deadline = time.monotonic() + 5
+    while not Feeder(timeout=10).try_to_feed(changes):
+        assert time.monotonic() < deadline, "the feeder is still refused"
+        time.sleep(0.1)
 
 
 def subscriber(table, columns, where=(), size=0):
