@@ -16,5 +16,7 @@ def stalled_subscribers_fill_memory(count, changes):
     assert bystander.read()["events"] == [{"type": "add", "key": 1, "row": {}}]
 
 
-with broker(STET_MEMORY="64M"):
-    stalled_subscribers_fill_memory(80, [creation("files", 1, {})])
+# Inboxes grow in steps, so their number decides how near the limit the last step begins.
+for subscriber_count in range(50, 101, 10):
+    with broker(STET_MEMORY="64M"):
+        stalled_subscribers_fill_memory(subscriber_count, [creation("files", 1, {})])
