@@ -158,6 +158,13 @@ fn Broker.report_gap(edit self, edit tx: Tx) {
   }
 }
 
+// Subscribers that fall behind together all outgrow their inboxes on the same batch, however small.
+pub fn Broker.memory_to_publish(self) -> Int {
+  var total = 0
+  @subscribers.each((_, subscriber) => total += subscriber.inbox.memory_to_grow())
+  total
+}
+
 pub fn Broker.has_backlog_over(self, limit: Int) -> Bool {
   @subscribers.any((_, subscriber) => subscriber.inbox.backlog > limit)
 }

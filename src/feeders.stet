@@ -25,7 +25,7 @@ pub fn serve(edit connection: Connection, max_backlog: Size) {
       shrink_backlogs(max_backlog)
     }
 
-    if not config.has_memory_for_growth() {
+    if not has_memory_to_publish() {
       fail Refusal { code: :busy, message: "the broker is short of memory" }
     }
 
@@ -34,10 +34,17 @@ pub fn serve(edit connection: Connection, max_backlog: Size) {
   }
 }
 
+// A commit can't be stopped. If it went far past the limit, no task could run to free anything.
+fn has_memory_to_publish(extra: Int = 0) -> Bool {
+  config.has_memory_for_growth(
+    extra + shared_state.read(Shared, state => state.memory_to_publish())
+  )
+}
+
 // A shortage of memory ends a feeder's connection, and not always at the test above. So this runs
 // when it comes back, or a subscriber that isn't reading could have every retry refused too.
 fn make_room() {
-  if config.has_memory_for_growth(max_batch_memory) { return }
+  if has_memory_to_publish(max_batch_memory) { return }
   stalled = Writes.stalled(Clock.monotonic())
   shared_state.change(Shared, (state, tx) => state.evict(edit tx, stalled))
 }

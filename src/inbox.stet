@@ -2,6 +2,9 @@
 import shared_state { Table, Visitor }
 import ./changes { NetChanges }
 
+// An inbox grows by doubling, which briefly takes up to this much more for each delivery in it.
+const growth_per_delivery = 128
+
 pub type BatchNumber = Int where it >= 0
 
 // The part of a batch that's about one table.
@@ -46,6 +49,9 @@ pub fn Inbox.offer(edit self, take delivery: Delivery) {
   @waiting.put(@queued, delivery)
   @queued += 1
 }
+
+// Returns the most memory that the next `offer` can take.
+pub fn Inbox.memory_to_grow(self) -> Int { (@queued - @taken + 1) * growth_per_delivery }
 
 // What's already waiting came before the gap, so it's still handed out.
 pub fn Inbox.report_gap(edit self) { @cutoff = @cutoff else :missed_batches }
