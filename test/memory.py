@@ -24,9 +24,10 @@ def rows_of_flags(columns, size):
     return [creation("files", key, row) for key in range(size // (56 + 6 * columns))]
 
 
-# Inboxes grow in steps, so their number decides how near the limit the last step begins.
-for subscriber_count in range(50, 101, 10):
-    with broker(STET_MEMORY="64M"):
-        stalled_subscribers_fill_memory(subscriber_count, [creation("files", 1, {})])
-with broker(STET_MEMORY="1G"):
-    stalled_subscribers_fill_memory(1, rows_of_flags(33, 10_000_000))
+if __name__ == "__main__":
+    # Inboxes grow in steps, so their number decides how near the limit the last step begins.
+    for subscriber_count in range(50, 101, 10):
+        with broker(STET_MEMORY="64M"):
+            stalled_subscribers_fill_memory(subscriber_count, [creation("files", 1, {})])
+    with broker(STET_MEMORY="1G"):
+        stalled_subscribers_fill_memory(1, rows_of_flags(33, 10_000_000))
