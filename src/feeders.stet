@@ -11,7 +11,7 @@ import ./requests
 import ./writes { Writes }
 
 const max_batch_size = 16 << 20
-const max_batch_memory = 10 * max_batch_size
+const max_batch_memory = 64 * max_batch_size  // Rows of the shortest cells come close to this.
 const max_inline_parse_size = 64 << 10
 
 pub fn serve(edit connection: Connection, max_backlog: Size) {
