@@ -1,0 +1,38 @@
+#!/usr/bin/env python3
+"""Checks that the built broker's other work doesn't hold a share back.
+
+Work takes no time in a simulation, so these need the real program.
+"""
+import time
+from concurrent.futures import ThreadPoolExecutor
+
+from clients import Feeder, broker, condition, creation, line, subscriber
+
+
+def a_share_comes_before_later_work():
+    """A removal is followed by batches that take a while, and that give its subscriber nothing."""
+    costly = [condition("n", ">", 0.5)] * 63
+    screen = subscriber("tickets", [], costly + [condition("status", "=", "open")])
+    ticket = {"n": 1, "status": "open"}
+    noise = [creation("tickets", key, {"n": 1.5}) for key in range(2, 10_000)]
+    closing = [{"table": "tickets", "key": 1, "before": ticket, "after": None}]
+    batches = [noise, closing] + [noise] * 30 + [[creation("tickets", 1, ticket)]]
+    stream = b"".join(line({"batch": n, "changes": changes}) for n, changes in enumerate(batches))
+
+    feeder = Feeder()
+    with ThreadPoolExecutor(1) as pool:
+        pool.submit(feeder.socket.sendall, stream)
+        removal, wait_for_removal = timed(screen.read)
+        addition, wait_for_addition = timed(screen.read)
+    assert removal["events"] == [{"type": "remove", "key": 1}]
+    assert addition["events"] == [{"type": "add", "key": 1, "row": {}}]
+    assert wait_for_removal < wait_for_addition, (wait_for_removal, wait_for_addition)
+
+
+def timed(action):
+    began = time.monotonic()
+    return action(), time.monotonic() - began
+
+
+with broker():
+    a_share_comes_before_later_work()
