@@ -9,14 +9,15 @@ from concurrent.futures import ThreadPoolExecutor
 from clients import Feeder, broker, condition, creation, line, subscriber
 
 
-def a_share_comes_before_later_work():
+def a_share_comes_before_later_work(batch_count, rows):
     """A removal is followed by batches that take a while, and that give its subscriber nothing."""
     costly = [condition("n", ">", 0.5)] * 63
     screen = subscriber("tickets", [], costly + [condition("status", "=", "open")])
     ticket = {"n": 1, "status": "open"}
-    noise = [creation("tickets", key, {"n": 1.5}) for key in range(2, 10_000)]
+    noise = [creation("tickets", key, {"n": 1.5}) for key in range(2, 10_002)]
     closing = [{"table": "tickets", "key": 1, "before": ticket, "after": None}]
-    batches = [noise, closing] + [noise] * 30 + [[creation("tickets", 1, ticket)]]
+    reopening = [creation("tickets", 1, ticket)]
+    batches = [noise, closing] + [noise[:rows]] * batch_count + [reopening]
     stream = b"".join(line({"batch": n, "changes": changes}) for n, changes in enumerate(batches))
 
     feeder = Feeder()
@@ -34,5 +35,6 @@ def timed(action):
     return action(), time.monotonic() - began
 
 
-with broker():
-    a_share_comes_before_later_work()
+for count in [15, 300, 15_000]:
+    with broker():
+        a_share_comes_before_later_work(count, 150_000 // count)
