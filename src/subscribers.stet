@@ -13,6 +13,10 @@ import ./writes { Writes }
 const piece_size = 32 << 10
 const max_write_size = 128 << 10
 
+// Small shares are much cheaper to send together, but later batches may never stop coming. So
+// output waits for no more than this many rows to be looked at, whether or not they give an event.
+const max_rows_per_flush = 256
+
 // However the connection ends, even in a panic, this is dropped, and that frees its inbox.
 unique type Subscription { id: Int } cleanup unsubscribe(id)
 
@@ -84,6 +88,7 @@ type ShareWriter {
   subscriber_id: Int,
   labels: List<Text>,  // what goes before each column's value
   pending: Text = "",
+  rows_since_flush: Size = 0,
 }
 
 fn ShareWriter.new(subscriber_id: Int, columns: [Text]) -> ShareWriter {
@@ -94,6 +99,8 @@ fn ShareWriter.write_share(edit self, edit connection: Connection, view: View, d
   var has_begun = false
   for key, change in delivery.changes.value {
     if not tasks.yield_now() { fail listener.EndReason.aborted }
+    if @rows_since_flush >= max_rows_per_flush { @flush(edit connection) }
+    @rows_since_flush += 1
     event = view.event(change) else continue
     if has_begun {
       @pending.add(",")
@@ -139,6 +146,7 @@ fn ShareWriter.write_value(edit self, edit connection: Connection, value: Str) {
 fn ShareWriter.flush(edit self, edit connection: Connection) {
   @send(edit connection, @pending)
   @pending.clear()
+  @rows_since_flush = 0
 }
 
 // Each write is short and is timed, which is how the broker tells whether the subscriber is
