@@ -30,6 +30,20 @@ def a_share_comes_before_later_work(batch_count, rows):
     assert wait_for_removal < wait_for_addition, (wait_for_removal, wait_for_addition)
 
 
+def conditions_on_a_long_value(value, test):
+    """Subscribers of another table each put 64 conditions to one cell, which fills a batch."""
+    filters = [subscriber("files", [], [test] * 64) for _ in range(30)]
+    bystander = subscriber("users", [])
+    feeder = Feeder(timeout=10)
+    feeder.number += 1
+    batch = line({"batch": feeder.number, "changes": [creation("files", 1, {"body": "VALUE"})]})
+    assert feeder.ask(batch.replace(b'"VALUE"', value))["type"] == "accepted"
+    _, seconds = timed(lambda: (feeder.feed([creation("users", 1, {})]), bystander.read()))
+    assert seconds < 1, (test, seconds)
+    for client in filters:
+        assert client.read()["events"] == [{"type": "add", "key": 1, "row": {}}]
+
+
 def timed(action):
     began = time.monotonic()
     return action(), time.monotonic() - began
@@ -38,3 +52,5 @@ def timed(action):
 for count in [15, 300, 15_000]:
     with broker():
         a_share_comes_before_later_work(count, 150_000 // count)
+with broker():
+    conditions_on_a_long_value(b'"' + b"x\\n" * 5_000_000 + b'"', condition("body", ">", "a"))
