@@ -44,6 +44,19 @@ def conditions_on_a_long_value(value, test):
         assert client.read()["events"] == [{"type": "add", "key": 1, "row": {}}]
 
 
+def a_long_bound(bound, short_bound, value):
+    """A batch of short cells takes about as long as it does with a short bound."""
+    def seconds_with(operand):
+        screen = subscriber("notes", [], [condition("body", "<", operand)])
+        Feeder().feed([creation("notes", key, {"body": value}) for key in range(50_000)])
+        share, seconds = timed(screen.read)
+        assert len(share["events"]) == 50_000
+        return seconds
+
+    short, long = seconds_with(short_bound), seconds_with(bound)
+    assert long < 3 * short + 0.5, (short, long)
+
+
 def timed(action):
     began = time.monotonic()
     return action(), time.monotonic() - began
@@ -54,3 +67,8 @@ for count in [15, 300, 15_000]:
         a_share_comes_before_later_work(count, 150_000 // count)
 with broker():
     conditions_on_a_long_value(b'"' + b"x\\n" * 5_000_000 + b'"', condition("body", ">", "a"))
+    conditions_on_a_long_value(b'"' + b"x" * 15_000_000 + b'"', condition("body", ">", "\n"))
+    conditions_on_a_long_value(b"1." + b"1" * 15_000_000, condition("body", ">", 0))
+    conditions_on_a_long_value(b"-" + b"1" * 15_000_000, condition("body", "<=", 0.5))
+    conditions_on_a_long_value(b"1" * 15_000_000, condition("body", "not in", list(range(20))))
+    a_long_bound("z\n" * 21_000, "z\n", "a")
