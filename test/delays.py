@@ -21,10 +21,12 @@ def a_share_comes_before_later_work(batch_count, rows):
     stream = b"".join(line({"batch": n, "changes": changes}) for n, changes in enumerate(batches))
 
     feeder = Feeder()
-    with ThreadPoolExecutor(1) as pool:
+    with ThreadPoolExecutor(2) as pool:
         pool.submit(feeder.socket.sendall, stream)
+        receipts = pool.submit(lambda: [feeder.read()["type"] for _ in batches])
         removal, wait_for_removal = timed(screen.read)
         addition, wait_for_addition = timed(screen.read)
+    assert set(receipts.result()) == {"accepted"}
     assert removal["events"] == [{"type": "remove", "key": 1}]
     assert addition["events"] == [{"type": "add", "key": 1, "row": {}}]
     assert wait_for_removal < wait_for_addition, (wait_for_removal, wait_for_addition)
