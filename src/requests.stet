@@ -3,8 +3,8 @@ import json
 import ./broker { Batch }
 import ./changes { Change, NetChanges, net_effect }
 import ./replies { Refusal }
-import ./values { Row, Value, read_row, read_value }
-import ./views { Condition, Inequality, Test, View }
+import ./values { Row, read_row, read_value }
+import ./views { Choices, Condition, Inequality, Test, View }
 
 const max_conditions = 64
 const max_columns = 2_000
@@ -45,8 +45,8 @@ fn read_condition(node: json.Node) -> Condition {
   node.deny_unknown_names(["column", "op", "value"])
   operand = node.at("value")
   test: Test = match node.at("op").text() {
-    "=" => :one_of(Set.of([read_value(operand)]))
-    "!=" => :none_of(Set.of([read_value(operand)]))
+    "=" => :one_of(Choices([read_value(operand)]))
+    "!=" => :none_of(Choices([read_value(operand)]))
     "in" => :one_of(read_choices(operand))
     "not in" => :none_of(read_choices(operand))
     "<" => read_ordered(:below, operand)
@@ -59,7 +59,7 @@ fn read_condition(node: json.Node) -> Condition {
   Condition { column: node.at("column").text(min: 1), test }
 }
 
-fn read_choices(node: json.Node) -> Set<Value> { Set.of(node.items().map(read_value)) }
+fn read_choices(node: json.Node) -> Choices { Choices(node.items().map(read_value)) }
 
 fn read_ordered(inequality: Inequality, node: json.Node) -> Test {
   bound = read_value(node)

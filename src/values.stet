@@ -2,7 +2,23 @@
 import json
 
 // It's kept in JSON's normal spelling, so that 1.50 equals 1.5 and no digit is rounded away.
-pub type Value { pub readonly json: Text } where json.size > 0
+//
+// Every subscriber compares values for itself, on the one core. So a comparison's work has to go by
+// the shorter of its two values, and a string that has escapes is decoded once, when it's read.
+pub type Value { pub readonly json: Text, unescaped: Frozen<Text>? = none } where json.size > 0
+  claim if @unescaped is some(text) {
+    has_escapes(@json) and json.unquote(@json) == some(text.value)
+  } else {
+    not has_escapes(@json)
+  }
+
+spec fn has_escapes(text: Str) -> Bool { is_string_text(text) and text.has('\\') }
+
+fn from_normal(take text: Text) -> Value {
+  if not (text.starts_with(`"`) and text.has('\\')) { return Value { json: text } }
+  unescaped = json.unquote(text) else panic("a Value holds valid JSON")
+  Value { json: text, unescaped: Frozen.of(unescaped) }
+}
 
 pub Value is Equal
 
@@ -11,16 +27,16 @@ pub const null: Value = Value { json: "null" }
 pub fn read_value(node: json.Node) -> Value fails json.Error {
   match node.value() {
     :missing => fail node.error("is needed")
-    :null | :bool(_) | :text(_) => Value { json: node.json() }
+    :null | :bool(_) | :text(_) => from_normal(node.json())
     :number(written) => {
       text = json.normalize(written)
       if text.has('e') and compare_numbers(text, text) is none {
         fail node.error("has an exponent of over 15 digits")
       }
 
-      Value { json: text }
+      from_normal(text)
     }
-    :list(_) | :object(_) | :raw => Value { json: json.normalize(node.json()) }
+    :list(_) | :object(_) | :raw => from_normal(json.normalize(node.json()))
   }
 }
 
@@ -62,15 +78,15 @@ spec fn says(order: Order, is_less: Bool, is_greater: Bool) -> Bool {
   (order is :less) == is_less and (order is :greater) == is_greater
 }
 
-// Neither the closing quote nor an escape's spelling takes part. UTF-8 sorts by code point.
+// Neither the quotes nor an escape's spelling takes part in a string's order.
+spec fn content_of(text: Str) -> List<u8>? {
+  if text.has('\\') { return copy (try json.unquote(text)).bytes }
+  copy (try text.bytes.slice(1, text.size - 1))
+}
+
+// UTF-8 sorts by code point.
 spec fn orders_strings(order: Order, left: Str, right: Str) -> Bool {
-  if left.has('\\') or right.has('\\') {
-    json.unquote(left) is some(a) and json.unquote(right) is some(b) and says(order, a < b, a > b)
-  } else {
-    left.bytes.slice(1, left.size - 1) is some(a)
-      and right.bytes.slice(1, right.size - 1) is some(b)
-      and says(order, a < b, a > b)
-  }
+  content_of(left) is some(a) and content_of(right) is some(b) and says(order, a < b, a > b)
 }
 
 // Numbers are ordered by their exact value, and strings by code point. No other pair has an order.
@@ -89,7 +105,7 @@ pub fn Value.compare(self, other: Value) -> Order? {
   if @is_number() and other.is_number() {
     order_of(compare_numbers(@json, other.json) else panic("read_value checks the exponent"), 0)
   } else if @is_string() and other.is_string() {
-    compare_strings(@json, other.json)
+    order_of(@content(), other.content())
   } else {
     none
   }
@@ -104,12 +120,22 @@ fn compare_numbers(left: Str, right: Str) -> Int? {
     return if a < b { -1 } else if a > b { 1 } else { 0 }
   }
 
-  (try json.Number.of(left)).compare(try json.Number.of(right))
+  size = min(left.size, right.size) + margin
+  (try shortened(left, size)).compare(try shortened(right, size))
 }
 
-fn compare_strings(left: Str, right: Str) -> Order {
-  if left.has('\\') or right.has('\\') { return order_of(decoded(left), decoded(right)) }
-  order_of(left[1..left.size - 1], right[1..right.size - 1])
+// In normal spelling, a number's point and first digit that isn't 0 are within this many bytes of
+// its start, and its exponent is within as many of its end.
+const margin = 32
+
+// Replaces the digits after the first `size` bytes with a 1. They can't all be 0 in normal
+// spelling, so that keeps the number's order against any that's `margin` bytes shorter than `size`.
+fn shortened(number: Str, size: Int) -> json.Number? {
+  if number.size <= size + margin { return json.Number.of(number) }
+  (_, exponent) = number.last_bytes(margin).cut('e')
+  json.Number.of("{number[..size]}1e{exponent else "0"}")
 }
 
-fn decoded(quoted: Str) -> Text { json.unquote(quoted) else panic("a Value holds valid JSON") }
+fn Value.content(self) -> Str {
+  if @unescaped is some(text) { text.value } else { @json[1..@json.size - 1] }
+}

@@ -86,3 +86,25 @@ test "strings compare as their code points do" (prefix: Text, endings: (Text, Te
   expect left.compare(right) == expected
   expect (left == right) == (expected is :same)
 }
+
+type Length = Int where 0 <= it <= 150
+
+// The numbers share their first digits, and then each has a run of 0s or 9s and one more digit.
+test "long numbers compare as their digits do, wherever they first differ" (
+  shared: Length,
+  runs: [Length; 2],
+  has_nines: [Bool; 2],
+  last_digits: [u8; 2],
+  is_negative: Bool,
+) {
+  exponent = each(-999_999_999_999_990, -6, -5, 0, 1, 21, 22, 999_999_999_999_990)
+  sign = if is_negative { "-" } else { "" }
+  digits = List.filled_by(2, i => {
+    run = (if has_nines[i] { "9" } else { "0" }).repeat(runs[i])
+    "{"5".repeat(shared + 1)}{run}{last_digits[i] % 3}".pad_end(400, '0')
+  })
+
+  numbers = digits.map(fraction => value("{sign}0.{fraction}e{exponent}"))
+  (low, high) = if is_negative { (1, 0) } else { (0, 1) }
+  expect numbers[0].compare(numbers[1]) == expected_order(digits[low], digits[high])
+}

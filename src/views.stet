@@ -8,7 +8,21 @@ pub data Condition { column: Text, test: Test }
 
 // Unlike in SQL, null is a value like any other, so a row passes exactly one of `one_of(values)`
 // and `none_of(values)`.
-pub type Test = one_of(Set<Value>) | none_of(Set<Value>) | ordered(Inequality, Value)
+pub type Test = one_of(Choices) | none_of(Choices) | ordered(Inequality, Value)
+
+pub type Choices { values: Set<Value>, longest: Size }
+  claim every value in @values { value.json.size <= @longest }
+
+pub fn Choices.new(values: [Value]) -> Choices {
+  claim every value: Value { result.values.has(value) == values.has(value) }
+
+  var longest: Size = 0
+  for value in values { longest = max(longest, value.json.size) }
+  Choices { values: Set.of(values), longest }
+}
+
+// A cell may be megabytes long, which is too much to hash for each condition.
+fn Choices.has(self, value: Value) -> Bool { value.json.size <= @longest and @values.has(value) }
 
 pub type Inequality = below | at_most | above | at_least
 
@@ -21,8 +35,8 @@ table allows(inequality: Inequality, order: Order) -> Bool {
 
 fn Test.passes(self, value: Value) -> Bool {
   claim result == match self {
-    :one_of(choices) => any choice in choices { choice.json == value.json }
-    :none_of(choices) => every choice in choices { choice.json != value.json }
+    :one_of(choices) => any choice in choices.values { choice.json == value.json }
+    :none_of(choices) => every choice in choices.values { choice.json != value.json }
     :ordered(:below, bound) => value.compare(bound) is some(:less)
     :ordered(:at_most, bound) => value.compare(bound) is some(:less | :same)
     :ordered(:above, bound) => value.compare(bound) is some(:greater)

@@ -1,7 +1,7 @@
 import ./values { row, value }
 
 fn open_tickets(columns: List<Text> = ["title", "owner"]) -> View {
-  is_open = Condition { column: "status", test: :one_of(Set.of([value(`"open"`)])) }
+  is_open = Condition { column: "status", test: :one_of(Choices([value(`"open"`)])) }
   View { table_name: "tickets", conditions: [is_open], columns }
 }
 
@@ -56,8 +56,8 @@ fn passing(test: Test) -> Text {
 
 test "each test passes just its values" {
   two = value("2")
-  expect passing(:one_of(Set.of([two, value("null")]))) == "2 null"
-  expect passing(:none_of(Set.of([two]))) == `1 3 "2" null`
+  expect passing(:one_of(Choices([two, value("null")]))) == "2 null"
+  expect passing(:none_of(Choices([two]))) == `1 3 "2" null`
   expect passing(:ordered(:below, two)) == "1"
   expect passing(:ordered(:at_most, two)) == "1 2"
   expect passing(:ordered(:above, two)) == "3"
