@@ -33,6 +33,7 @@ class Client:
 class Feeder(Client):
     def __init__(self, timeout=120):
         super().__init__({"type": "feed", "token": FEEDER_TOKEN}, timeout=timeout)
+        assert self.greeting["type"] == "ready", self.greeting
         self.number = self.greeting["last_batch"] or 0
 
     def feed(self, changes, size=0):

@@ -79,6 +79,19 @@ def the_listener_fills():
     assert all(client.read()["batch"] == 1 for client in admitted)
 
 
+def subscribers_take_all_they_can(columns=(), where=()):
+    """The feeder comes last, as it does whenever it has lost its connection."""
+    bystander = subscriber("users", [])
+    admitted = []
+    while (newcomer := subscriber("tickets", columns, where)).greeting["type"] == "subscribed":
+        admitted.append(newcomer)
+        assert len(admitted) < 200
+    assert newcomer.greeting == busy("the broker is full"), newcomer.greeting
+    assert len(admitted) > 5
+    Feeder().feed([creation("users", key, {"name": "Ann"}) for key in range(5000)])
+    assert len(bystander.read()["events"]) == 5000
+
+
 def busy(message):
     return {"type": "error", "code": "busy", "message": message}
 
@@ -89,3 +102,5 @@ with broker(STET_MEMORY="64M"):
     a_backlog_fills_memory()
 with broker(STET_MEMORY="64M"):
     the_listener_fills()
+with broker(STET_MEMORY="64M"):
+    subscribers_take_all_they_can()
