@@ -4,7 +4,7 @@ import time
 from concurrent.futures import ThreadPoolExecutor
 from contextlib import suppress
 
-from clients import Feeder, broker, creation, line, subscriber
+from clients import Feeder, broker, condition, creation, line, subscriber
 
 
 def stalled_subscribers_take_turns():
@@ -104,3 +104,9 @@ with broker(STET_MEMORY="64M"):
     the_listener_fills()
 with broker(STET_MEMORY="64M"):
     subscribers_take_all_they_can()
+with broker(STET_MEMORY="64M"):
+    subscribers_take_all_they_can(columns=[f"{n:029}" for n in range(2000)])
+for list_size, list_count in [(12_500, 1), (260, 60), (65, 17), (9, 64)]:
+    with broker(STET_MEMORY="64M"):
+        listed = condition("n", "in", list(range(list_size)))
+        subscribers_take_all_they_can(where=[listed] * list_count)
