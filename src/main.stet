@@ -10,6 +10,7 @@ import server/config
 import server/listener
 import ./broker { Shared }
 import ./feeders
+import ./places { Places }
 import ./talk
 import ./writes { Writes }
 import ./subscribers
@@ -32,7 +33,8 @@ fn main() {
     subscribers: config.tokens_from_env("SUBSCRIBER_TOKENS"),
   }
 
-  with Shared = broker.new(), Writes = writes.new() {
+  vacancies = places.new(talk.options.effective_max_connections())
+  with Shared = broker.new(), Writes = writes.new(), Places = take vacancies {
     has_listened = listener.serve(
       address.host,
       address.port,

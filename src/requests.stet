@@ -9,8 +9,8 @@ import ./views { Choices, Condition, Inequality, Test, View }
 const max_conditions = 64
 const max_columns = 2_000
 
-// A connection's first message, which says what kind of client it is.
-pub data Hello { token: Text, role: Role }
+// A connection's first message, which says what kind of client it is. `size` is its length.
+pub data Hello { token: Text, role: Role, size: Size }
 
 pub type Role = feeder | subscriber(View)
 
@@ -28,7 +28,7 @@ pub fn parse_hello(line: [u8]) -> Hello {
     else => fail message.at("type").error("must be feed or subscribe")
   }
 
-  Hello { token: message.at("token").text(), role }
+  Hello { token: message.at("token").text(), role, size: line.size }
 }
 
 fn read_view(node: json.Node) -> View {

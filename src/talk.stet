@@ -5,6 +5,7 @@ import server/auth_throttle
 import server/config
 import server/listener { Connection }
 import ./feeders
+import ./places { Places }
 import ./replies { Refusal }
 import ./requests
 import ./subscribers
@@ -15,7 +16,7 @@ pub const options: listener.Options = listener.Options {
   shutdown_timeout: 4s,
   read_timeout: 60s,
   files_per_connection: 0,
-  memory_per_connection: 256 << 10,
+  memory_per_connection: places.memory_per_place,
 }
 
 pub data Tokens { feeders: config.Tokens, subscribers: config.Tokens }
@@ -57,6 +58,7 @@ fn serve(edit connection: Connection, tokens: Tokens, max_backlog: Size) {
     }
     :subscriber(view) => {
       sign_in(connection.socket, hello.token, tokens.subscribers)
+      _occupancy = Places.occupy(hello.size) else fail listener.EndReason.full
       subscribers.serve(edit connection, view)
     }
   }

@@ -1,10 +1,11 @@
 #!/usr/bin/env python3
 """Runs the built broker with small limits, and with clients that use them up."""
+import socket
 import time
 from concurrent.futures import ThreadPoolExecutor
 from contextlib import suppress
 
-from clients import Feeder, broker, condition, creation, line, subscriber
+from clients import FEEDER_TOKEN, Client, Feeder, broker, condition, creation, line, subscriber
 
 
 def stalled_subscribers_take_turns():
@@ -74,9 +75,19 @@ def the_listener_fills():
         admitted.append(newcomer)
         assert len(admitted) < 200
     assert newcomer.greeting == busy("the broker is full"), newcomer.greeting
-    assert len(admitted) > 100
+    assert len(admitted) == 120
+    other_feeders = [Feeder() for _ in range(7)]
+    assert Client({"type": "feed", "token": FEEDER_TOKEN}).greeting == busy("the broker is full")
     feeder.feed([creation("tickets", 1, {})])
     assert all(client.read()["batch"] == 1 for client in admitted)
+
+    # The largest subscription fits once 17 small ones have left, and then nothing else does.
+    for client in other_feeders + admitted[:17]:
+        client.socket.shutdown(socket.SHUT_WR)
+        assert client.input.read() == b""
+    largest = subscriber("tickets", [], size=64 << 10)
+    assert largest.greeting["type"] == "subscribed", largest.greeting
+    assert subscriber("tickets", []).greeting == busy("the broker is full")
 
 
 def subscribers_take_all_they_can(columns=(), where=()):
