@@ -455,6 +455,16 @@ test "feeders that are held together don't shorten a subscriber's time to catch 
   })
 }
 
+test "a repeated batch isn't held, and cuts nobody off" {
+  with_server(() => {
+    connect_feeder()
+    fall_behind("screen", 1, 300_001)
+    expect send("feeder", batch(2)) == [duplicate(2)]
+    wait(10s)
+    expect receive_kinds("screen") == ["changes", "changes"]
+  })
+}
+
 // Subscribes, and reads `step` bytes every 50 ms until it has `line_count` lines or is cut off.
 fn read_steadily(step: Size, line_count: Int) -> List<Text> {
   :ok(socket) = Net.connect("127.0.0.1", scenarios.port) else panic("the broker is listening")
