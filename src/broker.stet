@@ -64,6 +64,10 @@ pub fn new() -> SharedState<Broker> { shared_state.new(Broker {}, Broker.visit_t
 
 pub type Receipt = accepted | duplicate
 
+pub fn Broker.has_had(self, number: BatchNumber) -> Bool {
+  @last_batch is some(last) and number <= last
+}
+
 // A feeder that didn't hear the answer sends its batch again, so a number is accepted only once.
 pub fn Broker.publish(edit self, edit tx: Tx, batch: Batch) -> Receipt {
   claim (result is :duplicate) == (old @last_batch is some(last) and batch.number <= last)
@@ -86,7 +90,7 @@ pub fn Broker.publish(edit self, edit tx: Tx, batch: Batch) -> Receipt {
     }
   }
 
-  if @last_batch is some(last) and batch.number <= last { return :duplicate }
+  if @has_had(batch.number) { return :duplicate }
   if @last_batch is some(last) and batch.number - last > 1 { @report_gap(edit tx) }
   @last_batch = batch.number
   spec before = @subscribers

@@ -15,6 +15,9 @@ const max_batch_memory = 64 * max_batch_size  // Rows of the shortest cells come
 const max_inline_parse_size = 64 << 10
 
 pub fn serve(edit connection: Connection, max_backlog: Size) {
+  // Nobody is cut off to make room for a batch that will be ignored.
+  claim before cut_off_backlogs_over(_) { last is_duplicate(_) returned false }
+
   make_room()
   connection.send(replies.ready(shared_state.read(Shared, state => state.last_batch)))
   loop {
@@ -53,6 +56,10 @@ fn make_room() {
 fn parse(line: [u8]) -> Batch {
   if line.size <= max_inline_parse_size { return requests.parse_batch(line) }
   cores.compute(() => requests.parse_batch(line)) else fail listener.EndReason.aborted
+}
+
+fn is_duplicate(batch: Batch) -> Bool {
+  shared_state.read(Shared, state => state.has_had(batch.number))
 }
 
 fn has_backlog_over(limit: Int) -> Bool {

@@ -465,6 +465,23 @@ test "a repeated batch isn't held, and cuts nobody off" {
   })
 }
 
+test "a hold ends with nobody cut off, whenever another feeder gets the same batch in" {
+  delay = each(0s, 1s, 3s)
+  with_server(() => {
+    connect_feeder()
+    connect_feeder("held")
+    fall_behind("over-half", 1, 150_001)
+    fall_behind("over-limit", 3, 300_001)
+    expect send("held", batch(5)).is_empty()
+    wait(delay)
+    expect receive_kinds("over-limit") == ["changes", "changes"]
+    feed(5, [])
+    expect receive("held") == [duplicate(5)]
+    wait(10s)
+    expect receive_kinds("over-half") == ["changes", "changes"]
+  })
+}
+
 // Subscribes, and reads `step` bytes every 50 ms until it has `line_count` lines or is cut off.
 fn read_steadily(step: Size, line_count: Int) -> List<Text> {
   :ok(socket) = Net.connect("127.0.0.1", scenarios.port) else panic("the broker is listening")
