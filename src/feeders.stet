@@ -25,10 +25,10 @@ pub fn serve(edit connection: Connection, max_backlog: Size) {
     batch = parse(connection.read_line(max_batch_size))
     if has_backlog_over(max_backlog) {
       connection.flush()
-      shrink_backlogs(max_backlog)
+      shrink_backlogs(batch, max_backlog)
     }
 
-    if not has_memory_to_publish() {
+    if not is_duplicate(batch) and not has_memory_to_publish() {
       fail Refusal { code: :busy, message: "the broker is short of memory" }
     }
 
@@ -71,18 +71,19 @@ fn has_backlog_over(limit: Int) -> Bool {
 //
 // The wait is counted in pauses and not by the clock. On a busy broker a pause lasts until the
 // other tasks have had a turn, so a subscriber isn't blamed for the time that its neighbors take.
-fn shrink_backlogs(max_backlog: Size) {
+fn shrink_backlogs(batch: Batch, max_backlog: Size) {
   goal = max_backlog / 2
-  for _ in 0..max_pauses {
+  var pauses = 0
+  while not is_duplicate(batch) {  // Another feeder may get it in during any pause.
+    if pauses == max_pauses { return cut_off_backlogs_over(goal) }
     if not extend_hold(goal) {
       // Any that are still behind didn't get their whole time, so they only have to fit the limit.
       return cut_off_backlogs_over(max_backlog)
     }
 
     if tasks.sleep(pause) is not :woke { fail listener.EndReason.aborted }
+    pauses += 1
   }
-
-  cut_off_backlogs_over(goal)
 }
 
 fn extend_hold(limit: Int) -> Bool {
