@@ -222,6 +222,15 @@ test "a token works only for its own role, and a subscriber can't feed" {
   })
 }
 
+test "the broker doesn't start if a subscriber's token would let it feed" {
+  with_server(() => {
+    send_sigterm()
+    since = checkpoint()
+    scenarios.start(["SUBSCRIBER_TOKENS=a:screen-token-0123456789,b:feeder-token-0123456789"])
+    expect since.exit_codes() == [2]
+  })
+}
+
 test "a quiet subscriber stays connected until a shutdown" {
   with_server(() => {
     connect_feeder()
