@@ -5,6 +5,7 @@
 
 import cli
 import net
+import settings
 import tasks
 import server/config
 import server/listener
@@ -31,6 +32,10 @@ fn main() {
   tokens = talk.Tokens {
     feeders: config.tokens_from_env("FEEDER_TOKENS"),
     subscribers: config.tokens_from_env("SUBSCRIBER_TOKENS"),
+  }
+
+  if tokens.feeders.overlaps(tokens.subscribers) {
+    fail settings.invalid("SUBSCRIBER_TOKENS", "can't share a token with FEEDER_TOKENS")
   }
 
   vacancies = places.new(talk.options.effective_max_connections())
