@@ -59,6 +59,31 @@ def a_long_bound(bound, short_bound, value):
     assert long < 3 * short + 0.5, (short, long)
 
 
+def stalled_subscribers_are_cut_off_together():
+    """Dropping their backlogs stops the broker for much less time than it took to queue them."""
+    stalled = [subscriber("files", ["body"]) for _ in range(100)]
+    feeder, standby = Feeder(), Feeder()
+    feeder.feed([creation("files", 0, {"body": "x" * 5_000_000})])  # This fills their sockets.
+
+    def pass_the_limit():
+        for _ in range(60_000):
+            feeder.feed([creation("files", 1, {})])
+
+    longest_wait = 0
+    with ThreadPoolExecutor(1) as pool:
+        feeding = pool.submit(timed, pass_the_limit)
+        while not feeding.done():
+            receipt, wait = timed(lambda: standby.ask(line({"batch": 1, "changes": []})))
+            assert receipt == {"type": "duplicate", "batch": 1}
+            longest_wait = max(longest_wait, wait)
+            time.sleep(0.01)
+    _, seconds = feeding.result()
+    assert longest_wait < seconds / 30, (longest_wait, seconds)
+    while (message := stalled[0].read())["type"] == "changes":
+        pass
+    assert message["code"] == "too_slow"
+
+
 def timed(action):
     began = time.monotonic()
     return action(), time.monotonic() - began
@@ -74,3 +99,5 @@ with broker():
     conditions_on_a_long_value(b"-" + b"1" * 15_000_000, condition("body", "<=", 0.5))
     conditions_on_a_long_value(b"1" * 15_000_000, condition("body", "not in", list(range(20))))
     a_long_bound("z\n" * 21_000, "z\n", "a")
+with broker("--max-backlog", "4000000"):
+    stalled_subscribers_are_cut_off_together()
