@@ -57,7 +57,7 @@ pub fn Inbox.memory_to_grow(self) -> Int { (@queued - @taken + 1) * growth_per_d
 pub fn Inbox.report_gap(edit self) { @cutoff = @cutoff else :missed_batches }
 
 pub fn Inbox.drop_backlog(edit self) {
-  for position in @taken..@queued { @waiting.remove(position) }
+  @waiting = Table()
   @queued = @taken
   @backlog = 0
   @cutoff = :too_slow
