@@ -28,6 +28,11 @@ pub type Broker {
   claim every id: Int { id < @next_id or not @subscribers.has(id) }
   claim every method except [publish] { @last_batch == old @last_batch }
 
+  // A subscriber that was removed without being woken would wait for ever, with a stale view.
+  claim every method except [unsubscribe, evict] {
+    every id: Int { @subscribers.has(id) or not (old @subscribers).has(id) }
+  }
+
   // Only a batch adds to what a subscriber is owed, and only its own task takes from that.
   claim every method except [publish, take_news] {
     every id: Int {
@@ -195,6 +200,7 @@ pub fn Broker.extend_hold(edit self, limit: Int, stalled: Set<Int>, now: Monoton
   spec is_reader_behind = (old self).has_reader_over(limit, stalled)
   claim if is_reader_behind { result and identical(self, old self) }
   claim if result and not is_reader_behind { Patience.spend returned true }
+  claim if not result and (old self).has_backlog_over(limit) { Patience.spend returned false }
 
   @has_reader_over(limit, stalled) or (@has_backlog_over(limit) and @patience.spend(now))
 }
@@ -232,7 +238,23 @@ pub fn Broker.cut_off_backlogs_over(edit self, limit: Int) {
 // Ends the connections of those that have stopped reading. Being cut off isn't enough to free
 // memory, since a subscriber keeps the whole batch that it's partway through.
 pub fn Broker.evict(edit self, edit tx: Tx, stalled: Set<Int>) {
+  claim every id: Int {
+    if stalled.has(id) {
+      not @subscribers.has(id)
+    } else {
+      identical(@subscribers.get(id), (old @subscribers).get(id))
+    }
+  }
+
   for id in stalled {
+    invariant every other: Int {
+      if stalled.has(other) and not _rest.has(other) {
+        not @subscribers.has(other)
+      } else {
+        identical(@subscribers.get(other), (old @subscribers).get(other))
+      }
+    }
+
     @unsubscribe(id)
     tx.wake_all(someone_evicted)
   }
@@ -240,7 +262,7 @@ pub fn Broker.evict(edit self, edit tx: Tx, stalled: Set<Int>) {
 
 // Returns the new subscriber's id.
 pub fn Broker.subscribe(edit self, table_name: Str) -> Int {
-  claim not (old @subscribers).has(result)
+  claim not (old @subscribers).has(result) and keeps_others(old self, self, result)
   claim @subscribers.get(result) is some(added)
     and added.table_name == table_name
     and added.inbox.owed.size == 0

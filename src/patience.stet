@@ -17,6 +17,8 @@ pub fn Patience.new() -> Patience { Patience {} }
 // Pays for a pause that begins now, or returns false if the allowance is used up. Feeders that
 // wait at the same time pay once.
 pub fn Patience.spend(edit self, now: MonotonicTime) -> Bool {
+  claim result or old @whole_at - now > 59s  // It's refused only when nearly all has been spent.
+
   if now < @paid_until { return true }
   whole_at = max(@whole_at, now) + recovery
   if whole_at - now > recovery * max_pauses { return false }
