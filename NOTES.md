@@ -12,7 +12,17 @@
   through half of `--max-backlog` in each hold of five seconds. Rule 7 covers only one that stops
   reading. Telling the two apart takes a quarter of a second, so a stream of new subscribers that
   never read can cap the feeder at about twice `--max-backlog` a second. Ruling either out would
-  mean cutting off subscribers that are reading whenever the feeder outruns them.
+  mean cutting off subscribers that are reading whenever the feeder outruns them. Two more cases:
+  - One whose view is costly to work out counts as reading, even if it's sent nothing or has hung
+    up. A client that keeps subscribing to 2,000 columns can cause one whole hold after another.
+  - If memory fills before `--max-backlog` does, there's no hold and so no time limit. The feeder is
+    refused until the slow reader has got through enough. The alternative is to evict readers too.
+- **Can the feeder always give the whole row as it was?** The broker takes it that it can. If a
+  database logs only the key of a deleted row, the other columns count as null, so the row may seem
+  never to have matched and no removal is sent. The alternative is to refuse a row that lacks a
+  column, which needs each table's schema.
+- **What if a transaction is over 16 MiB?** The feeder has to split it, so that subscribers don't get
+  it whole, or skip its number, so that they all start again.
 
 ## Rules that must always hold
 1. A row that stops matching my conditions is always sent to me as a removal.
@@ -37,8 +47,10 @@
 - A batch is refused if a change's `before` isn't the `after` of that row's previous change in the
   batch. The broker can't check that from one batch to the next.
 - A message is refused if it has an unknown or repeated member or half of a surrogate pair, or if a
-  value is a number whose exponent has over 15 digits.
-- All feeders share one numbering. To number from a lower start, restart the broker.
+  value is a number whose exponent has over 15 digits. But in an object that's over 100 levels deep,
+  a repeated member takes its last value.
+- All feeders share one numbering. To number from a lower start, or after a number that was too high
+  by mistake, restart the broker. Until then those batches are duplicates, and no subscriber is told.
 - `accepted` means that a batch is queued in memory, and not that subscribers have it.
 - A batch counts toward the backlog of its tables' subscribers by the length of its whole line.
 - A subscriber that's cut off is first sent the rest of the share that it's on, unless it has
