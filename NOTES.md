@@ -1,28 +1,7 @@
 # Notes
 
 ## Open questions about the spec
-- **How does a subscriber get the rows that were there before it came?** The spec gives the broker
-  only changes, so it keeps no rows and saves nothing. A subscriber subscribes first, and then loads
-  its view from the database. It does both again whenever its connection ends.
-- **Who may feed, and who may subscribe?** The spec doesn't say. Each role has its own tokens, and
-  a subscriber's token opens every table and column.
-- **What makes two changes the same row?** The feeder gives each change a key. It sends a change of
-  primary key as a deletion and a creation.
-- **May a subscriber that reads slowly set everyone's pace?** Today it may, for as long as it gets
-  through half of `--max-backlog` in each hold of five seconds. Rule 7 covers only one that stops
-  reading. Telling the two apart takes a quarter of a second, so a stream of new subscribers that
-  never read can cap the feeder at about twice `--max-backlog` a second. Ruling either out would
-  mean cutting off subscribers that are reading whenever the feeder outruns them. Two more cases:
-  - One whose view is costly to work out counts as reading, even if it's sent nothing or has hung
-    up. A client that keeps subscribing to 2,000 columns can cause one whole hold after another.
-  - If memory fills before `--max-backlog` does, there's no hold and so no time limit. The feeder is
-    refused until the slow reader has got through enough. The alternative is to evict readers too.
-- **Can the feeder always give the whole row as it was?** The broker takes it that it can. If a
-  database logs only the key of a deleted row, the other columns count as null, so the row may seem
-  never to have matched and no removal is sent. The alternative is to refuse a row that lacks a
-  column, which needs each table's schema.
-- **What if a transaction is over 16 MiB?** The feeder has to split it, so that subscribers don't get
-  it whole, or skip its number, so that they all start again.
+None.
 
 ## Rules that must always hold
 1. A row that stops matching my conditions is always sent to me as a removal.
@@ -36,6 +15,14 @@
    reading.
 
 ## Other rules
+- A subscriber that keeps reading, or whose view is costly, may set the feeder's pace through holds.
+  Otherwise a bulk import would make every screen start again. Each single wait has its time limit.
+- The feeder must give the whole row, before and after. The broker has no schema to check that by.
+- A batch's limit is 16 MiB, however large the transaction.
+- The feeder gives each row's key. It sends a change of primary key as a deletion and a creation.
+- Each role has its own tokens, and a subscriber's token opens every table and column.
+- The broker gives no starting rows. A subscriber subscribes first, and then loads its view from the
+  database. It does both again whenever its connection ends.
 - A column that a row lacks is null, so a misspelled column isn't an error. Names are case-sensitive.
 - Null is an ordinary value, unlike in SQL: `!= "open"` matches a row whose status is null.
 - Numbers are compared by exact value and strings by code point. `1` equals `1.0`, but not `"1"`.
