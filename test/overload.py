@@ -5,7 +5,9 @@ import time
 from concurrent.futures import ThreadPoolExecutor
 from contextlib import suppress
 
-from clients import FEEDER_TOKEN, Client, Feeder, broker, condition, creation, line, subscriber
+from clients import (
+    FEEDER_TOKEN, PORT, Client, Feeder, broker, condition, creation, line, subscriber,
+)
 
 
 def stalled_subscribers_take_turns():
@@ -103,6 +105,25 @@ def subscribers_take_all_they_can(columns=(), where=()):
     assert len(bystander.read()["events"]) == 5000
 
 
+def strangers_take_every_connection():
+    """They begin a first line and never finish it, so a feeder is given the place of one."""
+    screen = subscriber("t", ["a"])
+    strangers = [socket.create_connection(("127.0.0.1", PORT)) for _ in range(200)]
+    for stranger in strangers:
+        with suppress(ConnectionError):
+            stranger.sendall(b"{")
+
+    deadline = time.monotonic() + 10
+    while (feeder := Client({"type": "feed", "token": FEEDER_TOKEN})).greeting["type"] != "ready":
+        assert feeder.greeting == busy("the broker is full"), feeder.greeting
+        assert time.monotonic() < deadline, "the feeder is shut out"
+        time.sleep(0.2)
+    assert time.monotonic() < deadline
+    receipt = feeder.ask(line({"batch": 1, "changes": [creation("t", 1, {"a": 1})]}))
+    assert receipt == {"type": "accepted", "batch": 1}
+    assert screen.read()["events"] == [{"type": "add", "key": 1, "row": {"a": 1}}]
+
+
 def busy(message):
     return {"type": "error", "code": "busy", "message": message}
 
@@ -113,6 +134,8 @@ with broker(STET_MEMORY="64M"):
     a_backlog_fills_memory()
 with broker(STET_MEMORY="64M"):
     the_listener_fills()
+with broker(STET_MEMORY="64M"):
+    strangers_take_every_connection()
 with broker(STET_MEMORY="64M"):
     subscribers_take_all_they_can()
 with broker(STET_MEMORY="64M"):
