@@ -1,6 +1,7 @@
 // These tests run the real main on a simulated network and clock.
 import json
 import net
+import runtime
 import tasks
 import server/scenarios { checkpoint, send_sigterm, wait, write_bytes }
 
@@ -821,6 +822,91 @@ test "each condition picks just its rows from all of the samples, however they'r
       }
 
       expect receive(operand.name) == expected
+    }
+  })
+}
+
+// A subscriber that reads nothing, with `lag` steps of 20 KB waiting behind the share that it's on.
+data Straggler { lag: Lag, is_cut_off: Bool }
+
+type Lag = Int where 0 <= it <= 4
+
+type Tenths = Int where 1 <= it <= 100
+
+fn Straggler.is_further_behind(self, other: Straggler) -> Bool {
+  (@is_cut_off, @lag) > (other.is_cut_off, other.lag)
+}
+
+// Returns the next batch's number. The first to join are cut off by a batch that's skipped.
+fn leave_behind(stragglers: [Straggler]) -> Int {
+  var number = 0
+  for is_cut_off in [true, false] {
+    feed(number, [])
+    number += 1
+    for i, straggler in stragglers {
+      if straggler.is_cut_off != is_cut_off { continue }
+      fall_behind("straggler-{i}", number, 1000 + straggler.lag * 20_000)
+      number += 2
+    }
+
+    if is_cut_off { number += 1 }
+  }
+
+  number
+}
+
+// Sends a batch until it's accepted, while memory is short for the given time. Its connections are
+// opened beforehand, since a new one would evict the subscribers that aren't reading.
+fn feed_in_shortage(request: Str, shortage: Duration, retry_delay: Duration) {
+  spares = shortage.ms() / retry_delay.ms() + 2
+  for i in 0..spares { connect_feeder("spare-{i}") }
+  runtime.simulate_memory_shortage(true)
+  tasks.all(
+    () => {
+      wait(shortage)
+      runtime.simulate_memory_shortage(false)
+    },
+    () => {
+      for i in 0..spares {
+        answer = json.parse(write_bytes("spare-{i}", "{request}\n", 5s).bytes())
+        if answer.at("type").text() == "accepted" { return }
+        expect answer.at("code").text() == "busy"
+        wait(retry_delay)
+      }
+
+      panic("the batch was refused with memory to spare")
+    },
+  )
+}
+
+test "a shortage gives those who are behind five seconds, and then drops them, furthest first" (
+  stragglers: [Straggler; 4],
+  tenths: Tenths,
+  is_eager: Bool,
+) {
+  shortage = 100ms * tenths
+  with_server(() => {
+    connect_feeder()
+    number = leave_behind(stragglers)
+    subscribe("up-to-date")
+    feed(number, [change(1, "null", ticket("open", "Jam"))])
+    request = batch(number + 1, [change(2, "null", ticket("open", "Fire"))])
+    feed_in_shortage(request, shortage, if is_eager { 200ms } else { 700ms })
+
+    expect receive("up-to-date")
+      == [share(number, [added(1, "Jam")]), share(number + 1, [added(2, "Fire")])]
+    is_kept = List.filled_by(4, i => {
+      lines = receive("straggler-{i}")
+      lines.size >= 2 and lines[1].contains("Jam")
+    })
+
+    if shortage < 5s { expect is_kept.all(it => it) }
+    if shortage > 6s { expect is_kept.has(false) }
+    if shortage > 8s { expect not is_kept.has(true) }
+    for i, one in stragglers {
+      for j, other in stragglers {
+        if one.is_further_behind(other) and is_kept[i] { expect is_kept[j] }
+      }
     }
   })
 }

@@ -25,6 +25,8 @@ class Screen:
         self.reading.start()
 
     def read(self):
+        while self.pace == 0:
+            time.sleep(0.05)
         with suppress(ConnectionResetError):
             while chunk := self.client.input.read1(64 << 10):
                 self.received += chunk
@@ -53,8 +55,8 @@ class Screen:
 class StubbornFeeder:
     """After a refusal or a reset, it waits 0.2 seconds and reconnects."""
 
-    def __init__(self):
-        self.connection, self.refusals = Feeder(), 0
+    def __init__(self, connect=Feeder):
+        self.connect, self.connection, self.refusals = connect, connect(), 0
 
     def feed(self, request):
         began = time.monotonic()
@@ -62,7 +64,7 @@ class StubbornFeeder:
             self.refusals += 1
             assert time.monotonic() - began < MAX_SECONDS, "the feeder is still refused"
             time.sleep(0.2)
-            self.connection = Feeder()
+            self.connection = self.connect()
         assert time.monotonic() - began < MAX_SECONDS, "the batch was kept out for too long"
 
     def try_to_feed(self, request):

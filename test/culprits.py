@@ -1,0 +1,53 @@
+#!/usr/bin/env python3
+"""Has each kind of subscriber fill the built broker's memory, and checks who is dropped for it."""
+import socket
+
+from clients import Feeder, broker, creation, subscriber
+from shortages import Screen, StubbornFeeder, batch, share
+
+COSTLY = [f"c{n}" for n in range(2000)]
+
+
+def a_batch_is_too_long_to_read():
+    """The feeder is reset before its line is whole, and dropping one subscriber frees too little.
+
+    The feeder's connections are opened beforehand, since a new one would evict these subscribers.
+    """
+    rows = [{"a": "x" * 100_000}] * 360 + [{"a": "x" * 8_000_000}]
+    spares = [Feeder() for _ in range(70)]
+    screen, feeder, behind = Screen([]), StubbornFeeder(spares.pop), {}
+    for number, row in enumerate(rows):
+        if number % 20 == 0 and number < 360:
+            behind[number] = Screen(["a"], pace=0)
+        feeder.feed(batch(number, [creation("t", number, row)]))
+
+    assert not screen.is_dropped([share(n, "add", [n], {}) for n in range(len(rows))])
+    shares = [share(n, "add", [n], row) for n, row in enumerate(rows)]
+    dropped = [one.is_dropped(shares[first:]) for first, one in behind.items()]
+    assert dropped == sorted(dropped, reverse=True) and dropped[0] and not dropped[-1], dropped
+
+
+def costly_views_fill_memory():
+    """They're sent nothing, and some have hung up, or were cut off by a batch that was skipped."""
+    keys, numbers = range(50_000), range(3, 11)
+    changes = [{"table": "t", "key": k, "before": {"a": 1}, "after": {"a": 2}} for k in keys]
+    feeder, cut_off = StubbornFeeder(), [Screen(COSTLY) for _ in range(20)]
+    feeder.feed(batch(0, changes))
+    feeder.feed(batch(2, []))
+
+    screen, silent = Screen(["a"]), [Screen(COSTLY) for _ in range(20)]
+    hung_up = [subscriber("t", COSTLY) for _ in range(20)]
+    for number in numbers:
+        feeder.feed(batch(number, changes))
+        while hung_up:
+            hung_up.pop().socket.shutdown(socket.SHUT_RDWR)
+
+    assert not screen.is_dropped([share(n, "update", keys, {"a": 2}) for n in numbers])
+    for one in cut_off + silent:
+        assert one.is_dropped([None]) and one.has_error()
+
+
+with broker(STET_MEMORY="64M"):
+    a_batch_is_too_long_to_read()
+with broker(STET_MEMORY="256M"):
+    costly_views_fill_memory()
