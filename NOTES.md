@@ -13,6 +13,12 @@ None.
 6. I'm sent only rows that match my conditions, and only the columns that I asked for.
 7. Another subscriber can't forge a change, or hold mine up for more than a few seconds by not
    reading.
+8. If a batch would fit with nobody behind, and the feeder keeps trying, no subscriber keeps it out
+   for more than about ten seconds, apart from the time to send and parse it.
+9. If I keep up, I'm never dropped because of another subscriber.
+10. If I'm dropped, the whole lines that I was sent are my shares in order, with none skipped, and
+    no error is written into the middle of one.
+11. Clients that haven't signed in can't shut the feeder out.
 
 ## Other rules
 - A subscriber that keeps reading, or whose view is costly, may set the feeder's pace through holds.
@@ -40,9 +46,14 @@ None.
   by mistake, restart the broker. Until then those batches are duplicates, and no subscriber is told.
 - `accepted` means that a batch is queued in memory, and not that subscribers have it.
 - A batch counts toward the backlog of its tables' subscribers by the length of its whole line.
-- A subscriber that's cut off is first sent the rest of the share that it's on, unless it has
-  stopped reading and memory is short. After a skipped batch, it's also sent its share of all that
-  came before.
+- A subscriber that's cut off is first sent the rest of the share that it's on, unless it's dropped
+  or evicted for memory. After a skipped batch, it's also sent its share of all that came before.
+- In a shortage of memory, a subscriber is as far behind as its backlog and the rest of the batch
+  that it's on. One that's cut off counts as behind all that aren't. Ties are dropped together.
+- A shortage's five seconds run from the first batch that didn't fit since one was last accepted,
+  and include any hold. Subscribers are only dropped when a try fails.
+- Whether a batch could ever fit isn't known beforehand. So a feeder that keeps trying one that
+  can't has everyone who's behind dropped. So does a duplicate that's too large to parse.
 - A client is dropped after a minute of silence before its first line or in the middle of one, or
   after a minute of reading nothing that it's being sent. Otherwise it may be quiet for any time.
 - At SIGTERM, subscribers have about three seconds to read what's queued for them.

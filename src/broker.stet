@@ -8,6 +8,8 @@ import tasks
 import ./changes { NetChanges }
 import ./inbox { BatchNumber, Delivery, Inbox, News }
 import ./patience { Patience }
+import ./progress { Unfinished }
+import ./shortage { Shortage }
 
 const inbox_changed = tasks.Notify.new()
 pub const someone_evicted: tasks.Notify = tasks.Notify.new()
@@ -24,12 +26,13 @@ pub type Broker {
   subscribers: Table<Int, Subscriber> = Table(),
   next_id: Int = 0,
   patience: Patience = Patience(),
+  shortage: Shortage = Shortage(),
 }
   claim every id: Int { id < @next_id or not @subscribers.has(id) }
   claim every method except [publish] { @last_batch == old @last_batch }
 
   // A subscriber that was removed without being woken would wait for ever, with a stale view.
-  claim every method except [unsubscribe, evict] {
+  claim every method except [unsubscribe, evict, relieve_shortage] {
     every id: Int { @subscribers.has(id) or not (old @subscribers).has(id) }
   }
 
@@ -98,6 +101,7 @@ pub fn Broker.publish(edit self, edit tx: Tx, batch: Batch) -> Receipt {
   if @has_had(batch.number) { return :duplicate }
   if @last_batch is some(last) and batch.number - last > 1 { @report_gap(edit tx) }
   @last_batch = batch.number
+  @shortage = Shortage()
   spec before = @subscribers
   readers = @ids_where(subscriber => batch.tables.has(subscriber.table_name))
   for id in readers {
@@ -235,20 +239,54 @@ pub fn Broker.cut_off_backlogs_over(edit self, limit: Int) {
   }
 }
 
-// Ends the connections of those that have stopped reading. Being cut off isn't enough to free
-// memory, since a subscriber keeps the whole batch that it's partway through.
-pub fn Broker.evict(edit self, edit tx: Tx, stalled: Set<Int>) {
+pub fn Broker.begin_shortage(edit self, now: MonotonicTime) { @shortage.begin(now) }
+
+// Call this when a batch hasn't fitted in memory. Once subscribers have had their time, it evicts
+// those that are furthest behind. Returns whether that may yet make room.
+pub fn Broker.relieve_shortage(
+  edit self,
+  edit tx: Tx,
+  unfinished: Unfinished,
+  now: MonotonicTime,
+) -> Bool {
+  lags = @lags(unfinished)
+  least = @shortage.lag_to_drop(now, lags.values().max() else 0) else return false
+  @evict(edit tx, Set.of(lags.keys().filter(id => lags[id] >= least)))
+  not lags.is_empty()
+}
+
+// Returns a lag for each subscriber that keeps a batch in memory. It's how many bytes of batches
+// it has yet to get through. One that's cut off will never catch up, so it counts as behind the
+// rest.
+fn Broker.lags(self, unfinished: Unfinished) -> Map<Int, Size> {
+  var lags = Map<Int, Size>()
+  @subscribers.each((id, subscriber) => {
+    lag = subscriber.inbox.backlog + (unfinished.get(id) else 0)
+    if lag > 0 { lags[id] = lag }
+  })
+
+  greatest = lags.values().max() else 0
+  for id, edit lag in lags {
+    if @subscribers.at(id).inbox.cutoff is not none { lag += greatest }
+  }
+
+  lags
+}
+
+// Ends these subscribers' connections. Being cut off isn't enough to free memory, since a
+// subscriber keeps the whole batch that it's partway through.
+pub fn Broker.evict(edit self, edit tx: Tx, ids: Set<Int>) {
   claim every id: Int {
-    if stalled.has(id) {
+    if ids.has(id) {
       not @subscribers.has(id)
     } else {
       identical(@subscribers.get(id), (old @subscribers).get(id))
     }
   }
 
-  for id in stalled {
+  for id in ids {
     invariant every other: Int {
-      if stalled.has(other) and not _rest.has(other) {
+      if ids.has(other) and not _rest.has(other) {
         not @subscribers.has(other)
       } else {
         identical(@subscribers.get(other), (old @subscribers).get(other))

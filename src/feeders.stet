@@ -6,6 +6,7 @@ import server/config
 import server/listener { Connection }
 import ./broker { Batch, Shared }
 import ./patience { max_pauses, pause }
+import ./progress { Progress }
 import ./replies { Refusal }
 import ./requests
 import ./writes { Writes }
@@ -14,27 +15,48 @@ const max_batch_size = 16 << 20
 const max_batch_memory = 64 * max_batch_size  // Rows of the shortest cells come close to this.
 const max_inline_parse_size = 64 << 10
 
+// Reading or parsing a batch may use up memory. That stops the task, and only its cleanups run.
+unique type StopAlarm {} cleanup relieve_shortage()
+
 pub fn serve(edit connection: Connection, max_backlog: Size) {
+  alarm = StopAlarm {}
+  publish_batches(edit connection, max_backlog) catch e {
+    if e is not listener.EndReason(:full) { alarm.cancel_cleanup() }
+    fail e
+  }
+}
+
+fn publish_batches(edit connection: Connection, max_backlog: Size) {
   // Nobody is cut off to make room for a batch that will be ignored.
   claim before cut_off_backlogs_over(_) { last is_duplicate(_) returned false }
 
-  make_room()
+  evict_stalled()
   connection.send(replies.ready(shared_state.read(Shared, state => state.last_batch)))
   loop {
     connection.mark_idle()
     batch = parse(connection.read_line(max_batch_size))
     if has_backlog_over(max_backlog) {
       connection.flush()
+      if lacks_memory_for(batch) { begin_shortage() }  // The hold is also time to make room.
       shrink_backlogs(batch, max_backlog)
     }
 
-    if not is_duplicate(batch) and not has_memory_to_publish() {
-      fail Refusal { code: :busy, message: "the broker is short of memory" }
+    while lacks_memory_for(batch) {
+      if not relieve_shortage() {
+        fail Refusal { code: :busy, message: "the broker is short of memory" }
+      }
+
+      connection.flush()
+      wait_a_pause()
     }
 
     receipt = shared_state.change(Shared, (state, tx) => state.publish(edit tx, batch))
     connection.send(replies.receipt(receipt, batch.number))
   }
+}
+
+fn lacks_memory_for(batch: Batch) -> Bool {
+  not is_duplicate(batch) and not has_memory_to_publish()
 }
 
 // A commit can't be stopped. If it went far past the limit, no task could run to free anything.
@@ -44,9 +66,19 @@ fn has_memory_to_publish(extra: Int = 0) -> Bool {
   )
 }
 
-// A shortage of memory ends a feeder's connection, and not always at the test above. So this runs
-// when it comes back, or a subscriber that isn't reading could have every retry refused too.
-fn make_room() {
+fn begin_shortage() {
+  now = Clock.monotonic()
+  shared_state.change(Shared, (state, _) => state.begin_shortage(now))
+}
+
+fn relieve_shortage() -> Bool {
+  (unfinished, now) = (Progress.unfinished(), Clock.monotonic())
+  shared_state.change(Shared, (state, tx) => state.relieve_shortage(edit tx, unfinished, now))
+}
+
+// A shortage of memory ends a feeder's connection, so this runs when it comes back. A subscriber
+// that isn't reading won't make room, so it's given no time to.
+fn evict_stalled() {
   if has_memory_to_publish(max_batch_memory) { return }
   stalled = Writes.stalled(Clock.monotonic())
   shared_state.change(Shared, (state, tx) => state.evict(edit tx, stalled))
@@ -81,9 +113,13 @@ fn shrink_backlogs(batch: Batch, max_backlog: Size) {
       return cut_off_backlogs_over(max_backlog)
     }
 
-    if tasks.sleep(pause) is not :woke { fail listener.EndReason.aborted }
+    wait_a_pause()
     pauses += 1
   }
+}
+
+fn wait_a_pause() {
+  if tasks.sleep(pause) is not :woke { fail listener.EndReason.aborted }
 }
 
 fn extend_hold(limit: Int) -> Bool {

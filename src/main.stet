@@ -12,6 +12,7 @@ import server/listener
 import ./broker { Shared }
 import ./feeders
 import ./places { Places }
+import ./progress { Progress }
 import ./talk
 import ./writes { Writes }
 import ./subscribers
@@ -39,7 +40,10 @@ fn main() {
   }
 
   vacancies = places.new(talk.options.effective_max_connections())
-  with Shared = broker.new(), Writes = writes.new(), Places = take vacancies {
+  with Shared = broker.new(),
+      Writes = writes.new(),
+      Progress = progress.new(),
+      Places = take vacancies {
     has_listened = listener.serve(
       address.host,
       address.port,

@@ -910,3 +910,71 @@ test "a shortage gives those who are behind five seconds, and then drops them, f
     }
   })
 }
+
+test "a hold counts toward the five seconds of a shortage" {
+  with_server(() => {
+    connect_feeder()
+    fall_behind("under-half", 1, 100_000)
+    fall_behind("over-limit", 3, 300_001)
+    runtime.simulate_memory_shortage(true)
+    expect error_code(write_bytes("feeder", batch(5) + "\n", 8s).bytes().utf8_lossy()) == "busy"
+    expect write_bytes("under-half", "", 1s).is_closed()
+  })
+}
+
+test "each batch that doesn't fit gives its own five seconds, and a duplicate gives none" {
+  is_duplicate = each(false, true)
+  with_server(() => {
+    connect_feeder()
+    fall_behind("screen", 1, 1000)
+    for i in 0..2 { connect_feeder("spare-{i}") }
+    runtime.simulate_memory_shortage(true)
+    expect refusal("spare-0", batch(3) + "\n") == "busy"
+    wait(6s)
+    if is_duplicate {
+      expect send("feeder", batch(2)) == [duplicate(2)]
+    } else {
+      runtime.simulate_memory_shortage(false)
+      feed(3, [])
+      runtime.simulate_memory_shortage(true)
+    }
+
+    expect refusal("spare-1", batch(if is_duplicate { 3 } else { 4 }) + "\n") == "busy"
+    expect write_bytes("screen", "", 1s).is_closed() == is_duplicate
+  })
+}
+
+test "a feeder that leaves, or sends a bad batch, is no sign of a shortage" {
+  with_server(() => {
+    connect_feeder()
+    fall_behind("screen", 1, 1000)
+    for i in 0..8 {
+      connect_feeder("feeder-{i}")
+      if i % 2 == 0 {
+        scenarios.close("feeder-{i}")
+      } else {
+        expect refusal("feeder-{i}", batch(-1) + "\n") == "bad_message"
+      }
+
+      wait(3s)
+    }
+
+    expect receive_kinds("screen") == ["changes", "changes"]
+  })
+}
+
+test "feeders that are refused together don't shorten a subscriber's time to make room" {
+  with_server(() => {
+    connect_feeder()
+    fall_behind("screen", 1, 1000)
+    for i in 0..12 { connect_feeder("spare-{i}") }
+    runtime.simulate_memory_shortage(true)
+    codes = tasks.map_index(12, i => {
+      wait(2s * (i / 4))
+      refusal("spare-{i}", batch(3) + "\n")
+    })
+
+    expect codes.all(code => code == "busy")
+    expect receive_kinds("screen") == ["changes", "changes"]
+  })
+}

@@ -6,6 +6,7 @@ import tasks
 import server/listener { Connection }
 import ./broker { Shared }
 import ./inbox { Cutoff, Delivery, News }
+import ./progress { Progress }
 import ./replies { Refusal }
 import ./views { Cells, Event, View }
 import ./writes { Writes }
@@ -17,11 +18,14 @@ const max_write_size = 128 << 10
 // output waits for no more than this many rows to be looked at, whether or not they give an event.
 const max_rows_per_flush = 256
 
+const rows_per_report = 256
+
 // However the connection ends, even in a panic, this is dropped, and that frees its inbox.
 unique type Subscription { id: Int } cleanup unsubscribe(id)
 
 fn unsubscribe(id: Int) {
   Writes.finish(id)
+  Progress.finish(id)
   shared_state.change(Shared, (state, _) => state.unsubscribe(id))
 }
 
@@ -96,8 +100,14 @@ fn ShareWriter.new(subscriber_id: Int, columns: [Text]) -> ShareWriter {
 }
 
 fn ShareWriter.write_share(edit self, edit connection: Connection, view: View, delivery: Delivery) {
-  var has_begun = false
+  rows = delivery.changes.value.size
+  var has_begun = false, rows_done = 0
   for key, change in delivery.changes.value {
+    if rows_done % rows_per_report == 0 {
+      Progress.report(@subscriber_id, (delivery.size * (rows - rows_done)).ceil_div(rows))
+    }
+
+    rows_done += 1
     if not tasks.yield_now() { fail listener.EndReason.aborted }
     if @rows_since_flush >= max_rows_per_flush { @flush(edit connection) }
     @rows_since_flush += 1
@@ -113,6 +123,7 @@ fn ShareWriter.write_share(edit self, edit connection: Connection, view: View, d
   }
 
   if has_begun { @pending.add("]}\n") }
+  Progress.finish(@subscriber_id)
 }
 
 fn ShareWriter.write_event(edit self, edit connection: Connection, key: Str, event: Event) {

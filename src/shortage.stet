@@ -1,0 +1,27 @@
+// How long subscribers may keep a batch out of memory. One shortage lasts from the first batch that
+// doesn't fit until one is accepted, however many connections the feeder tries meanwhile.
+
+const time_to_make_room = 5s
+
+// Nobody knows how much memory a batch needs until it fits. So the lag that's allowed falls from
+// the greatest to nothing over this time, and the dropping stops as soon as the batch gets in.
+const sweep_time = 2s
+
+data Sweep { began: MonotonicTime, first_lag: Size }
+
+pub type Shortage { pub readonly began: MonotonicTime? = none, sweep: Sweep? = none }
+
+pub fn Shortage.new() -> Shortage { Shortage {} }
+
+pub fn Shortage.begin(edit self, now: MonotonicTime) { @began = @began else now }
+
+// Call this when a batch hasn't fitted. It returns the least lag for which a subscriber is to be
+// dropped, or none while they all still have time.
+pub fn Shortage.lag_to_drop(edit self, now: MonotonicTime, greatest_lag: Size) -> Int? {
+  @begin(now)
+  if now - (@began else now) < time_to_make_room { return none }
+  sweep = @sweep else Sweep { began: now, first_lag: greatest_lag }
+  @sweep = sweep
+  time_left = sweep_time - (now - sweep.began)
+  if time_left <= 0s { 0 } else { sweep.first_lag * time_left.ms() / sweep_time.ms() }
+}
