@@ -978,3 +978,17 @@ test "feeders that are refused together don't shorten a subscriber's time to mak
     expect receive_kinds("screen") == ["changes", "changes"]
   })
 }
+
+test "a subscriber that's dropped partway through a share is sent no error" {
+  (row_count, size) = each((1, 200_000), (10, 20_000), (4000, 1))
+  with_server(() => {
+    connect_feeder()
+    subscribe("screen")
+    changes =
+      List.filled_by(row_count, key => change(key, "null", ticket("open", "x".repeat(size))))
+    feed(1, changes.map(text => text[..]))
+    feed_in_shortage(batch(2), 6s, 200ms)
+    expect write_bytes("screen", "", 1s).is_closed()
+    expect not Net.write.calls.any(call => call.args.bytes.contains("too_slow"))
+  })
+}

@@ -34,21 +34,30 @@ pub fn serve(edit connection: Connection, view: View) {
     shared_state.change(Shared, (state, _) => (state.subscribe(view.table_name), state.last_batch))
   subscription = Subscription { id }
   connection.send(replies.subscribed(last_batch))
+  var writer = ShareWriter.new(subscription.id, view.columns)
   tasks.cancel_when(
-    () => send_shares(edit connection, view, subscription.id),
+    () => send_shares(edit connection, edit writer, view, id),
     () => wait_for_eviction(id),
-  )
+  ) catch listener.EndReason(reason) {
+    if is_subscribed(id) or writer.output.is_mid_line { fail reason }
+    report_eviction(edit connection)
+  }
 }
+
+fn is_subscribed(id: Int) -> Bool { shared_state.read(Shared, state => state.is_subscribed(id)) }
 
 fn wait_for_eviction(id: Int) {
-  _ = broker.someone_evicted.wait_until(
-    forever,
-    () => not shared_state.read(Shared, state => state.is_subscribed(id)),
-  )
+  _ = broker.someone_evicted.wait_until(forever, () => not is_subscribed(id))
 }
 
-fn send_shares(edit connection: Connection, view: View, id: Int) {
-  var writer = ShareWriter.new(id, view.columns)
+fn report_eviction(edit connection: Connection) {
+  tasks.limit_waits(writes.stall_time, () => {
+    connection.send(replies.error(refusal_for(:too_slow)))
+    connection.flush()
+  })
+}
+
+fn send_shares(edit connection: Connection, edit writer: ShareWriter, view: View, id: Int) {
   loop {
     match take_news(id) {
       :delivery(delivery) => writer.write_share(edit connection, view, delivery)
@@ -89,22 +98,23 @@ fn wait_for_news(edit connection: Connection, id: Int) {
 // A share is one line however long it is. It's sent in pieces as it's worked out, so that each
 // subscriber needs little memory of its own.
 type ShareWriter {
-  subscriber_id: Int,
+  output: Output,
   labels: List<Text>,  // what goes before each column's value
   pending: Text = "",
   rows_since_flush: Size = 0,
 }
 
 fn ShareWriter.new(subscriber_id: Int, columns: [Text]) -> ShareWriter {
-  ShareWriter { subscriber_id, labels: columns.map(column => json.quote(column) + ":") }
+  labels = columns.map(column => json.quote(column) + ":")
+  ShareWriter { output: Output { subscriber_id }, labels }
 }
 
 fn ShareWriter.write_share(edit self, edit connection: Connection, view: View, delivery: Delivery) {
-  rows = delivery.changes.value.size
+  (id, rows) = (@output.subscriber_id, delivery.changes.value.size)
   var has_begun = false, rows_done = 0
   for key, change in delivery.changes.value {
     if rows_done % rows_per_report == 0 {
-      Progress.report(@subscriber_id, (delivery.size * (rows - rows_done)).ceil_div(rows))
+      Progress.report(id, (delivery.size * (rows - rows_done)).ceil_div(rows))
     }
 
     rows_done += 1
@@ -123,7 +133,7 @@ fn ShareWriter.write_share(edit self, edit connection: Connection, view: View, d
   }
 
   if has_begun { @pending.add("]}\n") }
-  Progress.finish(@subscriber_id)
+  Progress.finish(id)
 }
 
 fn ShareWriter.write_event(edit self, edit connection: Connection, key: Str, event: Event) {
@@ -151,21 +161,26 @@ fn ShareWriter.write_row(edit self, edit connection: Connection, cells: Cells) {
 
 fn ShareWriter.write_value(edit self, edit connection: Connection, value: Str) {
   if @pending.size + value.size > piece_size { @flush(edit connection) }
-  if value.size > piece_size { @send(edit connection, value) } else { @pending.add(value) }
+  if value.size > piece_size { @output.send(edit connection, value) } else { @pending.add(value) }
 }
 
 fn ShareWriter.flush(edit self, edit connection: Connection) {
-  @send(edit connection, @pending)
+  @output.send(edit connection, @pending)
   @pending.clear()
   @rows_since_flush = 0
 }
 
+// `is_mid_line` is true if what's been sent may end partway through a share.
+type Output { subscriber_id: Int, is_mid_line: Bool = false }
+
 // Each write is short and is timed, which is how the broker tells whether the subscriber is
 // reading.
-fn ShareWriter.send(self, edit connection: Connection, bytes: [u8]) {
+fn Output.send(edit self, edit connection: Connection, bytes: [u8]) {
   for chunk in bytes.chunks(max_write_size) {
     Writes.begin(@subscriber_id, Clock.monotonic())
+    @is_mid_line = true
     connection.send(chunk)
+    @is_mid_line = not chunk.ends_with("\n")
     Writes.finish(@subscriber_id)
   }
 }

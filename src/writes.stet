@@ -2,7 +2,7 @@
 // of the Broker, since two more changes to that for every write would slow small shares down.
 
 // A subscriber has stopped reading if one write to it has taken this long.
-const stall_time = 250ms
+pub const stall_time = 250ms
 
 pub shared port Writes = Unfinished { begin, finish, stalled }
 
