@@ -1,5 +1,5 @@
 #!/usr/bin/env python3
-"""Has each kind of subscriber fill the built broker's memory, and checks who is dropped for it."""
+"""Has each kind of subscriber use up the built broker's memory or time, and checks who is dropped."""
 import socket
 
 from clients import Feeder, broker, creation, subscriber
@@ -47,7 +47,21 @@ def costly_views_fill_memory():
         assert one.is_dropped([None]) and one.has_error()
 
 
+def costly_views_take_the_time():
+    """A subscriber that reads at once gets enough turns to catch up in a hold."""
+    keys, numbers = range(100_000), range(14)
+    changes = [{"table": "t", "key": k, "before": {"a": 1}, "after": {"a": 2}} for k in keys]
+    screen, feeder = Screen(["a"]), StubbornFeeder()
+    costly = [subscriber("t", COSTLY) for _ in range(25)]
+    assert all(client.greeting["type"] == "subscribed" for client in costly)
+    for number in numbers:
+        feeder.feed(batch(number, changes))
+    assert not screen.is_dropped([share(n, "update", keys, {"a": 2}) for n in numbers])
+
+
 with broker(STET_MEMORY="64M"):
     a_batch_is_too_long_to_read()
 with broker(STET_MEMORY="256M"):
     costly_views_fill_memory()
+with broker():
+    costly_views_take_the_time()
