@@ -20,6 +20,10 @@ const max_rows_per_flush = 256
 
 const rows_per_report = 256
 
+// A task's turn ends after about a thousand calls of `yield_now`, even if its time isn't up. So one
+// call for each row would leave a cheap view with a fraction of the time that a costly one gets.
+const cells_per_yield = 32
+
 // However the connection ends, even in a panic, this is dropped, and that frees its inbox.
 unique type Subscription { id: Int } cleanup unsubscribe(id)
 
@@ -102,6 +106,7 @@ type ShareWriter {
   labels: List<Text>,  // what goes before each column's value
   pending: Text = "",
   rows_since_flush: Size = 0,
+  cells_since_yield: Size = 0,
 }
 
 fn ShareWriter.new(subscriber_id: Int, columns: [Text]) -> ShareWriter {
@@ -118,7 +123,7 @@ fn ShareWriter.write_share(edit self, edit connection: Connection, view: View, d
     }
 
     rows_done += 1
-    if not tasks.yield_now() { fail listener.EndReason.aborted }
+    @take_turns(view)
     if @rows_since_flush >= max_rows_per_flush { @flush(edit connection) }
     @rows_since_flush += 1
     event = view.event(change) else continue
@@ -134,6 +139,14 @@ fn ShareWriter.write_share(edit self, edit connection: Connection, view: View, d
 
   if has_begun { @pending.add("]}\n") }
   Progress.finish(id)
+}
+
+// Call this before each row.
+fn ShareWriter.take_turns(edit self, view: View) {
+  @cells_since_yield += 1 + view.columns.size + view.conditions.size
+  if @cells_since_yield < cells_per_yield { return }
+  @cells_since_yield = 0
+  if not tasks.yield_now() { fail listener.EndReason.aborted }
 }
 
 fn ShareWriter.write_event(edit self, edit connection: Connection, key: Str, event: Event) {
