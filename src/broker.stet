@@ -30,6 +30,9 @@ pub type Broker {
 }
   claim every id: Int { id < @next_id or not @subscribers.has(id) }
   claim every method except [publish] { @last_batch == old @last_batch }
+  claim every method except [publish, begin_shortage, relieve_shortage] {
+    identical(@shortage, old @shortage)
+  }
 
   // A subscriber that was removed without being woken would wait for ever, with a stale view.
   claim every method except [unsubscribe, evict, relieve_shortage] {
@@ -81,6 +84,7 @@ pub fn Broker.publish(edit self, edit tx: Tx, batch: Batch) -> Receipt {
   claim (result is :duplicate) == (old @last_batch is some(last) and batch.number <= last)
   claim @last_batch == if result is :accepted { some(batch.number) } else { old @last_batch }
   claim if result is :duplicate { identical(self, old self) }
+  claim if result is :accepted { @shortage.began is none and @shortage.sweep is none }
 
   // An accepted batch is owed once to each subscriber of its tables, and to nobody else.
   claim every id: Int {
@@ -241,6 +245,26 @@ pub fn Broker.cut_off_backlogs_over(edit self, limit: Int) {
 
 pub fn Broker.begin_shortage(edit self, now: MonotonicTime) { @shortage.begin(now) }
 
+// How many bytes of batches a subscriber has yet to get through.
+spec fn bytes_behind(state: Broker, unfinished: Unfinished, id: Int) -> Int {
+  subscriber = state.subscribers.get(id) else return 0
+  subscriber.inbox.backlog + (unfinished.get(id) else 0)
+}
+
+spec fn is_cut_off(state: Broker, id: Int) -> Bool {
+  state.subscribers.get(id) is some(subscriber) and subscriber.inbox.cutoff is not none
+}
+
+// One that's cut off will never catch up, so it's behind all that aren't.
+spec fn is_as_far_behind(state: Broker, unfinished: Unfinished, id: Int, other: Int) -> Bool {
+  bytes_behind(state, unfinished, id) > 0
+    and if is_cut_off(state, id) == is_cut_off(state, other) {
+      bytes_behind(state, unfinished, id) >= bytes_behind(state, unfinished, other)
+    } else {
+      is_cut_off(state, id)
+    }
+}
+
 // Call this when a batch hasn't fitted in memory. Once subscribers have had their time, it evicts
 // those that are furthest behind. Returns whether that may yet make room.
 pub fn Broker.relieve_shortage(
@@ -249,28 +273,79 @@ pub fn Broker.relieve_shortage(
   unfinished: Unfinished,
   now: MonotonicTime,
 ) -> Bool {
+  spec was = old self
+  claim @shortage.began == (was.shortage.began else now)
+
+  // Nobody is touched who is up to date, or who hasn't had five seconds.
+  claim every id: Int {
+    if bytes_behind(was, unfinished, id) == 0 or not shortage.is_time_up(was.shortage, now) {
+      identical(@subscribers.get(id), was.subscribers.get(id))
+    }
+  }
+
+  claim every id: Int, other: Int {
+    if was.subscribers.has(other) and not @subscribers.has(other) {
+      not (is_as_far_behind(was, unfinished, id, other) and @subscribers.has(id))
+    }
+  }
+
+  claim every id: Int {
+    if shortage.is_sweep_over(was.shortage, now) { bytes_behind(self, unfinished, id) == 0 }
+  }
+
   lags = @lags(unfinished)
-  least = @shortage.lag_to_drop(now, lags.values().max() else 0) else return false
+  least = @shortage.lag_to_drop(now, greatest(lags)) else return false
   @evict(edit tx, Set.of(lags.keys().filter(id => lags[id] >= least)))
   not lags.is_empty()
 }
 
-// Returns a lag for each subscriber that keeps a batch in memory. It's how many bytes of batches
-// it has yet to get through. One that's cut off will never catch up, so it counts as behind the
-// rest.
+// Returns a lag for each subscriber that keeps a batch in memory, which puts them in order.
 fn Broker.lags(self, unfinished: Unfinished) -> Map<Int, Size> {
-  var lags = Map<Int, Size>()
-  @subscribers.each((id, subscriber) => {
-    lag = subscriber.inbox.backlog + (unfinished.get(id) else 0)
-    if lag > 0 { lags[id] = lag }
-  })
+  claim every id: Int { result.has(id) == (bytes_behind(self, unfinished, id) > 0) }
+  claim every id: Int, other: Int {
+    if result.has(other) and is_as_far_behind(self, unfinished, id, other) {
+      result[id] >= result[other]
+    }
+  }
 
-  greatest = lags.values().max() else 0
-  for id, edit lag in lags {
-    if @subscribers.at(id).inbox.cutoff is not none { lag += greatest }
+  ids = @ids_where(_ => true)
+  var bytes = Map<Int, Size>()
+  for id in ids {
+    invariant every other: Int {
+      behind = bytes_behind(self, unfinished, other)
+      if behind > 0 and not _rest.has(other) {
+        bytes.has(other) and bytes[other] == behind
+      } else {
+        not bytes.has(other)
+      }
+    }
+
+    left = @subscribers.at(id).inbox.backlog + (unfinished.get(id) else 0)
+    if left > 0 { bytes[id] = left }
+  }
+
+  most = greatest(bytes)
+  var lags = Map<Int, Size>()
+  for id, left in bytes {
+    invariant every other: Int {
+      if bytes.has(other) and not _rest.has(other) {
+        lags.has(other)
+          and lags[other] == bytes[other] + if is_cut_off(self, other) { most } else { 0 }
+      } else {
+        not lags.has(other)
+      }
+    }
+
+    lags[id] = if @subscribers.at(id).inbox.cutoff is none { left } else { most + left }
   }
 
   lags
+}
+
+fn greatest(sizes: Map<Int, Size>) -> Size {
+  claim every _, size in sizes { size <= result }
+
+  sizes.values().max() else 0
 }
 
 // Ends these subscribers' connections. Being cut off isn't enough to free memory, since a

@@ -29,6 +29,7 @@ pub fn serve(edit connection: Connection, max_backlog: Size) {
 fn publish_batches(edit connection: Connection, max_backlog: Size) {
   // Nobody is cut off to make room for a batch that will be ignored.
   claim before cut_off_backlogs_over(_) { last is_duplicate(_) returned false }
+  claim before relieve_shortage() { last is_duplicate(_) returned false }
 
   evict_stalled()
   connection.send(replies.ready(shared_state.read(Shared, state => state.last_batch)))

@@ -7,17 +7,40 @@ const time_to_make_room = 5s
 // the greatest to nothing over this time, and the dropping stops as soon as the batch gets in.
 const sweep_time = 2s
 
-data Sweep { began: MonotonicTime, first_lag: Size }
+pub data Sweep { began: MonotonicTime, first_lag: Size }
 
-pub type Shortage { pub readonly began: MonotonicTime? = none, sweep: Sweep? = none }
+pub type Shortage { pub readonly began: MonotonicTime? = none, pub readonly sweep: Sweep? = none }
+  // Neither clock starts again.
+  claim every method { old @began is none or @began == old @began }
+  claim every method { old @sweep is none or @sweep == old @sweep }
 
 pub fn Shortage.new() -> Shortage { Shortage {} }
 
-pub fn Shortage.begin(edit self, now: MonotonicTime) { @began = @began else now }
+pub fn Shortage.begin(edit self, now: MonotonicTime) {
+  claim @began == (old @began else now)
+
+  @began = @began else now
+}
+
+pub spec fn is_time_up(shortage: Shortage, now: MonotonicTime) -> Bool {
+  shortage.began is some(began) and now - began >= 5s
+}
+
+pub spec fn is_sweep_over(shortage: Shortage, now: MonotonicTime) -> Bool {
+  is_time_up(shortage, now) and shortage.sweep is some(sweep) and now - sweep.began >= 2s
+}
 
 // Call this when a batch hasn't fitted. It returns the least lag for which a subscriber is to be
 // dropped, or none while they all still have time.
 pub fn Shortage.lag_to_drop(edit self, now: MonotonicTime, greatest_lag: Size) -> Int? {
+  claim @began == (old @began else now)
+  claim (result is not none) == is_time_up(old self, now)
+  claim if result is some(least) and old @sweep is none {
+    least == greatest_lag and @sweep is some(sweep) and sweep.began == now
+  }
+
+  claim if is_sweep_over(old self, now) { result == 0 }
+
   @begin(now)
   if now - (@began else now) < time_to_make_room { return none }
   sweep = @sweep else Sweep { began: now, first_lag: greatest_lag }
