@@ -2,7 +2,7 @@
 """Has each kind of subscriber use up the built broker's memory or time, and checks who is dropped."""
 import socket
 
-from clients import Feeder, broker, creation, subscriber
+from clients import Feeder, broker, condition, creation, subscriber
 from shortages import Screen, StubbornFeeder, batch, share
 
 COSTLY = [f"c{n}" for n in range(2000)]
@@ -47,6 +47,22 @@ def costly_views_fill_memory():
         assert one.is_dropped([None]) and one.has_error()
 
 
+def large_subscriptions_leave_less_room(size):
+    """Those that keep up hold a third of memory themselves, and need more just as it's full."""
+    feeder, standby = Feeder(), StubbornFeeder()
+    where = [condition("n", "in", list(range(65)))] * 17
+    prompt = [subscriber("u", ["a"], where) for _ in range(118)]
+    behind = subscriber("t", ["a"])
+    assert behind.greeting["type"] == "subscribed", behind.greeting
+    while feeder.try_to_feed([creation("t", 1, {"a": "x" * size})]):
+        assert feeder.number < 100_000
+
+    keys, row = range(20), {"a": "x" * 1000}
+    standby.feed(batch(feeder.number, [creation("u", key, {**row, "n": 1}) for key in keys]))
+    for client in prompt:
+        assert client.input.readline() == share(feeder.number, "add", keys, row)
+
+
 def costly_views_take_the_time():
     """A subscriber that reads at once gets enough turns to catch up in a hold."""
     keys, numbers = range(100_000), range(14)
@@ -61,6 +77,8 @@ def costly_views_take_the_time():
 
 with broker(STET_MEMORY="64M"):
     a_batch_is_too_long_to_read()
+with broker(STET_MEMORY="64M"):
+    large_subscriptions_leave_less_room(100_000)
 with broker(STET_MEMORY="256M"):
     costly_views_fill_memory()
 with broker():
