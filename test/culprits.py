@@ -77,8 +77,9 @@ def costly_views_take_the_time():
 
 with broker(STET_MEMORY="64M"):
     a_batch_is_too_long_to_read()
-with broker(STET_MEMORY="64M"):
-    large_subscriptions_leave_less_room(100_000)
+for batch_size in [5000, 30_000, 100_000, 300_000]:
+    with broker(STET_MEMORY="64M"):
+        large_subscriptions_leave_less_room(batch_size)
 with broker(STET_MEMORY="256M"):
     costly_views_fill_memory()
 with broker():
