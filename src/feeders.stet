@@ -1,5 +1,6 @@
 // Serves one feeder: it reads each batch, publishes it, and answers.
 import cores
+import runtime
 import shared_state
 import tasks
 import server/config
@@ -14,6 +15,9 @@ import ./writes { Writes }
 const max_batch_size = 16 << 20
 const max_batch_memory = 64 * max_batch_size  // Rows of the shortest cells come close to this.
 const max_inline_parse_size = 64 << 10
+
+// Memory is sampled every 10 ms or so, and may still show a parse or a subscriber that has ended.
+const time_to_measure_memory = 25ms
 
 // Reading or parsing a batch may use up memory. That stops the task, and only its cleanups run.
 unique type StopAlarm {} cleanup relieve_shortage()
@@ -43,12 +47,11 @@ fn publish_batches(edit connection: Connection, max_backlog: Size) {
     }
 
     while lacks_memory_for(batch) {
-      if not relieve_shortage() {
+      connection.flush()
+      wait(time_to_measure_memory)
+      if lacks_memory_for(batch) and not relieve_shortage() {
         fail Refusal { code: :busy, message: "the broker is short of memory" }
       }
-
-      connection.flush()
-      wait_a_pause()
     }
 
     receipt = shared_state.change(Shared, (state, tx) => state.publish(edit tx, batch))
@@ -57,7 +60,15 @@ fn publish_batches(edit connection: Connection, max_backlog: Size) {
 }
 
 fn lacks_memory_for(batch: Batch) -> Bool {
-  not is_duplicate(batch) and not has_memory_to_publish()
+  not is_duplicate(batch) and (is_near_memory_limit() or not has_memory_to_publish())
+}
+
+// This counts the connections' own memory too. Much nearer the limit, the runtime would stop any
+// task that grew, even that of a subscriber who's up to date.
+fn is_near_memory_limit() -> Bool {
+  runtime.read(:memory) is some(used)
+    and runtime.read(:memory_limit) is some(limit)
+    and used > limit / 4 * 3
 }
 
 // A commit can't be stopped. If it went far past the limit, no task could run to free anything.
@@ -114,13 +125,13 @@ fn shrink_backlogs(batch: Batch, max_backlog: Size) {
       return cut_off_backlogs_over(max_backlog)
     }
 
-    wait_a_pause()
+    wait(pause)
     pauses += 1
   }
 }
 
-fn wait_a_pause() {
-  if tasks.sleep(pause) is not :woke { fail listener.EndReason.aborted }
+fn wait(time: Duration) {
+  if tasks.sleep(time) is not :woke { fail listener.EndReason.aborted }
 }
 
 fn extend_hold(limit: Int) -> Bool {
