@@ -1,7 +1,12 @@
 # Notes
 
 ## Open questions about the spec
-None.
+- **Should the time that costly views take be limited?** All subscribers share one core, and holds
+  go by backlog alone. So a great many costly views can break rules 8 and 9 with memory to spare.
+  With 200 new subscribers of 2,000 columns and batches of 250,000 rows, one batch waited 26 seconds
+  for the core, and a subscriber that read at once took five seconds over each share, so it fell
+  behind. With 30 of them, both rules hold. Ruling this out would mean cutting off costly views for
+  their cost, or changing holds.
 
 ## Rules that must always hold
 1. A row that stops matching my conditions is always sent to me as a removal.
@@ -52,6 +57,7 @@ None.
   that it's on. One that's cut off counts as behind all that aren't. Ties are dropped together.
 - A shortage's five seconds run from the first batch that didn't fit since one was last accepted,
   and include any hold. Subscribers are only dropped when a try fails.
+- A subscriber that's dropped for memory is told `too_slow`, even if a skipped batch had cut it off.
 - Whether a batch could ever fit isn't known beforehand. So a feeder that keeps trying one that
   can't has everyone who's behind dropped. So does a duplicate that's too large to parse.
 - A client is dropped after a minute of silence before its first line or in the middle of one, or

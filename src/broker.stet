@@ -299,7 +299,7 @@ pub fn Broker.relieve_shortage(
   not lags.is_empty()
 }
 
-// Returns a lag for each subscriber that keeps a batch in memory, which puts them in order.
+// Returns a lag for each subscriber that keeps a batch in memory. The greater, the further behind.
 fn Broker.lags(self, unfinished: Unfinished) -> Map<Int, Size> {
   claim every id: Int { result.has(id) == (bytes_behind(self, unfinished, id) > 0) }
   claim every id: Int, other: Int {

@@ -18,7 +18,7 @@ const max_write_size = 128 << 10
 // output waits for no more than this many rows to be looked at, whether or not they give an event.
 const max_rows_per_flush = 256
 
-const rows_per_report = 256
+const rows_per_report = 256  // how often a subscriber reports its progress through a share
 
 // A task's turn ends after about a thousand calls of `yield_now`, even if its time isn't up. So one
 // call for each row would leave a cheap view with a fraction of the time that a costly one gets.
