@@ -243,7 +243,11 @@ pub fn Broker.cut_off_backlogs_over(edit self, limit: Int) {
   }
 }
 
-pub fn Broker.begin_shortage(edit self, now: MonotonicTime) { @shortage.begin(now) }
+pub fn Broker.begin_shortage(edit self, now: MonotonicTime) {
+  claim @shortage.began == (old @shortage.began else now) and @shortage.sweep == old @shortage.sweep
+
+  @shortage.begin(now)
+}
 
 // How many bytes of batches a subscriber has yet to get through.
 spec fn bytes_behind(state: Broker, unfinished: Unfinished, id: Int) -> Int {
@@ -275,6 +279,11 @@ pub fn Broker.relieve_shortage(
 ) -> Bool {
   spec was = old self
   claim @shortage.began == (was.shortage.began else now)
+  claim if shortage.is_time_up(was.shortage, now) {
+    @shortage.sweep is some(sweep) and sweep.began == (was.shortage.sweep?.began else now)
+  } else {
+    @shortage.sweep == was.shortage.sweep
+  }
 
   // Nobody is touched who is up to date, or who hasn't had five seconds.
   claim every id: Int {

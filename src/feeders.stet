@@ -23,6 +23,9 @@ const time_to_measure_memory = 25ms
 unique type StopAlarm {} cleanup relieve_shortage()
 
 pub fn serve(edit connection: Connection, max_backlog: Size) {
+  // Nobody is cut off to make room for a batch that will be ignored.
+  claim before cut_off_backlogs_over(_) { last is_duplicate(_) returned false }
+
   alarm = StopAlarm {}
   publish_batches(edit connection, max_backlog) catch e {
     if e is not listener.EndReason(:full) { alarm.cancel_cleanup() }
@@ -31,8 +34,7 @@ pub fn serve(edit connection: Connection, max_backlog: Size) {
 }
 
 fn publish_batches(edit connection: Connection, max_backlog: Size) {
-  // Nobody is cut off to make room for a batch that will be ignored.
-  claim before cut_off_backlogs_over(_) { last is_duplicate(_) returned false }
+  // Nobody is dropped for a batch that's known to be a duplicate.
   claim before relieve_shortage() { last is_duplicate(_) returned false }
 
   evict_stalled()
