@@ -75,6 +75,15 @@ def costly_views_take_the_time():
     assert not screen.is_dropped([share(n, "update", keys, {"a": 2}) for n in numbers])
 
 
+def costly_views_arrive_together():
+    """Being new gives them no claim on the core before the feeder."""
+    changes = [{"table": "t", "key": k, "before": {"a": 1}, "after": {"a": 2}} for k in range(100_000)]
+    feeder, costly = StubbornFeeder(), [subscriber("t", COSTLY) for _ in range(150)]
+    assert all(client.greeting["type"] == "subscribed" for client in costly)
+    for number in range(3):
+        feeder.feed(batch(number, changes))
+
+
 with broker(STET_MEMORY="64M"):
     a_batch_is_too_long_to_read()
 for batch_size in [5000, 30_000, 100_000, 300_000]:
@@ -84,3 +93,5 @@ with broker(STET_MEMORY="256M"):
     costly_views_fill_memory()
 with broker():
     costly_views_take_the_time()
+with broker():
+    costly_views_arrive_together()
