@@ -2,11 +2,10 @@
 
 ## Open questions about the spec
 - **Should the time that costly views take be limited?** All subscribers share one core, and holds
-  go by backlog alone. So a great many costly views can break rules 8 and 9 with memory to spare.
-  With 200 new subscribers of 2,000 columns and batches of 250,000 rows, one batch waited 26 seconds
-  for the core, and a subscriber that read at once took five seconds over each share, so it fell
-  behind. With 30 of them and 100,000 rows, both rules hold. Ruling this out would mean cutting off
-  costly views for their cost, or changing holds.
+  go by backlog alone. So a great many costly views can break rule 9 with memory to spare. Beside 200
+  views of 2,000 columns, a subscriber that read at once took five seconds over each share of 250,000
+  rows, and fell behind. Beside 30, with 100,000 rows, it keeps up. Ruling this out would mean cutting
+  off costly views for their cost, or changing holds.
 
 ## Rules that must always hold
 1. A row that stops matching my conditions is always sent to me as a removal.

@@ -15,6 +15,8 @@ const max_hello_size = 64 << 10
 pub const options: listener.Options = listener.Options {
   shutdown_timeout: 4s,
   read_timeout: 60s,
+  // Otherwise new costly views run one after another, and everyone else waits seconds for a turn.
+  queues_new_callers: false,
   files_per_connection: 0,
   memory_per_connection: places.memory_per_place,
 }
