@@ -1,11 +1,10 @@
 # Notes
 
 ## Open questions about the spec
-- **Should the time that costly views take be limited?** All subscribers share one core, and holds
-  go by backlog alone. So a great many costly views can break rule 9 with memory to spare. Beside 200
-  views of 2,000 columns, a subscriber that read at once took five seconds over each share of 250,000
-  rows, and fell behind. Beside 30, with 100,000 rows, it keeps up. Ruling this out would mean cutting
-  off costly views for their cost, or changing holds.
+- **May a load that would fit be refused, to let a batch in?** A feeder that loads again after every
+  refusal could otherwise keep a batch out for ever, against rule 14. So once a batch has failed to
+  fit after a load was begun in its shortage, loads are `busy` until a batch is accepted, or until
+  none has failed for ten seconds.
 
 ## Rules that must always hold
 1. A row that stops matching my conditions is always sent to me as a removal.
@@ -19,10 +18,16 @@
    reading.
 8. If a batch would fit with nobody behind, and the feeder keeps trying, no subscriber keeps it out
    for more than about ten seconds, apart from the time to send and parse it.
-9. If I keep up, I'm never dropped because of another subscriber.
+9. If I keep up, I'm never dropped because of another subscriber. Keeping up includes the broker's
+   time on my view, which it shares fairly. Views aren't cut off for their cost.
 10. If I'm dropped, the whole lines that I was sent are my shares in order, with none skipped, and
     no error is written into the middle of one.
 11. Clients that haven't signed in can't shut the feeder out.
+12. My snapshot is exactly my view as it stood after batch N, however slowly I read it. With the
+    shares that follow, no change is missed or repeated.
+13. A refused or duplicate batch, or an unfinished load, never alters a row in anyone's snapshot.
+14. Kept rows and snapshots never keep a batch out for more than about ten seconds. Nor does an
+    unfinished load.
 
 ## Other rules
 - A subscriber that keeps reading, or whose view is costly, may set the feeder's pace through holds.
@@ -31,8 +36,8 @@
 - A batch's limit is 16 MiB, however large the transaction.
 - The feeder gives each row's key. It sends a change of primary key as a deletion and a creation.
 - Each role has its own tokens, and a subscriber's token opens every table and column.
-- The broker gives no starting rows. A subscriber subscribes first, and then loads its view from the
-  database. It does both again whenever its connection ends.
+- The broker gives starting rows only for a table that's kept. For any other, a subscriber subscribes
+  first, and then loads its view from the database. It starts again whenever its connection ends.
 - A column that a row lacks is null, so a misspelled column isn't an error. Names are case-sensitive.
 - Null is an ordinary value, unlike in SQL: `!= "open"` matches a row whose status is null.
 - Numbers are compared by exact value and strings by code point. `1` equals `1.0`, but not `"1"`.
@@ -42,7 +47,7 @@
 - Events are in the order that the batch first touched their rows.
 - A row that's deleted and created again in one batch counts as updated, if anything differs.
 - A batch is refused if a change's `before` isn't the `after` of that row's previous change in the
-  batch. The broker can't check that from one batch to the next.
+  batch. From one batch to the next, that's checked only in a kept table.
 - A message is refused if it has an unknown or repeated member or half of a surrogate pair, or if a
   value is a number whose exponent has over 15 digits. But in an object that's over 100 levels deep,
   a repeated member takes its last value.
@@ -53,12 +58,23 @@
 - A subscriber that's cut off is first sent the rest of the share that it's on, unless it's dropped
   or evicted for memory. After a skipped batch, it's also sent its share of all that came before.
 - In a shortage of memory, a subscriber is as far behind as its backlog and the rest of the batch
-  that it's on. One that's cut off counts as behind all that aren't. Ties are dropped together.
+  that it's on. For a snapshot, that's about the length as JSON of the table's remaining rows, matching
+  or not. One that's cut off counts as behind all that aren't. Ties are dropped together.
 - A shortage's five seconds run from the first batch that didn't fit since one was last accepted,
   and include any hold. Subscribers are only dropped when a try fails.
-- A subscriber that's dropped for memory is told `too_slow`, even if a skipped batch had cut it off.
+- A subscriber that's dropped for memory is told `too_slow`, even if a skipped batch or a reload had
+  cut it off. Between those two, it's told of whichever came first.
 - Whether a batch could ever fit isn't known beforehand. So a feeder that keeps trying one that
-  can't has everyone who's behind dropped. So does a duplicate that's too large to parse.
+  can't has everyone who's behind dropped, and every kept table forgotten. So does a duplicate that's
+  too large to parse.
+- Those who are dropped in a shortage get half a second to free their memory before tables are
+  forgotten. Once nobody has been left behind, new requests for snapshots can't put that off again.
+- A load that doesn't fit is no shortage: nobody is dropped for it, and no table is forgotten. A line
+  counts as a piece if its first member is one of a piece's.
+- Every unfinished load is ended as soon as a batch doesn't fit, since that batch would make it stale.
+- A `wrong_before` batch is refused before any hold or shortage, so it cuts nobody off.
+- A piece that's both of another table and stale is `bad_message`.
+- Loading a table that isn't kept cuts nobody off, even if it was kept earlier and forgotten.
 - A client is dropped after a minute of silence before its first line or in the middle of one, or
   after a minute of reading nothing that it's being sent. Otherwise it may be quiet for any time.
 - At SIGTERM, subscribers have about three seconds to read what's queued for them.
