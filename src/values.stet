@@ -62,6 +62,13 @@ pub fn Row.at(self, column: Str) -> read Value {
   @cells.get(column) else null
 }
 
+// About how long it is as JSON.
+pub fn Row.length(self) -> Size {
+  var length: Size = 0
+  for column, value in @cells { length += column.size + value.json.size + `"":,`.size }
+  length
+}
+
 pub fn Value.has_order(self) -> Bool { @is_number() or @is_string() }
 
 fn Value.is_number(self) -> Bool { @json[0] is '-' | '0'..='9' }

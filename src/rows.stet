@@ -1,0 +1,106 @@
+// All of a table's rows, by key. A copy is cheap and never changes, so it serves as a snapshot.
+//
+// It's a trie on the keys' hashes. An edit replaces just the nodes above its row, and shares the
+// rest with any copies.
+import siphash
+import ./values { Row, Value }
+
+const digit_bits = 4
+const branch_size = 1 << digit_bits
+const max_depth = 64 / digit_bits
+const max_leaf_size = 16
+
+pub data Entry { key: Value, row: Row }
+
+// About how long it is as JSON.
+pub fn Entry.length(self) -> Size { @key.json.size + @row.length() }
+
+pub type Rows { root: Frozen<Node>, pub readonly count: Size = 0, pub readonly length: Size = 0 }
+
+pub fn Rows.new() -> Rows { Rows { root: Frozen.of(Node.leaf([])) } }
+
+pub fn Rows.get(self, key: Value) -> Frozen<Entry>? { @root.get(key, hash_of(key), 0) }
+
+// Adds a row, or replaces the one that has its key.
+pub fn Rows.put(edit self, entry: Frozen<Entry>) { @set(entry.key, entry) }
+
+pub fn Rows.remove(edit self, key: Value) { @set(key, none) }
+
+fn Rows.set(edit self, key: Value, entry: Frozen<Entry>?) {
+  hash = hash_of(key)
+  if @root.get(key, hash, 0) is some(replaced) {
+    @count -= 1
+    @length -= replaced.length()
+  }
+
+  if entry is some(added) {
+    @count += 1
+    @length += added.length()
+  }
+
+  @root = Frozen.of(@root.with_entry(key, hash, 0, entry))
+}
+
+// The order means nothing.
+pub fn Rows.each<E>(self, visit: fn(Entry) fails E) fails E { @root.each(visit) }
+
+pub fn Rows.equals(self, other: Rows) -> Bool { @count == other.count and @root.is_within(other) }
+
+// The hash is here so that a search needn't look at the other rows in its leaf.
+data Slot { hash: u64, entry: Frozen<Entry> }
+
+type Node = leaf(List<Slot>) | branch(List<Frozen<Node>>)
+
+fn hash_of(key: Value) -> u64 { siphash.siphash([0; 16], key.json) }
+
+fn digit(hash: u64, depth: Int) -> Int { Int((hash >> (depth * digit_bits)) % branch_size) }
+
+fn Slot.holds(self, key: Value, hash: u64) -> Bool { @hash == hash and @entry.key == key }
+
+fn Node.get(self, key: Value, hash: u64, depth: Int) -> Frozen<Entry>? {
+  match self {
+    :leaf(slots) => slots.first_where(slot => slot.holds(key, hash))?.entry
+    :branch(children) => children[digit(hash, depth)].get(key, hash, depth + 1)
+  }
+}
+
+fn Node.with_entry(self, key: Value, hash: u64, depth: Int, entry: Frozen<Entry>?) -> Node {
+  match self {
+    :leaf(slots) => {
+      var edited = slots.filter(slot => not slot.holds(key, hash))
+      if entry is some(added) { edited.push(Slot { hash, entry: added }) }
+      if edited.size > max_leaf_size and depth < max_depth {
+        split(edited, depth)
+      } else {
+        :leaf(edited)
+      }
+    }
+    :branch(children) => {
+      at = digit(hash, depth)
+      var edited = copy children
+      edited[at] = Frozen.of(children[at].with_entry(key, hash, depth + 1, entry))
+      :branch(edited)
+    }
+  }
+}
+
+fn split(slots: [Slot], depth: Int) -> Node {
+  :branch(List.filled_by(branch_size, at => {
+    Frozen.of(Node.leaf(slots.filter(slot => digit(slot.hash, depth) == at)))
+  }))
+}
+
+fn Node.each<E>(self, visit: fn(Entry) fails E) fails E {
+  match self {
+    :leaf(slots) => for slot in slots { visit(slot.entry.value) }
+    :branch(children) => for child in children { child.each(visit) }
+  }
+}
+
+fn Node.is_within(self, rows: Rows) -> Bool {
+  match self {
+    :leaf(slots) =>
+      slots.all(slot => rows.get(slot.entry.key) is some(kept) and kept.row == slot.entry.row)
+    :branch(children) => children.all(child => child.is_within(rows))
+  }
+}
