@@ -6,9 +6,11 @@
 import shared_state { SharedState, Table, Tx, Visitor }
 import tasks
 import ./changes { NetChanges }
-import ./inbox { BatchNumber, Delivery, Inbox, News }
+import ./inbox { BatchNumber, Cutoff, Delivery, Inbox, News }
+import ./loads { Load, LoadError }
 import ./patience { Patience }
 import ./progress { Unfinished }
+import ./rows { Rows }
 import ./shortage { Shortage }
 
 const inbox_changed = tasks.Notify.new()
@@ -24,6 +26,7 @@ type Subscriber { table_name: Text, inbox: Inbox = Inbox() }
 pub type Broker {
   pub readonly last_batch: BatchNumber? = none,
   subscribers: Table<Int, Subscriber> = Table(),
+  kept: Table<Text, Rows> = Table(),
   next_id: Int = 0,
   patience: Patience = Patience(),
   shortage: Shortage = Shortage(),
@@ -69,6 +72,7 @@ fn Subscriber.visit_tables(edit self, edit visitor: Visitor) { @inbox.visit_tabl
 
 fn Broker.visit_tables(edit self, edit visitor: Visitor) {
   @subscribers.visit_with_rows(edit visitor, Subscriber.visit_tables)
+  @kept.visit(edit visitor)
 }
 
 pub fn new() -> SharedState<Broker> { shared_state.new(Broker {}, Broker.visit_tables) }
@@ -103,7 +107,11 @@ pub fn Broker.publish(edit self, edit tx: Tx, batch: Batch) -> Receipt {
   }
 
   if @has_had(batch.number) { return :duplicate }
-  if @last_batch is some(last) and batch.number - last > 1 { @report_gap(edit tx) }
+  if @last_batch is some(last) and batch.number - last > 1 {
+    // Nobody knows which tables the skipped batches changed, so every view may now be wrong.
+    @close_inboxes(edit tx, @ids_where(_ => true), :missed_batches)
+  }
+
   @last_batch = batch.number
   @shortage = Shortage()
   spec before = @subscribers
@@ -148,31 +156,46 @@ fn Broker.ids_where(self, matches: pure fn(Subscriber) -> Bool) -> Set<Int> {
   Set.of(ids)
 }
 
-// Nobody knows which tables the skipped batches changed, so every view may now be wrong.
-fn Broker.report_gap(edit self, edit tx: Tx) {
+spec fn is_closed_if(is_chosen: Bool, was: Subscriber?, now: Subscriber?, reason: Cutoff) -> Bool {
+  if not is_chosen { return identical(now, was) }
+  was is some(open)
+    and now is some(closed)
+    and is_also_owed(open, closed, [])
+    and closed.inbox.queued == open.inbox.queued
+    and closed.inbox.cutoff == (open.inbox.cutoff else reason)
+}
+
+fn Broker.close_inboxes(edit self, edit tx: Tx, ids: Set<Int>, reason: Cutoff) {
   claim every id: Int {
-    if (old @subscribers).get(id) is some(was) {
-      @subscribers.get(id) is some(now)
-        and is_also_owed(was, now, [])
-        and now.inbox.queued == was.inbox.queued
-        and now.inbox.cutoff is not none
-    }
+    is_closed_if(ids.has(id), (old @subscribers).get(id), @subscribers.get(id), reason)
   }
 
-  affected = @ids_where(subscriber => subscriber.inbox.cutoff is none)
-  for id in affected {
+  for id in ids {
     invariant every other: Int {
-      if (old @subscribers).get(other) is some(was) {
-        @subscribers.get(other) is some(now)
-          and is_also_owed(was, now, [])
-          and now.inbox.queued == was.inbox.queued
-          and (now.inbox.cutoff is not none or _rest.has(other))
-      }
+      is_done = ids.has(other) and not _rest.has(other)
+      is_closed_if(is_done, (old @subscribers).get(other), @subscribers.get(other), reason)
     }
 
-    @subscribers.at_to_edit(id).inbox.report_gap()
+    @subscribers.at_to_edit(id).inbox.close(reason)
     tx.wake_all(news_signal(id))
   }
+}
+
+pub fn Broker.kept_names(self) -> List<Text> { @kept.keys().sorted() }
+
+pub fn Broker.check_load(self, load: Load) fails LoadError {
+  if @last_batch != load.as_of { fail LoadError.stale }
+}
+
+// If the table was kept with other rows, its subscribers' views may be wrong.
+pub fn Broker.finish_load(edit self, edit tx: Tx, load: Load) fails LoadError {
+  @check_load(load)
+  if @kept.get(load.table_name) is some(earlier) and not earlier.equals(load.rows) {
+    readers = @ids_where(subscriber => subscriber.table_name == load.table_name)
+    @close_inboxes(edit tx, readers, :reloaded)
+  }
+
+  @kept.put(load.table_name, load.rows)
 }
 
 // Subscribers that fall behind together all outgrow their inboxes on the same batch, however small.

@@ -1,4 +1,4 @@
-// Serves one feeder: it reads each batch, publishes it, and answers.
+// Serves one feeder: it reads each batch or piece of a table, acts on it, and answers.
 import cores
 import runtime
 import shared_state
@@ -6,14 +6,15 @@ import tasks
 import server/config
 import server/listener { Connection }
 import ./broker { Batch, Shared }
+import ./loads { Load }
 import ./patience { max_pauses, pause }
 import ./progress { Progress }
 import ./replies { Refusal }
 import ./requests
 import ./writes { Writes }
 
-const max_batch_size = 16 << 20
-const max_batch_memory = 64 * max_batch_size  // Rows of the shortest cells come close to this.
+const max_line_size = 16 << 20
+const max_batch_memory = 64 * max_line_size  // Rows of the shortest cells come close to this.
 const max_inline_parse_size = 64 << 10
 
 // Memory is sampled every 10 ms or so, and may still show a parse or a subscriber that has ended.
@@ -27,21 +28,31 @@ pub fn serve(edit connection: Connection, max_backlog: Size) {
   claim before cut_off_backlogs_over(_) { last is_duplicate(_) returned false }
 
   alarm = StopAlarm {}
-  publish_batches(edit connection, max_backlog) catch e {
+  answer_lines(edit connection, max_backlog) catch e {
     if e is not listener.EndReason(:full) { alarm.cancel_cleanup() }
     fail e
   }
 }
 
+fn answer_lines(edit connection: Connection, max_backlog: Size) {
+  evict_stalled()
+  connection.send(
+    shared_state.read(Shared, state => replies.ready(state.last_batch, state.kept_names()))
+  )
+  var load: Load? = none
+  loop {
+    publish_batches(edit connection, max_backlog)
+    load = load_piece(edit connection, load)
+  }
+}
+
+// Returns when the next line is a piece of a table.
 fn publish_batches(edit connection: Connection, max_backlog: Size) {
   // Nobody is dropped for a batch that's known to be a duplicate.
   claim before relieve_shortage() { last is_duplicate(_) returned false }
 
-  evict_stalled()
-  connection.send(replies.ready(shared_state.read(Shared, state => state.last_batch)))
-  loop {
-    connection.mark_idle()
-    batch = parse(connection.read_line(max_batch_size))
+  while not is_piece_next(edit connection) {
+    batch = read_message(edit connection, requests.parse_batch)
     if has_backlog_over(max_backlog) {
       connection.flush()
       if lacks_memory_for(batch) { begin_shortage() }  // The hold is also time to make room.
@@ -59,6 +70,32 @@ fn publish_batches(edit connection: Connection, max_backlog: Size) {
     receipt = shared_state.change(Shared, (state, tx) => state.publish(edit tx, batch))
     connection.send(replies.receipt(receipt, batch.number))
   }
+}
+
+fn is_piece_next(edit connection: Connection) -> Bool {
+  connection.mark_idle()
+  loop {
+    if requests.begins_piece(connection.buffered()) is some(answer) { return answer }
+    if connection.buffered_size() > max_line_size { return false }  // Reading it will fail.
+    connection.fill_buffer()
+  }
+}
+
+// Returns the load if it's still unfinished.
+fn load_piece(edit connection: Connection, so_far: Load?) -> Load? {
+  (load, has_more) = read_message(edit connection, line => {
+    piece = requests.parse_piece(line)
+    (loads.extend(so_far, piece), piece.has_more)
+  })
+
+  if has_more {
+    shared_state.read(Shared, state => state.check_load(load))
+  } else {
+    shared_state.change(Shared, (state, tx) => state.finish_load(edit tx, load))
+  }
+
+  connection.send(replies.load_receipt(load, has_more))
+  if has_more { load } else { none }
 }
 
 fn lacks_memory_for(batch: Batch) -> Bool {
@@ -98,10 +135,14 @@ fn evict_stalled() {
   shared_state.change(Shared, (state, tx) => state.evict(edit tx, stalled))
 }
 
-// The largest batch takes a second or so, which the other connections mustn't wait for.
-fn parse(line: [u8]) -> Batch {
-  if line.size <= max_inline_parse_size { return requests.parse_batch(line) }
-  cores.compute(() => requests.parse_batch(line)) else fail listener.EndReason.aborted
+// The longest line takes a second or so, which the other connections mustn't wait for.
+fn read_message<T: Copy + Owned, E: Copy>(
+  edit connection: Connection,
+  parse: pure fn([u8]) -> T fails E,
+) -> T {
+  line = connection.read_line(max_line_size)
+  if line.size <= max_inline_parse_size { return parse(line) }
+  cores.compute(() => parse(line)) else fail listener.EndReason.aborted
 }
 
 fn is_duplicate(batch: Batch) -> Bool {

@@ -11,7 +11,7 @@ pub type BatchNumber = Int where it >= 0
 pub data Delivery { number: BatchNumber, size: Size, changes: Frozen<NetChanges> }
 
 // Why a subscriber's view can't be kept right any longer.
-pub type Cutoff = too_slow | missed_batches
+pub type Cutoff = too_slow | missed_batches | reloaded
 
 pub type News = delivery(Delivery) | cut_off(Cutoff) | nothing
 
@@ -53,8 +53,8 @@ pub fn Inbox.offer(edit self, take delivery: Delivery) {
 // Returns the most memory that the next `offer` can take.
 pub fn Inbox.memory_to_grow(self) -> Int { (@queued - @taken + 1) * growth_per_delivery }
 
-// What's already waiting came before the gap, so it's still handed out.
-pub fn Inbox.report_gap(edit self) { @cutoff = @cutoff else :missed_batches }
+// What's already waiting came before the view went wrong, so it's still handed out.
+pub fn Inbox.close(edit self, reason: Cutoff) { @cutoff = @cutoff else reason }
 
 pub fn Inbox.drop_backlog(edit self) {
   @waiting = Table()

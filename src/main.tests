@@ -992,3 +992,126 @@ test "a subscriber that's dropped partway through a share is sent no error" {
     expect not Net.write.calls.any(call => call.args.bytes.contains("too_slow"))
   })
 }
+
+const jam = `{"status":"open","title":"Jam"}`
+const ink = `{"status":"closed","title":"Ink"}`
+const untitled = `{"status":"open"}`
+const three_tickets: List<Text> = [entry("1", jam), entry("2", ink), entry("3", untitled)]
+
+fn entry(key: Str, row: Str) -> Text { `{"key":` + key + `,"row":` + row + "}" }
+
+fn piece(as_of: Int, entries: [Text], has_more: Bool = false, table_name: Str = "tickets") -> Text {
+  start = `{"load":"` + table_name + `","as_of":` + "{as_of}"
+  start + `,"rows":[` + entries.join(",") + `],"more":` + "{has_more}}"
+}
+
+fn counted(kind: Str, count: Int, table_name: Str = "tickets") -> Text {
+  json.object().put("type", kind).put("table", table_name).put("rows", count).finish()
+}
+
+fn load(as_of: Int, entries: [Text], table_name: Str = "tickets") {
+  expect send("feeder", piece(as_of, entries, false, table_name))
+    == [counted("loaded", entries.size, table_name)]
+}
+
+// Connects a feeder, and returns the code that its last line is refused with.
+fn feeder_refusal(connection: Str, lines: [Text]) -> Text {
+  connect_feeder(connection)
+  for line in lines[..lines.size - 1] { expect not send(connection, line)[0].contains("error") }
+  refusal(connection, lines[lines.size - 1] + "\n")
+}
+
+fn with_tickets(scenario: fn()) {
+  with_server(() => {
+    connect_feeder()
+    feed(10, [])
+    load(10, three_tickets)
+    scenario()
+  })
+}
+
+test "a table is kept only after its last piece, and loading sends no events" {
+  with_server(() => {
+    expect feeder_refusal("early", [piece(0, [])]) == "stale_load"
+    connect_feeder()
+    feed(10, [])
+    subscribe("p")
+    expect send("feeder", piece(10, three_tickets[..2], has_more: true))
+      == [`{"type":"loading","table":"tickets","rows":2}`]
+    expect send("midway", feed_hello) == [`{"type":"ready","last_batch":10}`]
+    expect send("feeder", piece(10, three_tickets[2..]))
+      == [`{"type":"loaded","table":"tickets","rows":3}`]
+    expect send("after", feed_hello) == [`{"type":"ready","last_batch":10,"loaded":["tickets"]}`]
+    expect_quiet("p")
+  })
+}
+
+fn expect_quiet(connection: Str) {
+  reply = write_bytes(connection, "", 1s)
+  expect reply.bytes().is_empty() and not reply.is_closed()
+}
+
+test "kept tables are listed in code point order" {
+  with_tickets(() => {
+    for name in ["😀", "a", "Ａ", "Z"] { load(10, [], name) }
+    expect send("new", feed_hello)
+      == [`{"type":"ready","last_batch":10,"loaded":["Z","a","tickets","Ａ","😀"]}`]
+  })
+}
+
+test "a load that's stale, malformed or unfinished changes nothing" {
+  with_tickets(() => {
+    subscribe("a")
+    fifth = piece(10, [entry("5", untitled)], has_more: true)
+    expect feeder_refusal("old", [piece(9, [])]) == "stale_load"
+    expect feeder_refusal("ahead", [piece(11, [], has_more: true)]) == "stale_load"
+    expect feeder_refusal("repeated", [
+      piece(10, [entry("1", jam)], has_more: true),
+      piece(10, [entry("1.0", jam)]),
+    ]) == "bad_message"
+    expect feeder_refusal("twice", [piece(10, [entry("1", jam), entry("1", ink)])]) == "bad_message"
+    expect feeder_refusal("mixed", [fifth, piece(10, [], table_name: "notes")]) == "bad_message"
+
+    connect_feeder("gone")
+    expect send("gone", fifth) == [counted("loading", 1)]
+    scenarios.close("gone")
+    expect send("feeder", fifth) == [counted("loading", 1)]
+    feed(11, [])
+    expect refusal("feeder", piece(11, []) + "\n") == "stale_load"
+    expect_quiet("a")
+  })
+}
+
+test "another feeder's batch makes a load stale" {
+  (as_of, has_more) = (each(10, 11), each(false, true))
+  with_tickets(() => {
+    connect_feeder("loader")
+    expect send("loader", piece(10, [], has_more: true)) == [counted("loading", 0)]
+    feed(11, [])
+    expect refusal("loader", piece(as_of, [], has_more) + "\n") == "stale_load"
+  })
+}
+
+test "loading a table again cuts off its subscribers only if a row differs" {
+  with_tickets(() => {
+    subscribe("a")
+    subscribe("p")
+    subscribe("q", table_name: "notes")
+    load(10, three_tickets.reversed())
+    for name in ["a", "p", "q"] { expect_quiet(name) }
+
+    load(10, three_tickets.map(text => text.replace("Jam", "Smoke")))
+    for name in ["a", "p"] { expect refusal(name, "") == "reloaded" }
+    expect_quiet("q")
+  })
+}
+
+test "a subscriber gets what was queued before it hears of a reload" {
+  with_tickets(() => {
+    load(10, [], "notes")
+    fall_behind("notes", 11, 1000)
+    load(12, [entry("7", jam)], "notes")
+    feed(13, [change(8, "null", jam, "notes")])
+    expect receive_kinds("notes") == ["changes", "changes", "reloaded"]
+  })
+}

@@ -2,6 +2,7 @@
 import json
 import ./broker { Receipt }
 import ./inbox { BatchNumber }
+import ./loads { Load, LoadError }
 
 pub type ErrorCode =
   | bad_message
@@ -12,6 +13,8 @@ pub type ErrorCode =
   | shutting_down
   | too_slow
   | missed_batches
+  | stale_load
+  | reloaded
 
 // Why the broker ends a connection. It's the last thing that the client is sent.
 pub data Refusal { code: ErrorCode, message: Text }
@@ -20,8 +23,22 @@ pub fn error(refusal: Refusal) -> Text {
   line(message("error").put("code", refusal.code.name).put("message", refusal.message))
 }
 
-pub fn ready(last_batch: BatchNumber?) -> Text {
-  line(message("ready").put("last_batch", last_batch))
+pub fn refusal_of_load(cause: LoadError) -> Refusal {
+  match cause {
+    :other_table => Refusal { code: :bad_message, message: "another table's load is unfinished" }
+    :repeated_key(key) => Refusal { code: :bad_message, message: "the load has row {key} twice" }
+    :stale => Refusal { code: :stale_load, message: "every piece must be as of the last batch" }
+  }
+}
+
+pub fn ready(last_batch: BatchNumber?, kept_names: [Text]) -> Text {
+  start = message("ready").put("last_batch", last_batch)
+  line(if kept_names.is_empty() { start } else { start.put("loaded", kept_names) })
+}
+
+pub fn load_receipt(load: Load, has_more: Bool) -> Text {
+  start = message(if has_more { "loading" } else { "loaded" })
+  line(start.put("table", load.table_name).put("rows", load.rows.count))
 }
 
 pub fn subscribed(last_batch: BatchNumber?) -> Text {

@@ -2,8 +2,10 @@
 import json
 import ./broker { Batch }
 import ./changes { Change, NetChanges, net_effect }
+import ./loads { Piece }
 import ./replies { Refusal }
-import ./values { Row, read_row, read_value }
+import ./rows { Entry }
+import ./values { Row, Value, read_row, read_value }
 import ./views { Choices, Condition, Inequality, Test, View }
 
 const max_conditions = 64
@@ -94,10 +96,8 @@ pub fn parse_batch(line: [u8]) -> Batch {
 
 fn read_change(node: json.Node) -> Change {
   node.deny_unknown_names(["table", "key", "before", "after"])
-  key = read_value(node.at("key"))
-  if key == values.null { fail node.at("key").error("can't be null") }
   change = Change {
-    key,
+    key: read_key(node.at("key")),
     before: read_image(node.at("before")),
     after: read_image(node.at("after")),
   }
@@ -109,10 +109,49 @@ fn read_change(node: json.Node) -> Change {
   change
 }
 
+fn read_key(node: json.Node) -> Value {
+  key = read_value(node)
+  if key == values.null { fail node.error("can't be null") }
+  key
+}
+
 // A missing row has to be an explicit null. Otherwise a feeder that left out `before` would turn
 // its updates into creations, and no row would ever be removed from a view.
 fn read_image(node: json.Node) -> Row? {
   if node.value() is :null { none } else { read_row(node) }
+}
+
+const piece_members: [Str; 4] = ["load", "as_of", "rows", "more"]
+
+// Tells a piece from a batch by the name of its first member, or returns none if that's yet to
+// come.
+pub fn begins_piece(input: [u8]) -> Bool? {
+  (start, next_line) = input.cut('\n')
+  (_, after_quote) = start.cut('"')
+  if after_quote is some(rest) and rest.cut('"') is (name, some(_)) { return is_piece_member(name) }
+
+  if next_line is none { none } else { false }
+}
+
+fn is_piece_member(name: [u8]) -> Bool {
+  if not name.has('\\') { return piece_members.any(member => member.bytes == name) }
+  json.unquote(`"` + name.utf8_lossy() + `"`) is some(plain) and piece_members.has(plain)
+}
+
+pub fn parse_piece(line: [u8]) -> Piece {
+  message = parse_message(line)
+  message.deny_unknown_names(piece_members)
+  Piece {
+    table_name: message.at("load").text(min: 1),
+    as_of: message.at("as_of").int(min: 0),
+    has_more: message.at("more").bool(),
+    entries: message.at("rows").items().map(node => Frozen.of(read_entry(node))),
+  }
+}
+
+fn read_entry(node: json.Node) -> Entry {
+  node.deny_unknown_names(["key", "row"])
+  Entry { key: read_key(node.at("key")), row: read_row(node.at("row")) }
 }
 
 fn parse_message(line: [u8]) -> json.Doc {

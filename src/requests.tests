@@ -38,6 +38,8 @@ test "a row that's created twice is refused" {
 test "any line is parsed or refused" (line: List<u8>) {
   _ = parse_hello(line) catch _ {}
   _ = parse_batch(line) catch _ {}
+  _ = parse_piece(line) catch _ {}
+  _ = begins_piece(line)
 }
 
 fn view_of(members: Str) -> View {
@@ -57,4 +59,40 @@ test "a subscription that can't be understood is refused" {
     `"columns":[],"where":[{"column":"a","op":"<","value":null}]`,
   )
   expect view_of(members) fails json.Error { .. }
+}
+
+test "a piece is known by its first member, however that's spelled and wherever the input stops" {
+  (line, is_piece) = each(
+    (`{"load":"t"}`, true),
+    (` { "more" : true}`, true),
+    (`{"\u0072ows":[]}`, true),
+    (`{"as_of":1}`, true),
+    (`{"batch":1,"load":"t"}`, false),
+    (`{"changes":[{"table":"load"}]}`, false),
+    ("\{}\n" + `{"load":"t"}`, false),
+  )
+  expect begins_piece(line) == is_piece
+  for size in 0..line.size { expect begins_piece(line[..size]) != some(not is_piece) }
+}
+
+test "a piece needs all four members, and a key and a row in each entry" {
+  good = `{"load":"t","as_of":1,"rows":[{"key":7,"row":{}}],"more":true}`
+  (part, replacement) = each(
+    (`"load":"t",`, ""),
+    (`"as_of":1,`, ""),
+    (`"rows":[{"key":7,"row":{}}],`, ""),
+    (`,"more":true`, ""),
+    (`"key":7,`, ""),
+    (`,"row":{}`, ""),
+    ("7", "null"),
+    ("7", `7,"table":"t"`),
+    (`{}`, "null"),
+    (`{}`, "[]"),
+    (`"t"`, `""`),
+    ("1", "null"),
+    ("true", "null"),
+    ("true", `true,"batch":2`),
+  )
+  expect parse_piece(good).entries.size == 1
+  expect parse_piece(good.replace(part, replacement)) fails json.Error { .. }
 }

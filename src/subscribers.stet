@@ -88,6 +88,7 @@ fn refusal_for(reason: Cutoff) -> Refusal {
   match reason {
     :too_slow => Refusal { code: :too_slow, message: "you fell too far behind" }
     :missed_batches => Refusal { code: :missed_batches, message: "the feeder skipped a batch" }
+    :reloaded => Refusal { code: :reloaded, message: "the table was loaded with different rows" }
   }
 }
 

@@ -5,6 +5,7 @@ import server/auth_throttle
 import server/config
 import server/listener { Connection }
 import ./feeders
+import ./loads { LoadError }
 import ./places { Places }
 import ./replies { Refusal }
 import ./requests
@@ -28,6 +29,7 @@ pub fn handle_connection(edit connection: Connection, tokens: Tokens, max_backlo
   serve(edit connection, tokens, max_backlog) catch e {
     refusal = match e {
       Refusal(given) => given
+      LoadError(cause) => replies.refusal_of_load(cause)
       json.Error(cause) => Refusal { code: :bad_message, message: cause.public_message() }
       listener.EndReason(reason) => fail reason
     }
