@@ -12,6 +12,7 @@ import ./patience { Patience }
 import ./progress { Unfinished }
 import ./rows { Rows }
 import ./shortage { Shortage }
+import ./values { Value }
 
 const inbox_changed = tasks.Notify.new()
 pub const someone_evicted: tasks.Notify = tasks.Notify.new()
@@ -83,16 +84,36 @@ pub fn Broker.has_had(self, number: BatchNumber) -> Bool {
   @last_batch is some(last) and number <= last
 }
 
+pub data WrongBefore { table_name: Text, key: Value }
+
+// The kept rows say nothing about a duplicate, or about a batch that skips a number.
+pub fn Broker.check_batch(self, batch: Batch) fails WrongBefore {
+  if not (@last_batch is some(last) and batch.number - last == 1) { return }
+  for table_name, changes in batch.tables {
+    if @kept.get(table_name) is some(kept) and kept.find_wrong_before(changes.value) is some(key) {
+      fail WrongBefore { table_name, key }
+    }
+  }
+}
+
+fn Broker.update_kept(edit self, batch: Batch) {
+  for table_name, changes in batch.tables {
+    if edit @kept.get_to_edit(table_name) is some(kept) { kept.apply(changes.value) }
+  }
+}
+
 // A feeder that didn't hear the answer sends its batch again, so a number is accepted only once.
-pub fn Broker.publish(edit self, edit tx: Tx, batch: Batch) -> Receipt {
-  claim (result is :duplicate) == (old @last_batch is some(last) and batch.number <= last)
-  claim @last_batch == if result is :accepted { some(batch.number) } else { old @last_batch }
-  claim if result is :duplicate { identical(self, old self) }
-  claim if result is :accepted { @shortage.began is none and @shortage.sweep is none }
+pub fn Broker.publish(edit self, edit tx: Tx, batch: Batch) -> Receipt fails WrongBefore {
+  claim (succeeds and result is :duplicate)
+    == (old @last_batch is some(last) and batch.number <= last)
+  claim @last_batch
+    == if succeeds and result is :accepted { some(batch.number) } else { old @last_batch }
+  claim if fails or result is :duplicate { identical(self, old self) }
+  claim if succeeds and result is :accepted { @shortage.began is none and @shortage.sweep is none }
 
   // An accepted batch is owed once to each subscriber of its tables, and to nobody else.
   claim every id: Int {
-    if result is :accepted and (old @subscribers).get(id) is some(was) {
+    if succeeds and result is :accepted and (old @subscribers).get(id) is some(was) {
       @subscribers.get(id) is some(now) and is_also_owed(was, now, part_for(batch, was.table_name))
     }
   }
@@ -100,18 +121,21 @@ pub fn Broker.publish(edit self, edit tx: Tx, batch: Batch) -> Receipt {
   // Everyone is cut off if a batch was skipped, and nobody otherwise. Nothing is queued after that.
   spec is_gap = old @last_batch is some(last) and batch.number > last + 1
   claim every id: Int {
-    if (old @subscribers).get(id) is some(was) and @subscribers.get(id) is some(now) {
+    if succeeds and (old @subscribers).get(id) is some(was) and @subscribers.get(id) is some(now) {
       (now.inbox.cutoff is none) == (was.inbox.cutoff is none and not is_gap)
         and (now.inbox.cutoff is none or now.inbox.queued == was.inbox.queued)
     }
   }
 
   if @has_had(batch.number) { return :duplicate }
+  @check_batch(batch)
   if @last_batch is some(last) and batch.number - last > 1 {
-    // Nobody knows which tables the skipped batches changed, so every view may now be wrong.
+    // Nobody knows what the skipped batches changed, so any view or kept row may now be wrong.
     @close_inboxes(edit tx, @ids_where(_ => true), :missed_batches)
+    @kept = Table()
   }
 
+  @update_kept(batch)
   @last_batch = batch.number
   @shortage = Shortage()
   spec before = @subscribers

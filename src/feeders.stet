@@ -48,27 +48,34 @@ fn answer_lines(edit connection: Connection, max_backlog: Size) {
 
 // Returns when the next line is a piece of a table.
 fn publish_batches(edit connection: Connection, max_backlog: Size) {
-  // Nobody is dropped for a batch that's known to be a duplicate.
-  claim before relieve_shortage() { last is_duplicate(_) returned false }
-
   while not is_piece_next(edit connection) {
     batch = read_message(edit connection, requests.parse_batch)
-    if has_backlog_over(max_backlog) {
-      connection.flush()
-      if lacks_memory_for(batch) { begin_shortage() }  // The hold is also time to make room.
-      shrink_backlogs(batch, max_backlog)
-    }
-
-    while lacks_memory_for(batch) {
-      connection.flush()
-      wait(time_to_measure_memory)
-      if lacks_memory_for(batch) and not relieve_shortage() {
-        fail Refusal { code: :busy, message: "the broker is short of memory" }
-      }
+    if has_backlog_over(max_backlog) or lacks_memory_for(batch) {
+      make_room(edit connection, batch, max_backlog)
     }
 
     receipt = shared_state.change(Shared, (state, tx) => state.publish(edit tx, batch))
     connection.send(replies.receipt(receipt, batch.number))
+  }
+}
+
+fn make_room(edit connection: Connection, batch: Batch, max_backlog: Size) {
+  // Nobody is dropped for a batch that's known to be a duplicate.
+  claim before relieve_shortage() { last is_duplicate(_) returned false }
+
+  shared_state.read(Shared, state => state.check_batch(batch))  // Nobody pays for a wrong batch.
+  if has_backlog_over(max_backlog) {
+    connection.flush()
+    if lacks_memory_for(batch) { begin_shortage() }  // The hold is also time to make room.
+    shrink_backlogs(batch, max_backlog)
+  }
+
+  while lacks_memory_for(batch) {
+    connection.flush()
+    wait(time_to_measure_memory)
+    if lacks_memory_for(batch) and not relieve_shortage() {
+      fail Refusal { code: :busy, message: "the broker is short of memory" }
+    }
   }
 }
 

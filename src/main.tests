@@ -1115,3 +1115,44 @@ test "a subscriber gets what was queued before it hears of a reload" {
     expect receive_kinds("notes") == ["changes", "changes", "reloaded"]
   })
 }
+
+test "a batch that doesn't start from the kept rows is refused whole" {
+  with_tickets(() => {
+    subscribe("a")
+    subscribe("notes", table_name: "notes")
+    (note, closing) = (change(9, "null", jam, "notes"), change(3, untitled, `{"status":"closed"}`))
+    for (key, before, after) in [(1, `{"id":1}`, "null"), (2, "null", ink), (4, `{}`, "null")] {
+      connect_feeder("try-{key}")
+      answer = send("try-{key}", batch(11, [note, closing, change(key, before, after)]))[0]
+      expect error_code(answer) == "wrong_before" and answer.contains("row {key} of tickets")
+    }
+
+    for name in ["a", "notes"] { expect_quiet(name) }
+    expect send("new", feed_hello) == [`{"type":"ready","last_batch":10,"loaded":["tickets"]}`]
+
+    deletion = keyed_change("3.0", `{"title":null,"status":"open"}`, "null")
+    feed(11, [deletion])
+    expect receive("a") == [share(11, [`{"type":"remove","key":3}`])]
+    expect send("feeder", batch(11, [deletion])) == [duplicate(11)]
+    expect refusal("feeder", batch(12, [deletion]) + "\n") == "wrong_before"
+  })
+}
+
+test "a batch with a wrong before isn't held, and cuts nobody off" {
+  with_tickets(() => {
+    fall_behind("screen", 11, 300_001)
+    expect refusal("feeder", batch(13, [change(1, "null", jam)]) + "\n") == "wrong_before"
+    expect receive_kinds("screen") == ["changes", "changes"]
+  })
+}
+
+test "a batch that skips a number isn't checked, and every table is forgotten" {
+  with_tickets(() => {
+    load(10, [], "notes")
+    subscribe("a")
+    feed(12, [change(1, "null", jam)])
+    expect refusal("a", "") == "missed_batches"
+    expect send("new", feed_hello) == [`{"type":"ready","last_batch":12}`]
+    load(12, [])
+  })
+}

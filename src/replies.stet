@@ -1,6 +1,6 @@
 // Writes what the broker sends. Each message is a JSON object on a line of its own.
 import json
-import ./broker { Receipt }
+import ./broker { Receipt, WrongBefore }
 import ./inbox { BatchNumber }
 import ./loads { Load, LoadError }
 
@@ -14,6 +14,7 @@ pub type ErrorCode =
   | too_slow
   | missed_batches
   | stale_load
+  | wrong_before
   | reloaded
 
 // Why the broker ends a connection. It's the last thing that the client is sent.
@@ -21,6 +22,13 @@ pub data Refusal { code: ErrorCode, message: Text }
 
 pub fn error(refusal: Refusal) -> Text {
   line(message("error").put("code", refusal.code.name).put("message", refusal.message))
+}
+
+pub fn refusal_of_batch(cause: WrongBefore) -> Refusal {
+  Refusal {
+    code: :wrong_before,
+    message: "a change to row {cause.key.json} of {cause.table_name} doesn't start from what's kept",
+  }
 }
 
 pub fn refusal_of_load(cause: LoadError) -> Refusal {

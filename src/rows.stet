@@ -3,6 +3,7 @@
 // It's a trie on the keys' hashes. An edit replaces just the nodes above its row, and shares the
 // rest with any copies.
 import siphash
+import ./changes { NetChanges }
 import ./values { Row, Value }
 
 const digit_bits = 4
@@ -39,6 +40,27 @@ fn Rows.set(edit self, key: Value, entry: Frozen<Entry>?) {
   }
 
   @root = Frozen.of(@root.with_entry(key, hash, 0, entry))
+}
+
+// Returns the key of a change that doesn't start from these rows, if there is one.
+pub fn Rows.find_wrong_before(self, changes: NetChanges) -> Value? {
+  for key, change in changes {
+    is_right = if @get(key) is some(kept) {
+      change.before is some(row) and row == kept.row
+    } else {
+      change.before is none
+    }
+
+    if not is_right { return key }
+  }
+
+  none
+}
+
+pub fn Rows.apply(edit self, changes: NetChanges) {
+  for key, change in changes {
+    if change.after is some(row) { @put(Frozen.of(Entry { key, row })) } else { @remove(key) }
+  }
 }
 
 // The order means nothing.

@@ -4,6 +4,7 @@ import net
 import server/auth_throttle
 import server/config
 import server/listener { Connection }
+import ./broker { WrongBefore }
 import ./feeders
 import ./loads { LoadError }
 import ./places { Places }
@@ -29,6 +30,7 @@ pub fn handle_connection(edit connection: Connection, tokens: Tokens, max_backlo
   serve(edit connection, tokens, max_backlog) catch e {
     refusal = match e {
       Refusal(given) => given
+      WrongBefore(cause) => replies.refusal_of_batch(cause)
       LoadError(cause) => replies.refusal_of_load(cause)
       json.Error(cause) => Refusal { code: :bad_message, message: cause.public_message() }
       listener.EndReason(reason) => fail reason
