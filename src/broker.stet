@@ -429,8 +429,17 @@ pub fn Broker.evict(edit self, edit tx: Tx, ids: Set<Int>) {
   }
 }
 
+pub data Start { id: Int, last_batch: BatchNumber?, snapshot: Rows? }
+
+// The snapshot is taken in the step that opens the inbox, so no batch can come between them.
+// Returns none if one is wanted of a table that isn't kept.
+pub fn Broker.join(edit self, table_name: Str, wants_snapshot: Bool) -> Start? {
+  snapshot: Rows? = if wants_snapshot { copy (try @kept.get(table_name)) } else { none }
+  Start { id: @subscribe(table_name), last_batch: @last_batch, snapshot }
+}
+
 // Returns the new subscriber's id.
-pub fn Broker.subscribe(edit self, table_name: Str) -> Int {
+fn Broker.subscribe(edit self, table_name: Str) -> Int {
   claim not (old @subscribers).has(result) and keeps_others(old self, self, result)
   claim @subscribers.get(result) is some(added)
     and added.table_name == table_name

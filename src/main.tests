@@ -731,7 +731,28 @@ fn subscribe_if_valid(connection: Str, view: Str, is_valid: Bool) {
   expect refusal(connection, subscribe_hello(view) + "\n") == "bad_message"
 }
 
-fn check_against_model(queries: [Query; 3], writes: [Write], base: Sample, first_key: Sample) {
+fn ticket_entries(database: Database, base: Sample) -> List<Text> {
+  Sample.all.filter_map(
+    key => entry(key.respelled, record_json(try database.get(("tickets", key)), base, false))
+  )
+}
+
+fn Query.snapshot(self, database: Database, base: Sample) -> List<Text> {
+  Sample.all
+    .filter_map(key => @select(database, key, base).map(row => entry(key.normal, row)))
+    .sorted()
+}
+
+// With `is_kept`, the table is loaded after the first batch, and each query asks for a snapshot
+// after the last.
+fn check_against_model(
+  queries: [Query; 3],
+  writes: [Write],
+  base: Sample,
+  first_key: Sample,
+  is_kept: Bool = false,
+) {
+  var first_rows = List<Text>()
   var database = Database(), committed = Database(), batches = List<Text>()
   var pending = List<Text>(), touched = List<Sample>(), expected = List.filled(3, List<Text>())
   for index, write in writes {
@@ -757,6 +778,7 @@ fn check_against_model(queries: [Query; 3], writes: [Write], base: Sample, first
       }
     }
 
+    if number == 0 { first_rows = ticket_entries(database, base) }
     committed = database
     pending.clear()
     touched.clear()
@@ -768,9 +790,20 @@ fn check_against_model(queries: [Query; 3], writes: [Write], base: Sample, first
       subscribe_if_valid("screen-{i}", query.json(base), query.is_valid(base))
     }
 
-    expect exchange("feeder", batches.join("")) == List.filled_by(batches.size, accepted)
+    var lines = copy batches, answers = List.filled_by(batches.size, accepted)
+    if is_kept {
+      lines.insert(1, piece(0, first_rows) + "\n")
+      answers.insert(1, counted("loaded", first_rows.size))
+    }
+
+    expect exchange("feeder", lines.join("")) == answers
     for i, query in queries {
-      if query.is_valid(base) { expect receive("screen-{i}") == expected[i] }
+      if not query.is_valid(base) { continue }
+      expect receive("screen-{i}") == expected[i]
+      if is_kept {
+        view = `"snapshot":true,` + query.json(base)
+        expect open_screen("late-{i}", batches.size - 1, view) == query.snapshot(database, base)
+      }
     }
   })
 }
@@ -789,6 +822,16 @@ test "the model also agrees on strings, escapes, long numbers and compound keys"
   first_key: Sample,
 ) {
   check_against_model(queries, writes, base, first_key)
+}
+
+test "the model also agrees on a kept table, and on its snapshots" (
+  queries: [Query; 3],
+  first: Write,
+  writes: List<Write>,
+  base: Sample,
+  first_key: Sample,
+) {
+  check_against_model(queries, [first] + writes, base, first_key, is_kept: true)
 }
 
 test "each condition picks just its rows from all of the samples, however they're spelled" {
@@ -1021,11 +1064,37 @@ fn feeder_refusal(connection: Str, lines: [Text]) -> Text {
   refusal(connection, lines[lines.size - 1] + "\n")
 }
 
+const screen_view = `"snapshot":true,` + open_titles
+
+// Checks a snapshot's line, and returns its rows in a fixed order.
+fn snapshot_rows(line: Str, number: Int) -> List<Text> {
+  entries = json.parse(line).at("rows").items().map(node => node.json())
+  expect line == `{"type":"snapshot","batch":` + "{number}" + `,"rows":[` + entries.join(",") + "]}"
+  entries.sorted()
+}
+
+fn open_screen(connection: Str, number: Int, view: Str = screen_view) -> List<Text> {
+  lines = send(connection, subscribe_hello(view))
+  expect lines.size == 2 and lines[0] == `{"type":"subscribed","last_batch":` + "{number}}"
+  snapshot_rows(lines[1], number)
+}
+
+fn expect_not_loaded(connection: Str) {
+  expect refusal(connection, subscribe_hello(screen_view) + "\n") == "not_loaded"
+}
+
+const first_snapshot: List<Text> = [
+  `{"key":1,"row":{"title":"Jam"}}`,
+  `{"key":3,"row":{"title":null}}`,
+]
+
+// Starts with the three tickets loaded as of batch 10, and with screen "a" past its snapshot.
 fn with_tickets(scenario: fn()) {
   with_server(() => {
     connect_feeder()
     feed(10, [])
     load(10, three_tickets)
+    expect open_screen("a", 10) == first_snapshot
     scenario()
   })
 }
@@ -1038,10 +1107,13 @@ test "a table is kept only after its last piece, and loading sends no events" {
     subscribe("p")
     expect send("feeder", piece(10, three_tickets[..2], has_more: true))
       == [`{"type":"loading","table":"tickets","rows":2}`]
+    expect_not_loaded("too-soon")
     expect send("midway", feed_hello) == [`{"type":"ready","last_batch":10}`]
     expect send("feeder", piece(10, three_tickets[2..]))
       == [`{"type":"loaded","table":"tickets","rows":3}`]
     expect send("after", feed_hello) == [`{"type":"ready","last_batch":10,"loaded":["tickets"]}`]
+    expect open_screen("screen", 10) == first_snapshot
+    expect open_screen("spam", 10, screen_view.replace("open", "spam")).is_empty()
     expect_quiet("p")
   })
 }
@@ -1061,7 +1133,6 @@ test "kept tables are listed in code point order" {
 
 test "a load that's stale, malformed or unfinished changes nothing" {
   with_tickets(() => {
-    subscribe("a")
     fifth = piece(10, [entry("5", untitled)], has_more: true)
     expect feeder_refusal("old", [piece(9, [])]) == "stale_load"
     expect feeder_refusal("ahead", [piece(11, [], has_more: true)]) == "stale_load"
@@ -1079,6 +1150,7 @@ test "a load that's stale, malformed or unfinished changes nothing" {
     feed(11, [])
     expect refusal("feeder", piece(11, []) + "\n") == "stale_load"
     expect_quiet("a")
+    expect open_screen("late", 11) == first_snapshot
   })
 }
 
@@ -1094,7 +1166,6 @@ test "another feeder's batch makes a load stale" {
 
 test "loading a table again cuts off its subscribers only if a row differs" {
   with_tickets(() => {
-    subscribe("a")
     subscribe("p")
     subscribe("q", table_name: "notes")
     load(10, three_tickets.reversed())
@@ -1103,6 +1174,7 @@ test "loading a table again cuts off its subscribers only if a row differs" {
     load(10, three_tickets.map(text => text.replace("Jam", "Smoke")))
     for name in ["a", "p"] { expect refusal(name, "") == "reloaded" }
     expect_quiet("q")
+    expect open_screen("late", 10) == first_snapshot.map(text => text.replace("Jam", "Smoke"))
   })
 }
 
@@ -1118,7 +1190,6 @@ test "a subscriber gets what was queued before it hears of a reload" {
 
 test "a batch that doesn't start from the kept rows is refused whole" {
   with_tickets(() => {
-    subscribe("a")
     subscribe("notes", table_name: "notes")
     (note, closing) = (change(9, "null", jam, "notes"), change(3, untitled, `{"status":"closed"}`))
     for (key, before, after) in [(1, `{"id":1}`, "null"), (2, "null", ink), (4, `{}`, "null")] {
@@ -1129,6 +1200,7 @@ test "a batch that doesn't start from the kept rows is refused whole" {
 
     for name in ["a", "notes"] { expect_quiet(name) }
     expect send("new", feed_hello) == [`{"type":"ready","last_batch":10,"loaded":["tickets"]}`]
+    expect open_screen("late", 10) == first_snapshot
 
     deletion = keyed_change("3.0", `{"title":null,"status":"open"}`, "null")
     feed(11, [deletion])
@@ -1149,10 +1221,113 @@ test "a batch with a wrong before isn't held, and cuts nobody off" {
 test "a batch that skips a number isn't checked, and every table is forgotten" {
   with_tickets(() => {
     load(10, [], "notes")
-    subscribe("a")
     feed(12, [change(1, "null", jam)])
     expect refusal("a", "") == "missed_batches"
     expect send("new", feed_hello) == [`{"type":"ready","last_batch":12}`]
+    expect_not_loaded("too-soon")
     load(12, [])
+    expect open_screen("late", 12).is_empty()
+  })
+}
+
+test "a snapshot has the net effect of each batch, once" {
+  with_tickets(() => {
+    request = batch(11, [
+      change(1, jam, jam.replace("open", "closed")),
+      change(2, ink, ink.replace("closed", "open")),
+      change(4, "null", untitled),
+      change(4, untitled, "null"),
+    ])
+    expect send("feeder", request) == [accepted(11)]
+    expect send("feeder", request) == [duplicate(11)]
+    expect receive("a") == [share(11, [`{"type":"remove","key":1}`, added(2, "Ink")])]
+    expect open_screen("late", 11) == [entry("2", `{"title":"Ink"}`), entry("3", `{"title":null}`)]
+  })
+}
+
+test "no snapshot is sent unless it's asked for" {
+  member = each("", `"snapshot":false,`, `"snapshot":null,`)
+  with_tickets(() => {
+    expect send("p", subscribe_hello(member + open_titles))
+      == [`{"type":"subscribed","last_batch":10}`]
+    expect_quiet("p")
+  })
+}
+
+const long_row = `{"title":"` + "x".repeat(20_000) + `"}`
+
+fn long_entries() -> List<Text> { List.filled_by(10, key => entry("{key}", long_row)) }
+
+// Loads the table "long", and leaves a subscriber partway through its snapshot.
+fn stall_in_snapshot() -> net.Conn {
+  load(10, long_entries(), "long")
+  hello = subscribe_hello(`"snapshot":true,"columns":["title"]`, "long")
+  :ok(socket) = Net.connect("127.0.0.1", scenarios.port) else panic("the broker is listening")
+  expect Net.write(socket, hello + "\n") is :sent
+  wait(100ms)
+  socket
+}
+
+// Returns the lines that came after `subscribed`.
+fn read_lines(socket: net.Conn) -> List<Text> {
+  var input = List<u8>()
+  tasks.limit_waits(1s, () => {
+    while Net.read(socket, edit input, 64 << 10) is :ok(_) {}
+  })
+
+  input.utf8_lossy().lines()[1..].map(line => copy line)
+}
+
+test "a snapshot that's read late is as it was, and comes whole before any share or cutoff" {
+  ending = each("missed_batches", "reloaded", "shutting_down")
+  with_tickets(() => {
+    socket = stall_in_snapshot()
+    changes = List.filled_by(10, key => change(key, long_row, "null", "long"))
+    feed(11, changes.map(text => text[..]))
+    if ending == "missed_batches" { feed(13, []) }
+    if ending == "reloaded" { load(11, three_tickets, "long") }
+    var lines = List<Text>()
+    tasks.all(
+      () => {
+        wait(1s)
+        lines = read_lines(socket)
+      },
+      () => if ending == "shutting_down" { send_sigterm() },
+    )
+
+    expect lines.size == 3 and snapshot_rows(lines[0], 10) == long_entries()
+    expect lines[1].count("remove") == 10 and error_code(lines[2]) == ending
+  })
+}
+
+test "a hold cuts off a subscriber that's stalled in its snapshot, which is still sent whole" {
+  with_tickets(() => {
+    socket = stall_in_snapshot()
+    expect send("feeder", batch(11, [change(0, long_row, "null", "long")]).pad_end(300_001))
+      == [accepted(11)]
+    expect 5000 <= time_of(() => feed(12, [])) < 5500
+    lines = read_lines(socket)
+    expect lines.size == 2 and snapshot_rows(lines[0], 10) == long_entries()
+    expect error_code(lines[1]) == "too_slow"
+  })
+}
+
+test "screens that open while two feeders race see each change once" {
+  with_tickets(() => {
+    for i in 0..2 { connect_feeder("client-{i}") }
+    numbers = [11, 12, 13]
+    stream = numbers.map(n => batch(n, [change(n, "null", jam)])).join("\n")
+    answers = simulate(only: [], () => tasks.map_index(4, i => {
+      send("client-{i}", if i < 2 { stream } else { subscribe_hello(screen_view) })
+    }))
+
+    for i in 2..4 {
+      lines = answers[i] + receive("client-{i}")
+      joined_after = json.parse(lines[0]).at("last_batch").int()
+      earlier = numbers.filter(n => n <= joined_after).map(n => entry("{n}", `{"title":"Jam"}`))
+      expect snapshot_rows(lines[1], joined_after) == (first_snapshot + earlier).sorted()
+      expect lines[2..]
+        == numbers.filter(n => n > joined_after).map(n => share(n, [added(n, "Jam")]))
+    }
   })
 }

@@ -3,7 +3,7 @@
 
 pub shared port Progress = Shares { report, finish, unfinished }
 
-// For each subscriber that's on a share, about how many bytes of that batch are left.
+// For each subscriber that's on a share or a snapshot, about how many bytes of its rows are left.
 pub type Unfinished = Map<Int, Size>
 
 pub type Shares { left: Unfinished = Map() }

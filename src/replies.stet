@@ -16,6 +16,7 @@ pub type ErrorCode =
   | stale_load
   | wrong_before
   | reloaded
+  | not_loaded
 
 // Why the broker ends a connection. It's the last thing that the client is sent.
 pub data Refusal { code: ErrorCode, message: Text }

@@ -14,7 +14,7 @@ const max_columns = 2_000
 // A connection's first message, which says what kind of client it is. `size` is its length.
 pub data Hello { token: Text, role: Role, size: Size }
 
-pub type Role = feeder | subscriber(View)
+pub type Role = feeder | subscriber(view: View, wants_snapshot: Bool)
 
 pub fn parse_hello(line: [u8]) -> Hello {
   message = parse_message(line)
@@ -24,8 +24,8 @@ pub fn parse_hello(line: [u8]) -> Hello {
       :feeder
     }
     "subscribe" => {
-      message.deny_unknown_names(["type", "token", "table", "where", "columns"])
-      :subscriber(read_view(message.root()))
+      message.deny_unknown_names(["type", "token", "table", "where", "columns", "snapshot"])
+      :subscriber(read_view(message.root()), message.at("snapshot").opt_bool() else false)
     }
     else => fail message.at("type").error("must be feed or subscribe")
   }

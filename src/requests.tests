@@ -44,7 +44,7 @@ test "any line is parsed or refused" (line: List<u8>) {
 
 fn view_of(members: Str) -> View {
   hello = parse_hello(`{"type":"subscribe","token":"t","table":"tickets",` + members + "}")
-  :subscriber(view) = hello.role else panic("not a subscriber")
+  :subscriber(view, _) = hello.role else panic("not a subscriber")
   view
 }
 
@@ -53,6 +53,8 @@ test "a subscription that can't be understood is refused" {
     `"where":[]`,
     `"columns":["a","a"]`,
     `"columns":[],"were":[]`,
+    `"columns":[],"snapshot":1`,
+    `"columns":[],"snapshot":"true"`,
     `"columns":[],"where":[{"column":"a","op":"like","value":"x"}]`,
     `"columns":[],"where":[{"column":"a","op":"="}]`,
     `"columns":[],"where":[{"column":"a","op":"in","value":1}]`,

@@ -5,9 +5,10 @@ import shared_state
 import tasks
 import server/listener { Connection }
 import ./broker { Shared }
-import ./inbox { Cutoff, Delivery, News }
+import ./inbox { BatchNumber, Cutoff, Delivery, News }
 import ./progress { Progress }
 import ./replies { Refusal }
+import ./rows { Rows }
 import ./views { Cells, Event, View }
 import ./writes { Writes }
 
@@ -33,14 +34,23 @@ fn unsubscribe(id: Int) {
   shared_state.change(Shared, (state, _) => state.unsubscribe(id))
 }
 
-pub fn serve(edit connection: Connection, view: View) {
-  (id, last_batch) =
-    shared_state.change(Shared, (state, _) => (state.subscribe(view.table_name), state.last_batch))
+pub fn serve(edit connection: Connection, view: View, wants_snapshot: Bool) {
+  var start = shared_state.change(Shared, (state, _) => state.join(view.table_name, wants_snapshot))
+    else fail Refusal { code: :not_loaded, message: "that table isn't loaded" }
+  id = start.id
   subscription = Subscription { id }
-  connection.send(replies.subscribed(last_batch))
+  connection.send(replies.subscribed(start.last_batch))
   var writer = ShareWriter.new(subscription.id, view.columns)
   tasks.cancel_when(
-    () => send_shares(edit connection, edit writer, view, id),
+    () => {
+      // Taking the snapshot frees it once it's sent.
+      if start.snapshot.take() is some(snapshot) {
+        number = start.last_batch else panic("a table is loaded as of a batch")
+        writer.write_snapshot(edit connection, view, number, snapshot)
+      }
+
+      send_shares(edit connection, edit writer, view, id)
+    },
     () => wait_for_eviction(id),
   ) catch listener.EndReason(reason) {
     if is_subscribed(id) or writer.output.is_mid_line { fail reason }
@@ -100,8 +110,8 @@ fn wait_for_news(edit connection: Connection, id: Int) {
   }
 }
 
-// A share is one line however long it is. It's sent in pieces as it's worked out, so that each
-// subscriber needs little memory of its own.
+// A share or a snapshot is one line however long it is. It's sent in pieces as it's worked out, so
+// that each subscriber needs little memory of its own.
 type ShareWriter {
   output: Output,
   labels: List<Text>,  // what goes before each column's value
@@ -116,13 +126,9 @@ fn ShareWriter.new(subscriber_id: Int, columns: [Text]) -> ShareWriter {
 }
 
 fn ShareWriter.write_share(edit self, edit connection: Connection, view: View, delivery: Delivery) {
-  (id, rows) = (@output.subscriber_id, delivery.changes.value.size)
   var has_begun = false, rows_done = 0
   for key, change in delivery.changes.value {
-    if rows_done % rows_per_report == 0 {
-      Progress.report(id, (delivery.size * (rows - rows_done)).ceil_div(rows))
-    }
-
+    @report_progress(delivery.size, delivery.changes.value.size, rows_done)
     rows_done += 1
     @take_turns(view)
     if @rows_since_flush >= max_rows_per_flush { @flush(edit connection) }
@@ -139,7 +145,38 @@ fn ShareWriter.write_share(edit self, edit connection: Connection, view: View, d
   }
 
   if has_begun { @pending.add("]}\n") }
-  Progress.finish(id)
+  Progress.finish(@output.subscriber_id)
+}
+
+fn ShareWriter.write_snapshot(
+  edit self,
+  edit connection: Connection,
+  view: View,
+  number: BatchNumber,
+  snapshot: Rows,
+) {
+  @pending.add(`{"type":"snapshot","batch":` + "{number}" + `,"rows":[`)
+  var has_begun = false, rows_done = 0
+  snapshot.each(entry => {
+    @report_progress(snapshot.length, snapshot.count, rows_done)
+    rows_done += 1
+    @take_turns(view)
+    cells = view.select(entry.row) else return
+    @pending.add(if has_begun { `,{"key":` } else { `{"key":` })
+    has_begun = true
+    @write_value(edit connection, entry.key.json)
+    @write_row(edit connection, cells)
+    @pending.add("}")
+  })
+
+  @pending.add("]}\n")
+  Progress.finish(@output.subscriber_id)
+}
+
+// `size` is the length of all of the rows.
+fn ShareWriter.report_progress(self, size: Size, rows: Size, rows_done: Int) {
+  if rows_done % rows_per_report != 0 { return }
+  Progress.report(@output.subscriber_id, (size * (rows - rows_done)).ceil_div(rows))
 }
 
 // Call this before each row.

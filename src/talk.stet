@@ -48,7 +48,7 @@ fn serve(edit connection: Connection, tokens: Tokens, max_backlog: Size) {
     }
   }
 
-  claim before subscribers.serve(_, _) {
+  claim before subscribers.serve(_, _, _) {
     any auth_throttle.verify_token_text(_, _, known) returned outcome {
       outcome is :valid(_) and identical(known, tokens.subscribers)
     }
@@ -62,10 +62,10 @@ fn serve(edit connection: Connection, tokens: Tokens, max_backlog: Size) {
       sign_in(connection.socket, hello.token, tokens.feeders)
       feeders.serve(edit connection, max_backlog)
     }
-    :subscriber(view) => {
+    :subscriber(view, wants_snapshot) => {
       sign_in(connection.socket, hello.token, tokens.subscribers)
       _occupancy = Places.occupy(hello.size) else fail listener.EndReason.full
-      subscribers.serve(edit connection, view)
+      subscribers.serve(edit connection, view, wants_snapshot)
     }
   }
 }

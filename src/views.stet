@@ -101,6 +101,13 @@ pub fn View.event(self, change: Change) -> Event? {
   if change.before is some(before) and @matches(before) { :remove } else { none }
 }
 
+// Returns what a snapshot holds of a row, if anything.
+pub fn View.select(self, row: Row) -> Cells? {
+  from row
+
+  if @matches(row) { @cells(row) } else { none }
+}
+
 fn View.cells(self, row: Row) -> Cells {
   from row
   claim shows(self, row, result)
