@@ -1,12 +1,13 @@
 // Serves one feeder: it reads each batch or piece of a table, acts on it, and answers.
 import cores
+import json
 import runtime
 import shared_state
 import tasks
 import server/config
 import server/listener { Connection }
-import ./broker { Batch, Shared }
-import ./loads { Load }
+import ./broker { Batch, Shared, WrongBefore }
+import ./loads { Load, LoadError }
 import ./patience { max_pauses, pause }
 import ./progress { Progress }
 import ./replies { Refusal }
@@ -14,7 +15,8 @@ import ./requests
 import ./writes { Writes }
 
 const max_line_size = 16 << 20
-const max_batch_memory = 64 * max_line_size  // Rows of the shortest cells come close to this.
+const max_memory_per_byte = 64  // Rows of the shortest cells come close to this.
+const max_batch_memory = max_memory_per_byte * max_line_size
 const max_inline_parse_size = 64 << 10
 
 // Memory is sampled every 10 ms or so, and may still show a parse or a subscriber that has ended.
@@ -27,29 +29,37 @@ pub fn serve(edit connection: Connection, max_backlog: Size) {
   // Nobody is cut off to make room for a batch that will be ignored.
   claim before cut_off_backlogs_over(_) { last is_duplicate(_) returned false }
 
-  alarm = StopAlarm {}
-  answer_lines(edit connection, max_backlog) catch e {
-    if e is not listener.EndReason(:full) { alarm.cancel_cleanup() }
-    fail e
+  with_alarm(() => greet(edit connection))
+  var load: Load? = none
+  loop {
+    with_alarm(() => publish_batches(edit connection, max_backlog))
+    load = load_piece(edit connection, load)
   }
 }
 
-fn answer_lines(edit connection: Connection, max_backlog: Size) {
+// If `work` runs out of memory, that's a shortage. It isn't for a load, which nobody has to pay
+// for.
+fn with_alarm(work: fn() fails listener.EndReason | Refusal | WrongBefore | json.Error) {
+  alarm = StopAlarm {}
+  work() catch e {
+    if e is not listener.EndReason(:full) { alarm.cancel_cleanup() }
+    fail e
+  }
+
+  alarm.cancel_cleanup()
+}
+
+fn greet(edit connection: Connection) {
   evict_stalled()
   connection.send(
     shared_state.read(Shared, state => replies.ready(state.last_batch, state.kept_names()))
   )
-  var load: Load? = none
-  loop {
-    publish_batches(edit connection, max_backlog)
-    load = load_piece(edit connection, load)
-  }
 }
 
 // Returns when the next line is a piece of a table.
 fn publish_batches(edit connection: Connection, max_backlog: Size) {
   while not is_piece_next(edit connection) {
-    batch = read_message(edit connection, requests.parse_batch)
+    batch = parse(connection.read_line(max_line_size), requests.parse_batch)
     if has_backlog_over(max_backlog) or lacks_memory_for(batch) {
       make_room(edit connection, batch, max_backlog)
     }
@@ -90,10 +100,11 @@ fn is_piece_next(edit connection: Connection) -> Bool {
 
 // Returns the load if it's still unfinished.
 fn load_piece(edit connection: Connection, so_far: Load?) -> Load? {
-  (load, has_more) = read_message(edit connection, line => {
-    piece = requests.parse_piece(line)
-    (loads.extend(so_far, piece), piece.has_more)
-  })
+  (load, has_more) = read_piece(edit connection, so_far)
+  if lacks_memory() {
+    wait(time_to_measure_memory)
+    if lacks_memory() { fail LoadError.no_room }
+  }
 
   if has_more {
     shared_state.read(Shared, state => state.check_load(load))
@@ -105,16 +116,29 @@ fn load_piece(edit connection: Connection, so_far: Load?) -> Load? {
   if has_more { load } else { none }
 }
 
-fn lacks_memory_for(batch: Batch) -> Bool {
-  not is_duplicate(batch) and (is_near_memory_limit() or not has_memory_to_publish())
+// Returns the load with the next piece added, and whether there's more to come.
+fn read_piece(edit connection: Connection, so_far: Load?) -> (Load, Bool) {
+  line = connection.read_line(max_line_size)
+  if spare_memory() < line.size * max_memory_per_byte { wait(time_to_measure_memory) }
+  room = spare_memory()
+  parse(line, bytes => {
+    piece = requests.parse_piece(bytes, room)
+    (loads.extend(so_far, piece), piece.has_more)
+  })
 }
+
+fn lacks_memory_for(batch: Batch) -> Bool { not is_duplicate(batch) and lacks_memory() }
+
+fn lacks_memory() -> Bool { spare_memory() < 0 or not has_memory_to_publish() }
 
 // This counts the connections' own memory too. Much nearer the limit, the runtime would stop any
 // task that grew, even that of a subscriber who's up to date.
-fn is_near_memory_limit() -> Bool {
-  runtime.read(:memory) is some(used)
-    and runtime.read(:memory_limit) is some(limit)
-    and used > limit / 4 * 3
+fn spare_memory() -> Int {
+  if runtime.read(:memory) is some(used) and runtime.read(:memory_limit) is some(limit) {
+    limit / 4 * 3 - used
+  } else {
+    Int.max_value()
+  }
 }
 
 // A commit can't be stopped. If it went far past the limit, no task could run to free anything.
@@ -143,13 +167,9 @@ fn evict_stalled() {
 }
 
 // The longest line takes a second or so, which the other connections mustn't wait for.
-fn read_message<T: Copy + Owned, E: Copy>(
-  edit connection: Connection,
-  parse: pure fn([u8]) -> T fails E,
-) -> T {
-  line = connection.read_line(max_line_size)
-  if line.size <= max_inline_parse_size { return parse(line) }
-  cores.compute(() => parse(line)) else fail listener.EndReason.aborted
+fn parse<T: Copy + Owned, E: Copy>(line: [u8], parser: pure fn([u8]) -> T fails E) -> T {
+  if line.size <= max_inline_parse_size { return parser(line) }
+  cores.compute(() => parser(line)) else fail listener.EndReason.aborted
 }
 
 fn is_duplicate(batch: Batch) -> Bool {

@@ -10,7 +10,7 @@ pub data Piece {
   has_more: Bool,
 }
 
-pub type LoadError = other_table | stale | repeated_key(Text)
+pub type LoadError = other_table | stale | repeated_key(Text) | no_room
 
 pub data Load { table_name: Text, as_of: BatchNumber, rows: Rows = Rows() }
 

@@ -1331,3 +1331,20 @@ test "screens that open while two feeders race see each change once" {
     }
   })
 }
+
+test "a load that doesn't fit is busy, and costs nobody anything however often it's tried" {
+  entries = each(List<Text>(), [entry("5", jam)])
+  with_tickets(() => {
+    for i in 0..5 { connect_feeder("spare-{i}") }
+    fall_behind("screen", 11, 1000)
+    runtime.simulate_memory_shortage(true)
+    for i in 0..5 {
+      expect refusal("spare-{i}", piece(12, entries) + "\n") == "busy"
+      wait(3s)
+    }
+
+    runtime.simulate_memory_shortage(false)
+    expect receive_kinds("screen") == ["changes", "changes"]
+    expect open_screen("late", 12) == first_snapshot
+  })
+}

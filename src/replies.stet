@@ -36,6 +36,7 @@ pub fn refusal_of_load(cause: LoadError) -> Refusal {
   match cause {
     :other_table => Refusal { code: :bad_message, message: "another table's load is unfinished" }
     :repeated_key(key) => Refusal { code: :bad_message, message: "the load has row {key} twice" }
+    :no_room => Refusal { code: :busy, message: "the broker has no memory to spare for the load" }
     :stale => Refusal { code: :stale_load, message: "every piece must be as of the last batch" }
   }
 }

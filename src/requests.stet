@@ -2,7 +2,7 @@
 import json
 import ./broker { Batch }
 import ./changes { Change, NetChanges, net_effect }
-import ./loads { Piece }
+import ./loads { LoadError, Piece }
 import ./replies { Refusal }
 import ./rows { Entry }
 import ./values { Row, Value, read_row, read_value }
@@ -138,14 +138,21 @@ fn is_piece_member(name: [u8]) -> Bool {
   json.unquote(`"` + name.utf8_lossy() + `"`) is some(plain) and piece_members.has(plain)
 }
 
-pub fn parse_piece(line: [u8]) -> Piece {
+// It gives up as soon as the rows would take more than `room` bytes of memory.
+pub fn parse_piece(line: [u8], room: Int) -> Piece {
   message = parse_message(line)
   message.deny_unknown_names(piece_members)
+  var needed = 0
   Piece {
     table_name: message.at("load").text(min: 1),
     as_of: message.at("as_of").int(min: 0),
     has_more: message.at("more").bool(),
-    entries: message.at("rows").items().map(node => Frozen.of(read_entry(node))),
+    entries: message.at("rows").items().map(node => {
+      entry = read_entry(node)
+      needed += rows.memory_to_keep(entry.key, entry.row)
+      if needed > room { fail LoadError.no_room }
+      Frozen.of(entry)
+    }),
   }
 }
 

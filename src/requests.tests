@@ -38,7 +38,7 @@ test "a row that's created twice is refused" {
 test "any line is parsed or refused" (line: List<u8>) {
   _ = parse_hello(line) catch _ {}
   _ = parse_batch(line) catch _ {}
-  _ = parse_piece(line) catch _ {}
+  _ = parse_piece(line, 1000) catch _ {}
   _ = begins_piece(line)
 }
 
@@ -95,6 +95,6 @@ test "a piece needs all four members, and a key and a row in each entry" {
     ("true", "null"),
     ("true", `true,"batch":2`),
   )
-  expect parse_piece(good).entries.size == 1
-  expect parse_piece(good.replace(part, replacement)) fails json.Error { .. }
+  expect parse_piece(good, 1000).entries.size == 1
+  expect parse_piece(good.replace(part, replacement), 1000) fails json.Error { .. }
 }

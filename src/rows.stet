@@ -16,6 +16,11 @@ pub data Entry { key: Value, row: Row }
 // About how long it is as JSON.
 pub fn Entry.length(self) -> Size { @key.json.size + @row.length() }
 
+// About the most memory that it takes to keep a row. These figures were measured.
+pub fn memory_to_keep(key: Value, row: Row) -> Size {
+  400 + 128 * row.cell_count() + (key.json.size + row.length()) * 5 / 4
+}
+
 pub type Rows { root: Frozen<Node>, pub readonly count: Size = 0, pub readonly length: Size = 0 }
 
 pub fn Rows.new() -> Rows { Rows { root: Frozen.of(Node.leaf([])) } }

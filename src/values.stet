@@ -69,6 +69,8 @@ pub fn Row.length(self) -> Size {
   length
 }
 
+pub fn Row.cell_count(self) -> Size { @cells.size }
+
 pub fn Value.has_order(self) -> Bool { @is_number() or @is_string() }
 
 fn Value.is_number(self) -> Bool { @json[0] is '-' | '0'..='9' }
