@@ -60,9 +60,9 @@ def feed_with_retries(changes):
         time.sleep(0.1)
 
 
-def subscriber(table, columns, where=(), size=0):
+def subscriber(table, columns, where=(), size=0, **members):
     hello = {"type": "subscribe", "token": SUBSCRIBER_TOKEN, "table": table}
-    return Client({**hello, "columns": columns, "where": where}, size)
+    return Client({**hello, "columns": columns, "where": where, **members}, size)
 
 
 def condition(column, op, value):
