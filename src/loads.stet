@@ -24,5 +24,6 @@ pub fn extend(so_far: Load?, piece: Piece) -> Load fails LoadError {
     load.rows.put(entry)
   }
 
+  load.rows.seal()
   load
 }

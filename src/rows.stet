@@ -1,7 +1,7 @@
 // All of a table's rows, by key. A copy is cheap and never changes, so it serves as a snapshot.
 //
-// It's a trie on the keys' hashes. An edit replaces just the nodes above its row, and shares the
-// rest with any copies.
+// It's a trie on the keys' hashes. Copies share its sealed nodes, and an edit takes its own copy of
+// just those above its row.
 import siphash
 import ./changes { NetChanges }
 import ./values { Row, Value }
@@ -16,14 +16,12 @@ pub data Entry { key: Value, row: Row }
 // About how long it is as JSON.
 pub fn Entry.length(self) -> Size { @key.json.size + @row.length() }
 
-// About the most memory that it takes to keep a row. These figures were measured.
-pub fn memory_to_keep(key: Value, row: Row) -> Size {
-  400 + 128 * row.cell_count() + (key.json.size + row.length()) * 5 / 4
-}
+// About the most memory that it takes to keep a row, with its part of the nodes above it.
+pub fn memory_to_keep(key: Value, row: Row) -> Size { 200 + key.memory() + row.memory() }
 
-pub type Rows { root: Frozen<Node>, pub readonly count: Size = 0, pub readonly length: Size = 0 }
+pub type Rows { root: Node, pub readonly count: Size = 0, pub readonly length: Size = 0 }
 
-pub fn Rows.new() -> Rows { Rows { root: Frozen.of(Node.leaf([])) } }
+pub fn Rows.new() -> Rows { Rows { root: :leaf([]) } }
 
 pub fn Rows.get(self, key: Value) -> Frozen<Entry>? { @root.get(key, hash_of(key), 0) }
 
@@ -31,6 +29,9 @@ pub fn Rows.get(self, key: Value) -> Frozen<Entry>? { @root.get(key, hash_of(key
 pub fn Rows.put(edit self, entry: Frozen<Entry>) { @set(entry.key, entry) }
 
 pub fn Rows.remove(edit self, key: Value) { @set(key, none) }
+
+// Call this after a run of edits, or copying the rows will copy every node that they touched.
+pub fn Rows.seal(edit self) { @root.seal() }
 
 fn Rows.set(edit self, key: Value, entry: Frozen<Entry>?) {
   hash = hash_of(key)
@@ -44,7 +45,7 @@ fn Rows.set(edit self, key: Value, entry: Frozen<Entry>?) {
     @length += added.length()
   }
 
-  @root = Frozen.of(@root.with_entry(key, hash, 0, entry))
+  @root.set(key, hash, 0, entry)
 }
 
 // Returns the key of a change that doesn't start from these rows, if there is one.
@@ -66,6 +67,8 @@ pub fn Rows.apply(edit self, changes: NetChanges) {
   for key, change in changes {
     if change.after is some(row) { @put(Frozen.of(Entry { key, row })) } else { @remove(key) }
   }
+
+  @seal()
 }
 
 // The order means nothing.
@@ -76,7 +79,7 @@ pub fn Rows.equals(self, other: Rows) -> Bool { @count == other.count and @root.
 // The hash is here so that a search needn't look at the other rows in its leaf.
 data Slot { hash: u64, entry: Frozen<Entry> }
 
-type Node = leaf(List<Slot>) | branch(List<Frozen<Node>>)
+type Node = leaf(List<Slot>) | branch(List<Node>) | sealed(Frozen<Node>)
 
 fn hash_of(key: Value) -> u64 { siphash.siphash([0; 16], key.json) }
 
@@ -88,39 +91,49 @@ fn Node.get(self, key: Value, hash: u64, depth: Int) -> Frozen<Entry>? {
   match self {
     :leaf(slots) => slots.first_where(slot => slot.holds(key, hash))?.entry
     :branch(children) => children[digit(hash, depth)].get(key, hash, depth + 1)
+    :sealed(node) => node.get(key, hash, depth)
   }
 }
 
-fn Node.with_entry(self, key: Value, hash: u64, depth: Int, entry: Frozen<Entry>?) -> Node {
-  match self {
+fn Node.set(edit self, key: Value, hash: u64, depth: Int, entry: Frozen<Entry>?) {
+  match edit self {
     :leaf(slots) => {
-      var edited = slots.filter(slot => not slot.holds(key, hash))
-      if entry is some(added) { edited.push(Slot { hash, entry: added }) }
-      if edited.size > max_leaf_size and depth < max_depth {
-        split(edited, depth)
-      } else {
-        :leaf(edited)
-      }
+      slots.retain(slot => not slot.holds(key, hash))
+      if entry is some(added) { slots.push(Slot { hash, entry: added }) }
+      if slots.size > max_leaf_size and depth < max_depth { self = split(slots, depth) }
     }
-    :branch(children) => {
-      at = digit(hash, depth)
-      var edited = copy children
-      edited[at] = Frozen.of(children[at].with_entry(key, hash, depth + 1, entry))
-      :branch(edited)
+    :branch(children) => children[digit(hash, depth)].set(key, hash, depth + 1, entry)
+    :sealed(node) => {
+      var own = copy node.value
+      own.set(key, hash, depth, entry)
+      self = own
     }
   }
 }
 
 fn split(slots: [Slot], depth: Int) -> Node {
-  :branch(List.filled_by(branch_size, at => {
-    Frozen.of(Node.leaf(slots.filter(slot => digit(slot.hash, depth) == at)))
-  }))
+  :branch(
+    List.filled_by(
+      branch_size,
+      at => Node.leaf(slots.filter(slot => digit(slot.hash, depth) == at)),
+    )
+  )
+}
+
+fn Node.seal(edit self) {
+  if self is :sealed(_) | :leaf([]) { return }
+  if edit self is :branch(children) {
+    for edit child in children { child.seal() }
+  }
+
+  self = :sealed(Frozen.of(replace(edit self, :leaf([]))))
 }
 
 fn Node.each<E>(self, visit: fn(Entry) fails E) fails E {
   match self {
     :leaf(slots) => for slot in slots { visit(slot.entry.value) }
     :branch(children) => for child in children { child.each(visit) }
+    :sealed(node) => node.each(visit)
   }
 }
 
@@ -129,5 +142,6 @@ fn Node.is_within(self, rows: Rows) -> Bool {
     :leaf(slots) =>
       slots.all(slot => rows.get(slot.entry.key) is some(kept) and kept.row == slot.entry.row)
     :branch(children) => children.all(child => child.is_within(rows))
+    :sealed(node) => node.is_within(rows)
   }
 }

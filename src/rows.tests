@@ -41,6 +41,7 @@ test "rows behave as a Map does, and each copy stays as it was" (edits: [Edit; 4
       }
     }
 
+    rows.seal()
     copies.push((rows, model))
   }
 
@@ -63,9 +64,7 @@ test "rows are equal whatever order they were added in" {
 
 test "keys with the same hash stay apart" {
   var node = Node.leaf([])
-  for key in 0..40 {
-    node = node.with_entry(value("{key}"), 7, 0, entry(key, key))
-  }
+  for key in 0..40 { node.set(value("{key}"), 7, 0, entry(key, key)) }
 
   for key in 0..40 { expect node.get(value("{key}"), 7, 0) == entry(key, key) }
 }

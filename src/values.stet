@@ -69,7 +69,14 @@ pub fn Row.length(self) -> Size {
   length
 }
 
-pub fn Row.cell_count(self) -> Size { @cells.size }
+// These are about the most that was measured.
+pub fn Value.memory(self) -> Size { 64 + (@json.size + (@unescaped?.size else 0)) * 4 / 3 }
+
+pub fn Row.memory(self) -> Size {
+  var memory: Size = 0
+  for column, value in @cells { memory += 80 + column.size * 4 / 3 + value.memory() }
+  memory
+}
 
 pub fn Value.has_order(self) -> Bool { @is_number() or @is_string() }
 
