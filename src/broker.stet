@@ -229,6 +229,19 @@ pub fn Broker.memory_to_publish(self) -> Int {
   total
 }
 
+// A row that's replaced counts in full, since a snapshot may still hold the old one.
+pub fn Broker.memory_to_keep(self, batch: Batch) -> Int {
+  var total = 0
+  for table_name, changes in batch.tables {
+    if not @kept.has(table_name) { continue }
+    for key, change in changes.value {
+      if change.after is some(row) { total += rows.memory_to_keep(key, row) }
+    }
+  }
+
+  total
+}
+
 pub fn Broker.has_backlog_over(self, limit: Int) -> Bool {
   @subscribers.any((_, subscriber) => subscriber.inbox.backlog > limit)
 }
@@ -317,7 +330,8 @@ spec fn is_as_far_behind(state: Broker, unfinished: Unfinished, id: Int, other: 
 }
 
 // Call this when a batch hasn't fitted in memory. Once subscribers have had their time, it evicts
-// those that are furthest behind. Returns whether that may yet make room.
+// those that are furthest behind, and if none are left, it forgets the kept tables. Returns whether
+// the batch should wait for room. After forgetting it's refused, so that its feeder finds out.
 pub fn Broker.relieve_shortage(
   edit self,
   edit tx: Tx,
@@ -351,7 +365,15 @@ pub fn Broker.relieve_shortage(
 
   lags = @lags(unfinished)
   least = @shortage.lag_to_drop(now, greatest(lags)) else return false
-  @evict(edit tx, Set.of(lags.keys().filter(id => lags[id] >= least)))
+  dropped = Set.of(lags.keys().filter(id => lags[id] >= least))
+  @evict(edit tx, dropped)
+  is_anyone_behind = lags.any((_, lag) => lag < least)
+  if @shortage.is_last_resort(now, not dropped.is_empty(), is_anyone_behind)
+      and not @kept.is_empty() {
+    @kept = Table()
+    return false
+  }
+
   not lags.is_empty()
 }
 

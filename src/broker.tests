@@ -18,3 +18,19 @@ test "an eviction takes just the stalled, and one whose write then ends hears th
   expect state.has_news(stalled)
   expect state.take_news(stalled) is :cut_off(:too_slow)
 }
+
+test "new requests for snapshots don't put off forgetting, and the try that forgets is refused" {
+  var state = Broker {}, tx = Tx.for_test()
+  state.publish_to_tickets(1)
+  state.finish_load(edit tx, Load { table_name: "tickets", as_of: 1 })
+  began = Clock.monotonic()
+  var unfinished = Unfinished()
+  for tries in 0..40 {
+    start = state.join("tickets", wants_snapshot: true) else return
+    unfinished[start.id] = 1000 - tries
+    may_wait = state.relieve_shortage(edit tx, unfinished, began + 200ms * tries)
+    if state.kept.is_empty() { expect tries >= 25 and not may_wait }
+  }
+
+  panic("the table is still kept after eight seconds")
+}

@@ -127,9 +127,14 @@ fn read_piece(edit connection: Connection, so_far: Load?) -> (Load, Bool) {
   })
 }
 
-fn lacks_memory_for(batch: Batch) -> Bool { not is_duplicate(batch) and lacks_memory() }
+fn lacks_memory_for(batch: Batch) -> Bool {
+  not is_duplicate(batch)
+    and lacks_memory(shared_state.read(Shared, state => state.memory_to_keep(batch)))
+}
 
-fn lacks_memory() -> Bool { spare_memory() < 0 or not has_memory_to_publish() }
+fn lacks_memory(extra: Int = 0) -> Bool {
+  spare_memory() < extra or not has_memory_to_publish(extra)
+}
 
 // This counts the connections' own memory too. Much nearer the limit, the runtime would stop any
 // task that grew, even that of a subscriber who's up to date.

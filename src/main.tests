@@ -903,6 +903,10 @@ fn leave_behind(stragglers: [Straggler]) -> Int {
 fn feed_in_shortage(request: Str, shortage: Duration, retry_delay: Duration) {
   spares = shortage.ms() / retry_delay.ms() + 2
   for i in 0..spares { connect_feeder("spare-{i}") }
+  retry_in_shortage(request, shortage, retry_delay, spares)
+}
+
+fn retry_in_shortage(request: Str, shortage: Duration, retry_delay: Duration, spares: Int) {
   runtime.simulate_memory_shortage(true)
   tasks.all(
     () => {
@@ -1275,7 +1279,8 @@ fn read_lines(socket: net.Conn) -> List<Text> {
     while Net.read(socket, edit input, 64 << 10) is :ok(_) {}
   })
 
-  input.utf8_lossy().lines()[1..].map(line => copy line)
+  (_, rest) = input.cut('\n')
+  (rest else []).utf8_lossy().lines().map(line => copy line)
 }
 
 test "a snapshot that's read late is as it was, and comes whole before any share or cutoff" {
@@ -1346,5 +1351,30 @@ test "a load that doesn't fit is busy, and costs nobody anything however often i
     runtime.simulate_memory_shortage(false)
     expect receive_kinds("screen") == ["changes", "changes"]
     expect open_screen("late", 12) == first_snapshot
+  })
+}
+
+fn keeps_tables(connection: Str) -> Bool { send(connection, feed_hello)[0].contains("loaded") }
+
+test "a shortage forgets the kept tables after five seconds, and those who are up to date carry on" {
+  shortage = each(1s, 4800ms, 5500ms)
+  with_tickets(() => {
+    feed_in_shortage(batch(11, [change(4, "null", jam)]), shortage, 200ms)
+    expect receive("a") == [share(11, [added(4, "Jam")])]
+    expect keeps_tables("new") == (shortage < 5s)
+    if shortage > 5s { expect_not_loaded("late") }
+  })
+}
+
+test "a shortage drops a subscriber that's on its snapshot before it forgets any table" {
+  shortage = each(4800ms, 5500ms, 6500ms)
+  with_tickets(() => {
+    for i in 0..40 { connect_feeder("spare-{i}") }
+    socket = stall_in_snapshot()
+    retry_in_shortage(batch(11), shortage, 200ms, spares: 40)
+    expect read_lines(socket).any(line => line.ends_with("]}")) == (shortage < 5s)
+    expect not Net.write.calls.any(call => call.args.bytes.contains("too_slow"))
+    expect keeps_tables("new") == (shortage < 6s)
+    expect_quiet("a")
   })
 }

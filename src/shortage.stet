@@ -1,5 +1,5 @@
-// How long subscribers may keep a batch out of memory. One shortage lasts from the first batch that
-// doesn't fit until one is accepted, however many connections the feeder tries meanwhile.
+// How long subscribers and kept rows may keep a batch out of memory. One shortage lasts from the
+// first batch that doesn't fit until one is accepted, however many connections the feeder tries.
 
 const time_to_make_room = 5s
 
@@ -7,9 +7,17 @@ const time_to_make_room = 5s
 // the greatest to nothing over this time, and the dropping stops as soon as the batch gets in.
 const sweep_time = 2s
 
+// A subscriber that's dropped may hold its memory for this long, while it's told why.
+const time_to_free_memory = 500ms
+
 pub data Sweep { began: MonotonicTime, first_lag: Size }
 
-pub type Shortage { pub readonly began: MonotonicTime? = none, pub readonly sweep: Sweep? = none }
+pub type Shortage {
+  pub readonly began: MonotonicTime? = none,
+  pub readonly sweep: Sweep? = none,
+  pub readonly freed_at: MonotonicTime? = none,  // when those who were dropped will have gone
+  pub readonly has_cleared: Bool = false,        // whether a try has left nobody behind
+}
   // Neither clock starts again.
   claim every method { old @began is none or @began == old @began }
   claim every method { old @sweep is none or @sweep == old @sweep }
@@ -47,4 +55,20 @@ pub fn Shortage.lag_to_drop(edit self, now: MonotonicTime, greatest_lag: Size) -
   @sweep = sweep
   time_left = sweep_time - (now - sweep.began)
   if time_left <= 0s { 0 } else { sweep.first_lag * time_left.ms() / sweep_time.ms() }
+}
+
+// Call this after the dropping. Returns whether subscribers have no more room to give.
+//
+// Those who are dropped come back for a snapshot, and are behind again at once. So once a try has
+// left nobody behind, later drops aren't waited for.
+pub fn Shortage.is_last_resort(
+  edit self,
+  now: MonotonicTime,
+  has_dropped: Bool,
+  is_anyone_behind: Bool,
+) -> Bool {
+  if has_dropped and not @has_cleared { @freed_at = now + time_to_free_memory }
+  if is_anyone_behind { return false }
+  @has_cleared = true
+  now >= (@freed_at else now)
 }

@@ -15,8 +15,9 @@ MAX_SECONDS = 13  # Ten seconds, and the time to send and parse a batch.
 class Screen:
     """A subscriber to table `t`, which reads `pace` bytes a second, or else at once."""
 
-    def __init__(self, columns, pace=None):
-        self.client, self.pace, self.received = subscriber("t", columns), pace, bytearray()
+    def __init__(self, columns, pace=None, **members):
+        self.client = subscriber("t", columns, **members)
+        self.pace, self.received = pace, bytearray()
         assert self.client.greeting["type"] == "subscribed", self.client.greeting
         self.line_count = 0
         if pace:  # A large buffer empties in long steps, which can look like having stopped.
