@@ -16,6 +16,7 @@ import ./values { Value }
 
 const inbox_changed = tasks.Notify.new()
 pub const someone_evicted: tasks.Notify = tasks.Notify.new()
+pub const batch_kept_out: tasks.Notify = tasks.Notify.new()
 
 pub shared port Shared = SharedState<Broker>
 
@@ -31,11 +32,12 @@ pub type Broker {
   next_id: Int = 0,
   patience: Patience = Patience(),
   shortage: Shortage = Shortage(),
+  pub readonly failed_tries: Int = 0,  // how often a batch hasn't fitted, ever
 }
   claim every id: Int { id < @next_id or not @subscribers.has(id) }
   claim every method except [publish] { @last_batch == old @last_batch }
   claim every method except [publish, begin_shortage, relieve_shortage] {
-    identical(@shortage, old @shortage)
+    shortage.has_same_clocks(@shortage, old @shortage)
   }
 
   // A subscriber that was removed without being woken would wait for ever, with a stale view.
@@ -207,6 +209,8 @@ fn Broker.close_inboxes(edit self, edit tx: Tx, ids: Set<Int>, reason: Cutoff) {
 
 pub fn Broker.kept_names(self) -> List<Text> { @kept.keys().sorted() }
 
+pub fn Broker.admit_load(edit self, now: MonotonicTime) -> Bool { @shortage.admit_load(now) }
+
 pub fn Broker.check_load(self, load: Load) fails LoadError {
   if @last_batch != load.as_of { fail LoadError.stale }
 }
@@ -363,6 +367,8 @@ pub fn Broker.relieve_shortage(
     if shortage.is_sweep_over(was.shortage, now) { bytes_behind(self, unfinished, id) == 0 }
   }
 
+  @failed_tries += 1
+  tx.wake_all(batch_kept_out)
   lags = @lags(unfinished)
   least = @shortage.lag_to_drop(now, greatest(lags)) else return false
   dropped = Set.of(lags.keys().filter(id => lags[id] >= least))

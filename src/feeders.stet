@@ -30,10 +30,9 @@ pub fn serve(edit connection: Connection, max_backlog: Size) {
   claim before cut_off_backlogs_over(_) { last is_duplicate(_) returned false }
 
   with_alarm(() => greet(edit connection))
-  var load: Load? = none
   loop {
     with_alarm(() => publish_batches(edit connection, max_backlog))
-    load = load_piece(edit connection, load)
+    load_table(edit connection, max_backlog)
   }
 }
 
@@ -95,6 +94,32 @@ fn is_piece_next(edit connection: Connection) -> Bool {
     if requests.begins_piece(connection.buffered()) is some(answer) { return answer }
     if connection.buffered_size() > max_line_size { return false }  // Reading it will fail.
     connection.fill_buffer()
+  }
+}
+
+// A batch that doesn't fit ends every load at once, as it would make them stale anyway.
+fn load_table(edit connection: Connection, max_backlog: Size) {
+  now = Clock.monotonic()
+  if not shared_state.change(Shared, (state, _) => state.admit_load(now)) { fail LoadError.no_room }
+  tries_before = failed_tries()
+  tasks.cancel_when(
+    () => load_pieces(edit connection, max_backlog) catch listener.EndReason(reason) {
+      if tasks.is_canceled() and not listener.is_draining() { fail LoadError.no_room }
+      fail reason
+    },
+    () => {
+      _ = broker.batch_kept_out.wait_until(forever, () => failed_tries() > tries_before)
+    },
+  )
+}
+
+fn failed_tries() -> Int { shared_state.read(Shared, state => state.failed_tries) }
+
+fn load_pieces(edit connection: Connection, max_backlog: Size) {
+  var load = load_piece(edit connection, none)
+  while load is not none {
+    with_alarm(() => publish_batches(edit connection, max_backlog))
+    load = load_piece(edit connection, load)
   }
 }
 

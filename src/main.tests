@@ -1378,3 +1378,40 @@ test "a shortage drops a subscriber that's on its snapshot before it forgets any
     expect_quiet("a")
   })
 }
+
+test "a batch that doesn't fit ends an unfinished load, before anything else is given up" {
+  more_input = each("", `{"lo`, `{"load":"notes",`)
+  with_tickets(() => {
+    connect_feeder("loader")
+    expect exchange("loader", piece(10, [], true, "notes") + "\n" + more_input)
+      == [counted("loading", 0, "notes")]
+    feed_in_shortage(batch(11), 300ms, 200ms)
+    expect refusal("loader", "") == "busy"
+    expect_quiet("feeder")  // Its load was finished.
+    expect open_screen("late", 11) == first_snapshot
+  })
+}
+
+test "loads are barred while a batch keeps failing after them, until it's accepted or given up" {
+  is_given_up = each(false, true)
+  with_tickets(() => {
+    for i in 0..2 {
+      load(10, three_tickets)
+      runtime.simulate_memory_shortage(true)
+      expect feeder_refusal("try-{i}", [batch(11)]) == "busy"
+      runtime.simulate_memory_shortage(false)
+    }
+
+    expect feeder_refusal("barred", [piece(10, [])]) == "busy"
+    if is_given_up { wait(10s) } else { feed(11, []) }
+    load(if is_given_up { 10 } else { 11 }, three_tickets)
+  })
+}
+
+test "a shutdown doesn't wait for an unfinished load" {
+  with_tickets(() => {
+    expect send("feeder", piece(10, [], has_more: true)) == [counted("loading", 0)]
+    expect time_of(send_sigterm) < 1000
+    expect refusal("feeder", "") == "shutting_down"
+  })
+}

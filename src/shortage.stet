@@ -10,6 +10,9 @@ const sweep_time = 2s
 // A subscriber that's dropped may hold its memory for this long, while it's told why.
 const time_to_free_memory = 500ms
 
+// A feeder that hasn't tried its batch for this long may have given it up.
+const time_to_bar_loads = 10s
+
 pub data Sweep { began: MonotonicTime, first_lag: Size }
 
 pub type Shortage {
@@ -17,6 +20,8 @@ pub type Shortage {
   pub readonly sweep: Sweep? = none,
   pub readonly freed_at: MonotonicTime? = none,  // when those who were dropped will have gone
   pub readonly has_cleared: Bool = false,        // whether a try has left nobody behind
+  has_met_load: Bool = false,
+  loads_barred_until: MonotonicTime = MonotonicTime.distant_past(),
 }
   // Neither clock starts again.
   claim every method { old @began is none or @began == old @began }
@@ -28,6 +33,13 @@ pub fn Shortage.begin(edit self, now: MonotonicTime) {
   claim @began == (old @began else now)
 
   @began = @began else now
+}
+
+pub spec fn has_same_clocks(one: Shortage, other: Shortage) -> Bool {
+  one.began == other.began
+    and one.sweep == other.sweep
+    and one.freed_at == other.freed_at
+    and one.has_cleared == other.has_cleared
 }
 
 pub spec fn is_time_up(shortage: Shortage, now: MonotonicTime) -> Bool {
@@ -50,6 +62,7 @@ pub fn Shortage.lag_to_drop(edit self, now: MonotonicTime, greatest_lag: Size) -
   claim if is_sweep_over(old self, now) { result == 0 }
 
   @begin(now)
+  if @has_met_load { @loads_barred_until = now + time_to_bar_loads }
   if now - (@began else now) < time_to_make_room { return none }
   sweep = @sweep else Sweep { began: now, first_lag: greatest_lag }
   @sweep = sweep
@@ -71,4 +84,11 @@ pub fn Shortage.is_last_resort(
   if is_anyone_behind { return false }
   @has_cleared = true
   now >= (@freed_at else now)
+}
+
+// A load that's begun again after each try could take whatever room had been made, for ever. So
+// once a batch has failed after a new load, loads are barred for as long as it's being tried.
+pub fn Shortage.admit_load(edit self, now: MonotonicTime) -> Bool {
+  @has_met_load = @began is not none
+  now >= @loads_barred_until
 }

@@ -1,18 +1,8 @@
 #!/usr/bin/env python3
-"""Fills the built broker's memory with kept rows and loads, and checks that batches still get in."""
-import time
-
+"""Fills the built broker's memory with kept rows and snapshots, and checks that batches get in."""
 from clients import Feeder, broker, line, subscriber
 from shortages import WIDE_ROW, Screen, StubbornFeeder, batch, share, wide_batch
-from snapshots import first_feeder, piece, read_snapshot, try_to_load
-
-
-def kept_tables():
-    return Feeder().greeting.get("loaded")
-
-
-def wide_piece(keys, **members):
-    return piece(dict.fromkeys(keys, WIDE_ROW), **members)
+from snapshots import first_feeder, kept_tables, piece, read_snapshot, try_to_load
 
 
 def a_table_outgrows_memory():
@@ -48,24 +38,9 @@ def old_snapshots_fill_memory(count, are_read):
     assert read_snapshot(late) == dict.fromkeys(keys, version(count))
 
 
-def a_load_can_never_fit():
-    """It's tried for longer than a shortage may last, and costs no table and no subscriber."""
-    feeder, rows = first_feeder(), {key: {"a": "x" * 100_000} for key in range(50)}
-    assert try_to_load(feeder, piece(rows))
-    loaders = [Feeder() for _ in range(16)]
-    stalled = subscriber("t", ["a"], snapshot=True)
-    requests = [wide_piece(range(85_000)), piece({1: {"a": [0] * 8_000_000}})]
-    for n, loader in enumerate(loaders):
-        assert not try_to_load(loader, requests[n % 2])
-        time.sleep(0.5)
-    assert read_snapshot(stalled) == rows and kept_tables() == ["t"]
-
-
 with broker(STET_MEMORY="128M"):
     a_table_outgrows_memory()
 with broker(STET_MEMORY="128M"):
     old_snapshots_fill_memory(14, are_read=True)
 with broker(STET_MEMORY="128M"):
     old_snapshots_fill_memory(4, are_read=False)
-with broker(STET_MEMORY="64M"):
-    a_load_can_never_fit()

@@ -16,6 +16,10 @@ def first_feeder():
     return feeder
 
 
+def kept_tables():
+    return Feeder().greeting.get("loaded")
+
+
 def piece(rows, more=False, table="t", as_of=10, size=0):
     entries = [{"key": key, "row": row} for key, row in rows.items()]
     return line({"load": table, "as_of": as_of, "rows": entries, "more": more}, size)
