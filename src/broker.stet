@@ -86,11 +86,15 @@ pub fn Broker.has_had(self, number: BatchNumber) -> Bool {
   @last_batch is some(last) and number <= last
 }
 
+fn Broker.is_next(self, batch: Batch) -> Bool {
+  @last_batch is some(last) and batch.number - last == 1
+}
+
 pub data WrongBefore { table_name: Text, key: Value }
 
 // The kept rows say nothing about a duplicate, or about a batch that skips a number.
 pub fn Broker.check_batch(self, batch: Batch) fails WrongBefore {
-  if not (@last_batch is some(last) and batch.number - last == 1) { return }
+  if not @is_next(batch) { return }
   for table_name, changes in batch.tables {
     if @kept.get(table_name) is some(kept) and kept.find_wrong_before(changes.value) is some(key) {
       fail WrongBefore { table_name, key }
@@ -235,6 +239,7 @@ pub fn Broker.memory_to_publish(self) -> Int {
 
 // A row that's replaced counts in full, since a snapshot may still hold the old one.
 pub fn Broker.memory_to_keep(self, batch: Batch) -> Int {
+  if not @is_next(batch) { return 0 }
   var total = 0
   for table_name, changes in batch.tables {
     if not @kept.has(table_name) { continue }

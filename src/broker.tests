@@ -1,4 +1,5 @@
 import ./changes { NetChanges }
+import ./requests
 
 fn Broker.publish_to_tickets(edit self, number: BatchNumber) {
   var tx = Tx.for_test(), batch = Batch { number, size: 100, tables: Map() }
@@ -33,4 +34,14 @@ test "new requests for snapshots don't put off forgetting, and the try that forg
   }
 
   panic("the table is still kept after eight seconds")
+}
+
+test "a batch that skips a number needs no memory for kept rows" {
+  var state = Broker {}, tx = Tx.for_test()
+  state.publish_to_tickets(1)
+  state.finish_load(edit tx, Load { table_name: "t", as_of: 1 })
+  next =
+    requests.parse_batch(`{"batch":2,"changes":[{"table":"t","key":1,"before":null,"after":{}}]}`)
+  expect state.memory_to_keep(next) > 0
+  expect state.memory_to_keep(Batch { ..next, number: 3 }) == 0
 }

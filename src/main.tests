@@ -1415,3 +1415,13 @@ test "a shutdown doesn't wait for an unfinished load" {
     expect refusal("feeder", "") == "shutting_down"
   })
 }
+
+test "a load that's ended partway through an answer is sent no error" {
+  with_tickets(() => {
+    :ok(socket) = Net.connect("127.0.0.1", scenarios.port) else panic("the broker is listening")
+    expect Net.write(socket, "{feed_hello}\n{piece(10, [], true, "x".repeat(500_000))}\n") is :sent
+    wait(100ms)
+    feed_in_shortage(batch(11), 300ms, 200ms)
+    expect read_lines(socket).all(line => line.ends_with("x"))
+  })
+}
