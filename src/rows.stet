@@ -21,9 +21,19 @@ pub fn memory_to_keep(key: Value, row: Row) -> Size { 200 + key.memory() + row.m
 
 pub type Rows { root: Node, pub readonly count: Size = 0, pub readonly length: Size = 0 }
 
-pub fn Rows.new() -> Rows { Rows { root: :leaf([]) } }
+pub spec fn Rows.row_at(self, key: Value) -> Row? { found(@root, key, hash_of(key), 0)?.row }
 
-pub fn Rows.get(self, key: Value) -> Frozen<Entry>? { @root.get(key, hash_of(key), 0) }
+pub fn Rows.new() -> Rows {
+  claim every key: Value { result.row_at(key) is none }
+
+  Rows { root: :leaf([]) }
+}
+
+pub fn Rows.get(self, key: Value) -> Frozen<Entry>? {
+  claim identical(result?.row, @row_at(key))
+
+  @root.get(key, hash_of(key), 0)
+}
 
 // Adds a row, or replaces the one that has its key.
 pub fn Rows.put(edit self, entry: Frozen<Entry>) { @set(entry.key, entry) }
@@ -31,9 +41,18 @@ pub fn Rows.put(edit self, entry: Frozen<Entry>) { @set(entry.key, entry) }
 pub fn Rows.remove(edit self, key: Value) { @set(key, none) }
 
 // Call this after a run of edits, or copying the rows will copy every node that they touched.
-pub fn Rows.seal(edit self) { @root.seal() }
+pub fn Rows.seal(edit self) {
+  claim every key: Value { identical(@row_at(key), (old self).row_at(key)) }
+
+  @root.seal()
+}
 
 fn Rows.set(edit self, key: Value, entry: Frozen<Entry>?) {
+  proved require if entry is some(added) { added.key == key }
+  claim every other: Value {
+    identical(@row_at(other), if other == key { entry?.row } else { (old self).row_at(other) })
+  }
+
   hash = hash_of(key)
   if @root.get(key, hash, 0) is some(replaced) {
     @count -= 1
@@ -48,8 +67,15 @@ fn Rows.set(edit self, key: Value, entry: Frozen<Entry>?) {
   @root.set(key, hash, 0, entry)
 }
 
+pub spec fn starts_from(changes: NetChanges, rows: Rows) -> Bool {
+  every key, change in changes { change.before == rows.row_at(key) }
+}
+
 // Returns the key of a change that doesn't start from these rows, if there is one.
 pub fn Rows.find_wrong_before(self, changes: NetChanges) -> Value? {
+  claim (result is none) == starts_from(changes, self)
+  claim if result is some(key) { changes.has(key) and changes[key].before != @row_at(key) }
+
   for key, change in changes {
     is_right = if @get(key) is some(kept) {
       change.before is some(row) and row == kept.row
@@ -63,8 +89,24 @@ pub fn Rows.find_wrong_before(self, changes: NetChanges) -> Value? {
   none
 }
 
+pub spec fn is_applied(was: Rows, now: Rows, changes: NetChanges) -> Bool {
+  every key: Value {
+    identical(now.row_at(key), if changes.has(key) { changes[key].after } else { was.row_at(key) })
+  }
+}
+
 pub fn Rows.apply(edit self, changes: NetChanges) {
+  claim is_applied(old self, self, changes)
+
   for key, change in changes {
+    invariant every other: Value {
+      is_done = changes.has(other) and not _rest.has(other)
+      identical(
+        @row_at(other),
+        if is_done { changes[other].after } else { (old self).row_at(other) },
+      )
+    }
+
     if change.after is some(row) { @put(Frozen.of(Entry { key, row })) } else { @remove(key) }
   }
 
@@ -87,7 +129,21 @@ fn digit(hash: u64, depth: Int) -> Int { Int((hash >> (depth * digit_bits)) % br
 
 fn Slot.holds(self, key: Value, hash: u64) -> Bool { @hash == hash and @entry.key == key }
 
+spec fn found(node: Node, key: Value, hash: u64, depth: Int) -> Frozen<Entry>? {
+  match node {
+    :leaf(slots) => slots.first_where(slot => slot.holds(key, hash))?.entry
+    :branch(children) => if 0 <= depth < max_depth and digit(hash, depth) < children.size {
+      found(children[digit(hash, depth)], key, hash, depth + 1)
+    } else {
+      none
+    }
+    :sealed(inner) => found(inner.value, key, hash, depth)
+  }
+}
+
 fn Node.get(self, key: Value, hash: u64, depth: Int) -> Frozen<Entry>? {
+  claim identical(result, found(self, key, hash, depth))
+
   match self {
     :leaf(slots) => slots.first_where(slot => slot.holds(key, hash))?.entry
     :branch(children) => children[digit(hash, depth)].get(key, hash, depth + 1)
@@ -96,6 +152,15 @@ fn Node.get(self, key: Value, hash: u64, depth: Int) -> Frozen<Entry>? {
 }
 
 fn Node.set(edit self, key: Value, hash: u64, depth: Int, entry: Frozen<Entry>?) {
+  proved require if entry is some(added) { added.key == key }
+  claim every other: Value, other_hash: u64 {
+    before = found(old self, other, other_hash, depth)
+    identical(
+      found(self, other, other_hash, depth),
+      if other == key and other_hash == hash { entry } else { before },
+    )
+  }
+
   match edit self {
     :leaf(slots) => {
       slots.retain(slot => not slot.holds(key, hash))
@@ -105,13 +170,21 @@ fn Node.set(edit self, key: Value, hash: u64, depth: Int, entry: Frozen<Entry>?)
     :branch(children) => children[digit(hash, depth)].set(key, hash, depth + 1, entry)
     :sealed(node) => {
       var own = copy node.value
-      own.set(key, hash, depth, entry)
+      own.set(key, hash, depth, entry)  // allow(may-not-terminate): it's a copy of a smaller node
       self = own
     }
   }
 }
 
 fn split(slots: [Slot], depth: Int) -> Node {
+  require 0 <= depth < max_depth
+  claim every key: Value, hash: u64 {
+    identical(
+      found(result, key, hash, depth),
+      slots.first_where(slot => slot.holds(key, hash))?.entry,
+    )
+  }
+
   :branch(
     List.filled_by(
       branch_size,
@@ -121,6 +194,10 @@ fn split(slots: [Slot], depth: Int) -> Node {
 }
 
 fn Node.seal(edit self) {
+  claim every key: Value, hash: u64, depth: Int {
+    identical(found(self, key, hash, depth), found(old self, key, hash, depth))
+  }
+
   if self is :sealed(_) | :leaf([]) { return }
   if edit self is :branch(children) {
     for edit child in children { child.seal() }

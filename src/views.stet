@@ -104,6 +104,7 @@ pub fn View.event(self, change: Change) -> Event? {
 // Returns what a snapshot holds of a row, if anything.
 pub fn View.select(self, row: Row) -> Cells? {
   from row
+  claim is_right(self, row, result)
 
   if @matches(row) { @cells(row) } else { none }
 }
