@@ -40,6 +40,11 @@ pub type Broker {
     shortage.has_same_clocks(@shortage, old @shortage)
   }
 
+  // Nothing else can alter a row in a snapshot. An unfinished load isn't here at all.
+  claim every method except [publish, finish_load, relieve_shortage] {
+    every name: Text { identical(@kept.get(name), (old @kept).get(name)) }
+  }
+
   // A subscriber that was removed without being woken would wait for ever, with a stale view.
   claim every method except [unsubscribe, evict, relieve_shortage] {
     every id: Int { @subscribers.has(id) or not (old @subscribers).has(id) }
@@ -92,8 +97,18 @@ fn Broker.is_next(self, batch: Batch) -> Bool {
 
 pub data WrongBefore { table_name: Text, key: Value }
 
+spec fn has_wrong_before(state: Broker, batch: Batch) -> Bool {
+  state.last_batch is some(last)
+    and batch.number == last + 1
+    and any name, changes in batch.tables {
+      state.kept.get(name) is some(kept) and not rows.starts_from(changes.value, kept)
+    }
+}
+
 // The kept rows say nothing about a duplicate, or about a batch that skips a number.
 pub fn Broker.check_batch(self, batch: Batch) fails WrongBefore {
+  claim fails == has_wrong_before(self, batch)
+
   if not @is_next(batch) { return }
   for table_name, changes in batch.tables {
     if @kept.get(table_name) is some(kept) and kept.find_wrong_before(changes.value) is some(key) {
@@ -102,9 +117,29 @@ pub fn Broker.check_batch(self, batch: Batch) fails WrongBefore {
   }
 }
 
-fn Broker.update_kept(edit self, batch: Batch) {
+spec fn is_updated(was: Rows?, now: Rows?, batch: Batch, table_name: Text) -> Bool {
+  if was is some(before) and batch.tables.get(table_name) is some(changes) {
+    now is some(after) and rows.is_applied(before, after, changes.value)
+  } else {
+    identical(now, was)
+  }
+}
+
+fn update_kept(edit kept: Table<Text, Rows>, batch: Batch) {
+  claim every name: Text {
+    is_updated((old kept).get(name), kept.get(name), batch, name)
+  }
+
   for table_name, changes in batch.tables {
-    if edit @kept.get_to_edit(table_name) is some(kept) { kept.apply(changes.value) }
+    invariant every name: Text {
+      if _rest.has(name) {
+        identical(kept.get(name), (old kept).get(name))
+      } else {
+        is_updated((old kept).get(name), kept.get(name), batch, name)
+      }
+    }
+
+    if edit kept.get_to_edit(table_name) is some(its_rows) { its_rows.apply(changes.value) }
   }
 }
 
@@ -133,6 +168,18 @@ pub fn Broker.publish(edit self, edit tx: Tx, batch: Batch) -> Receipt fails Wro
     }
   }
 
+  // Kept tables take just the batch's changes, or else are all forgotten.
+  claim fails == has_wrong_before(old self, batch)
+  claim every name: Text {
+    if succeeds and result is :accepted {
+      if is_gap {
+        not @kept.has(name)
+      } else {
+        is_updated((old @kept).get(name), @kept.get(name), batch, name)
+      }
+    }
+  }
+
   if @has_had(batch.number) { return :duplicate }
   @check_batch(batch)
   if @last_batch is some(last) and batch.number - last > 1 {
@@ -141,7 +188,7 @@ pub fn Broker.publish(edit self, edit tx: Tx, batch: Batch) -> Receipt fails Wro
     @kept = Table()
   }
 
-  @update_kept(batch)
+  update_kept(edit @kept, batch)
   @last_batch = batch.number
   @shortage = Shortage()
   spec before = @subscribers
@@ -221,6 +268,20 @@ pub fn Broker.check_load(self, load: Load) fails LoadError {
 
 // If the table was kept with other rows, its subscribers' views may be wrong.
 pub fn Broker.finish_load(edit self, edit tx: Tx, load: Load) fails LoadError {
+  claim succeeds == (old @last_batch == load.as_of)
+  claim if fails { identical(self, old self) }
+  claim if succeeds { identical(@kept.get(load.table_name), some(load.rows)) }
+  claim every name: Text {
+    name == load.table_name or identical(@kept.get(name), (old @kept).get(name))
+  }
+
+  spec differs = (old @kept).get(load.table_name) is some(was) and not was.equals(load.rows)
+  claim every id: Int {
+    was = (old @subscribers).get(id)
+    is_reader = was is some(reader) and reader.table_name == load.table_name
+    is_closed_if(succeeds and differs and is_reader, was, @subscribers.get(id), :reloaded)
+  }
+
   @check_load(load)
   if @kept.get(load.table_name) is some(earlier) and not earlier.equals(load.rows) {
     readers = @ids_where(subscriber => subscriber.table_name == load.table_name)
@@ -372,6 +433,20 @@ pub fn Broker.relieve_shortage(
     if shortage.is_sweep_over(was.shortage, now) { bytes_behind(self, unfinished, id) == 0 }
   }
 
+  // Tables are forgotten all together, after five seconds, with nobody left behind, and by a try
+  // that's refused. After the sweep, no subscriber can put that off.
+  claim identical(@kept, was.kept)
+    or (@kept.is_empty() and not result and shortage.is_time_up(was.shortage, now))
+  claim every id: Int {
+    identical(@kept, was.kept) or bytes_behind(self, unfinished, id) == 0
+  }
+
+  claim if shortage.is_sweep_over(was.shortage, now) { @shortage.has_cleared }
+  claim if shortage.is_sweep_over(was.shortage, now)
+      and shortage.is_memory_freed(was.shortage, now) {
+    @kept.is_empty()
+  }
+
   @failed_tries += 1
   tx.wake_all(batch_kept_out)
   lags = @lags(unfinished)
@@ -467,6 +542,22 @@ pub data Start { id: Int, last_batch: BatchNumber?, snapshot: Rows? }
 // The snapshot is taken in the step that opens the inbox, so no batch can come between them.
 // Returns none if one is wanted of a table that isn't kept.
 pub fn Broker.join(edit self, table_name: Str, wants_snapshot: Bool) -> Start? {
+  claim (result is none) == (wants_snapshot and not @kept.has(table_name))
+  claim if result is some(start) {
+    start.last_batch == @last_batch
+      and if wants_snapshot {
+        identical(start.snapshot, @kept.get(table_name))
+      } else {
+        start.snapshot is none
+      }
+      and @subscribers.get(start.id) is some(added)
+      and added.table_name == table_name
+      and added.inbox.owed.size == 0
+      and added.inbox.cutoff is none
+  } else {
+    identical(self, old self)
+  }
+
   snapshot: Rows? = if wants_snapshot { copy (try @kept.get(table_name)) } else { none }
   Start { id: @subscribe(table_name), last_batch: @last_batch, snapshot }
 }

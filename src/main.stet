@@ -21,6 +21,7 @@ import ./subscribers
 claim never uses feeders.serve except [talk.serve]
 claim never uses subscribers.serve except [talk.serve]
 claim never uses broker.Broker.publish except [feeders.serve]
+claim never uses broker.Broker.finish_load except [feeders.serve]
 
 data Options is cli.Cli {
   listen: net.Address,           // where the feeder and the subscribers connect

@@ -151,6 +151,7 @@ fn Node.get(self, key: Value, hash: u64, depth: Int) -> Frozen<Entry>? {
   }
 }
 
+// allow(may-not-terminate): each call is on a smaller node, or on a copy of one.
 fn Node.set(edit self, key: Value, hash: u64, depth: Int, entry: Frozen<Entry>?) {
   proved require if entry is some(added) { added.key == key }
   claim every other: Value, other_hash: u64 {
@@ -170,7 +171,7 @@ fn Node.set(edit self, key: Value, hash: u64, depth: Int, entry: Frozen<Entry>?)
     :branch(children) => children[digit(hash, depth)].set(key, hash, depth + 1, entry)
     :sealed(node) => {
       var own = copy node.value
-      own.set(key, hash, depth, entry)  // allow(may-not-terminate): it's a copy of a smaller node
+      own.set(key, hash, depth, entry)
       self = own
     }
   }

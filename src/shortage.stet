@@ -23,9 +23,12 @@ pub type Shortage {
   has_met_load: Bool = false,
   loads_barred_until: MonotonicTime = MonotonicTime.distant_past(),
 }
-  // Neither clock starts again.
+  // No clock starts again.
   claim every method { old @began is none or @began == old @began }
   claim every method { old @sweep is none or @sweep == old @sweep }
+  claim every method {
+    not old @has_cleared or (@has_cleared and @freed_at == old @freed_at)
+  }
 
 pub fn Shortage.new() -> Shortage { Shortage {} }
 
@@ -68,6 +71,10 @@ pub fn Shortage.lag_to_drop(edit self, now: MonotonicTime, greatest_lag: Size) -
   @sweep = sweep
   time_left = sweep_time - (now - sweep.began)
   if time_left <= 0s { 0 } else { sweep.first_lag * time_left.ms() / sweep_time.ms() }
+}
+
+pub spec fn is_memory_freed(shortage: Shortage, now: MonotonicTime) -> Bool {
+  shortage.has_cleared and now >= (shortage.freed_at else now)
 }
 
 // Call this after the dropping. Returns whether subscribers have no more room to give.
