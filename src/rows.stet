@@ -151,7 +151,6 @@ fn Node.get(self, key: Value, hash: u64, depth: Int) -> Frozen<Entry>? {
   }
 }
 
-// allow(may-not-terminate): each call is on a smaller node, or on a copy of one.
 fn Node.set(edit self, key: Value, hash: u64, depth: Int, entry: Frozen<Entry>?) {
   proved require if entry is some(added) { added.key == key }
   claim every other: Value, other_hash: u64 {
@@ -194,6 +193,7 @@ fn split(slots: [Slot], depth: Int) -> Node {
   )
 }
 
+// allow(may-not-terminate): each call is on a child, and there are at most max_depth levels.
 fn Node.seal(edit self) {
   claim every key: Value, hash: u64, depth: Int {
     identical(found(self, key, hash, depth), found(old self, key, hash, depth))
