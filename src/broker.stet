@@ -29,6 +29,7 @@ pub type Broker {
   pub readonly last_batch: BatchNumber? = none,
   subscribers: Table<Int, Subscriber> = Table(),
   kept: Table<Text, Rows> = Table(),
+  pub readonly loads_finished: Int = 0,
   next_id: Int = 0,
   patience: Patience = Patience(),
   shortage: Shortage = Shortage(),
@@ -266,8 +267,15 @@ pub fn Broker.check_load(self, load: Load) fails LoadError {
   if @last_batch != load.as_of { fail LoadError.stale }
 }
 
+pub fn Broker.kept_rows(self, table_name: Str) -> Rows? { copy (try @kept.get(table_name)) }
+
+// Comparing large tables takes seconds, so it's done beforehand. The answer is good until another
+// load is finished.
+pub data Comparison { loads_finished: Int, is_same: Bool }
+
 // If the table was kept with other rows, its subscribers' views may be wrong.
-pub fn Broker.finish_load(edit self, edit tx: Tx, load: Load) fails LoadError {
+pub fn Broker.finish_load(edit self, edit tx: Tx, load: Load, compared: Comparison? = none)
+    fails LoadError {
   claim succeeds == (old @last_batch == load.as_of)
   claim if fails { identical(self, old self) }
   claim if succeeds { identical(@kept.get(load.table_name), some(load.rows)) }
@@ -275,7 +283,15 @@ pub fn Broker.finish_load(edit self, edit tx: Tx, load: Load) fails LoadError {
     name == load.table_name or identical(@kept.get(name), (old @kept).get(name))
   }
 
-  spec differs = (old @kept).get(load.table_name) is some(was) and not was.equals(load.rows)
+  claim if succeeds { @loads_finished > old @loads_finished }
+
+  spec differs = (old @kept).get(load.table_name) is some(was)
+    and if compared is some(given) and given.loads_finished == old @loads_finished {
+      not given.is_same
+    } else {
+      not was.equals(load.rows)
+    }
+
   claim every id: Int {
     was = (old @subscribers).get(id)
     is_reader = was is some(reader) and reader.table_name == load.table_name
@@ -283,12 +299,18 @@ pub fn Broker.finish_load(edit self, edit tx: Tx, load: Load) fails LoadError {
   }
 
   @check_load(load)
-  if @kept.get(load.table_name) is some(earlier) and not earlier.equals(load.rows) {
+  if @kept.get(load.table_name) is some(earlier) and not @is_same(earlier, load, compared) {
     readers = @ids_where(subscriber => subscriber.table_name == load.table_name)
     @close_inboxes(edit tx, readers, :reloaded)
   }
 
   @kept.put(load.table_name, load.rows)
+  @loads_finished += 1
+}
+
+fn Broker.is_same(self, earlier: Rows, load: Load, compared: Comparison?) -> Bool {
+  if compared is some(given) and given.loads_finished == @loads_finished { return given.is_same }
+  earlier.equals(load.rows)
 }
 
 // Subscribers that fall behind together all outgrow their inboxes on the same batch, however small.
@@ -558,7 +580,7 @@ pub fn Broker.join(edit self, table_name: Str, wants_snapshot: Bool) -> Start? {
     identical(self, old self)
   }
 
-  snapshot: Rows? = if wants_snapshot { copy (try @kept.get(table_name)) } else { none }
+  snapshot: Rows? = if wants_snapshot { try @kept_rows(table_name) } else { none }
   Start { id: @subscribe(table_name), last_batch: @last_batch, snapshot }
 }
 

@@ -45,3 +45,18 @@ test "a batch that skips a number needs no memory for kept rows" {
   expect state.memory_to_keep(next) > 0
   expect state.memory_to_keep(Batch { ..next, number: 3 }) == 0
 }
+
+test "a comparison isn't trusted once another feeder has loaded the table" {
+  var state = Broker {}, tx = Tx.for_test()
+  state.publish_to_tickets(1)
+  empty = Load { table_name: "t", as_of: 1 }
+  state.finish_load(edit tx, empty)
+  compared = Comparison { loads_finished: state.loads_finished, is_same: true }
+
+  piece =
+    requests.parse_piece(`{"load":"t","as_of":1,"rows":[{"key":1,"row":{}}],"more":false}`, 1000)
+  state.finish_load(edit tx, loads.extend(none, piece))
+  id = state.subscribe("t")
+  state.finish_load(edit tx, empty, compared)
+  expect state.take_news(id) is :cut_off(:reloaded)
+}

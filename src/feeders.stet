@@ -6,7 +6,7 @@ import shared_state
 import tasks
 import server/config
 import server/listener { Connection }
-import ./broker { Batch, Shared, WrongBefore }
+import ./broker { Batch, Comparison, Shared, WrongBefore }
 import ./loads { Load, LoadError }
 import ./patience { max_pauses, pause }
 import ./progress { Progress }
@@ -131,14 +131,22 @@ fn load_piece(edit connection: Connection, so_far: Load?) -> Load? {
     if lacks_memory() { fail LoadError.no_room }
   }
 
-  if has_more {
-    shared_state.read(Shared, state => state.check_load(load))
-  } else {
-    shared_state.change(Shared, (state, tx) => state.finish_load(edit tx, load))
+  shared_state.read(Shared, state => state.check_load(load))
+  if not has_more {
+    compared = compare_with_kept(load)
+    shared_state.change(Shared, (state, tx) => state.finish_load(edit tx, load, compared))
   }
 
   connection.send(replies.load_receipt(load, has_more))
   if has_more { load } else { none }
+}
+
+fn compare_with_kept(load: Load) -> Comparison? {
+  (kept, loads_finished) =
+    shared_state.read(Shared, state => (state.kept_rows(load.table_name), state.loads_finished))
+  earlier = try kept
+  is_same = cores.compute(() => earlier.equals(load.rows)) else fail listener.EndReason.aborted
+  Comparison { loads_finished, is_same }
 }
 
 // Returns the load with the next piece added, and whether there's more to come.

@@ -1425,3 +1425,22 @@ test "a load that's ended partway through an answer is sent no error" {
     expect read_lines(socket).all(line => line.ends_with("x"))
   })
 }
+
+test "a screen that opens while two feeders load is left with the kept rows, or is told of the reload" {
+  with_tickets(() => {
+    for i in 0..2 { connect_feeder("client-{i}") }
+    requests = [
+      piece(10, three_tickets),
+      piece(10, three_tickets[..1]),
+      subscribe_hello(screen_view),
+    ]
+    answers = simulate(only: [], () => tasks.map_index(3, i => send("client-{i}", requests[i])))
+    expect answers[0] == [counted("loaded", 3)] and answers[1] == [counted("loaded", 1)]
+    lines = answers[2] + receive("client-2")
+    if snapshot_rows(lines[1], 10) != open_screen("late", 10) {
+      expect error_code(lines[2]) == "reloaded"
+    }
+
+    expect refusal("a", "") == "reloaded"
+  })
+}
