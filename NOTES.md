@@ -5,6 +5,9 @@
   refusal could otherwise keep a batch out for ever, against rule 14. So once a batch has failed to
   fit after a load was begun in its shortage, loads are `busy` until a batch is accepted, or until
   none has failed for ten seconds.
+- **Will there be over about ten million kept rows?** Freeing a table holds the one core for about
+  a second for each million rows, so more than that would break rule 14. The
+  ticket gives no limit, and none is enforced.
 
 ## Rules that must always hold
 1. A row that stops matching my conditions is always sent to me as a removal.
