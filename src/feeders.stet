@@ -57,6 +57,9 @@ fn greet(edit connection: Connection) {
 
 // Returns when the next line is a piece of a table.
 fn publish_batches(edit connection: Connection, max_backlog: Size) {
+  // Nobody is dropped for a batch that's known to be a duplicate.
+  claim before relieve_shortage() { last is_duplicate(_) returned false }
+
   while not is_piece_next(edit connection) {
     batch = parse(connection.read_line(max_line_size), requests.parse_batch)
     if has_backlog_over(max_backlog) or lacks_memory_for(batch) {
@@ -69,9 +72,6 @@ fn publish_batches(edit connection: Connection, max_backlog: Size) {
 }
 
 fn make_room(edit connection: Connection, batch: Batch, max_backlog: Size) {
-  // Nobody is dropped for a batch that's known to be a duplicate.
-  claim before relieve_shortage() { last is_duplicate(_) returned false }
-
   shared_state.read(Shared, state => state.check_batch(batch))  // Nobody pays for a wrong batch.
   if has_backlog_over(max_backlog) {
     connection.flush()
