@@ -1,13 +1,10 @@
 # Notes
 
 ## Open questions about the spec
-- **May a load that would fit be refused, to let a batch in?** A feeder that loads again after every
-  refusal could otherwise keep a batch out for ever, against rule 14. So once a batch has failed to
-  fit after a load was begun in its shortage, loads are `busy` until a batch is accepted, or until
-  none has failed for ten seconds.
-- **Will there be over about ten million kept rows?** Freeing a table holds the one core for about
-  a second for each million rows, so more than that would break rule 14. The
-  ticket gives no limit, and none is enforced.
+- **What should a truncate do to the subscribers of a table that isn't kept?** The broker doesn't know
+  its keys, so it can't send the removals, and silence would break rules 1 and 5. Refusing the batch
+  would stop every table's feed. So it's accepted, and that table's subscribers get what was queued
+  before it, none of that batch, and then `reloaded`, which screens already start again after.
 
 ## Rules that must always hold
 1. A row that stops matching my conditions is always sent to me as a removal.
@@ -31,12 +28,15 @@
 13. A refused or duplicate batch, or an unfinished load, never alters a row in anyone's snapshot.
 14. Kept rows and snapshots never keep a batch out for more than about ten seconds. Nor does an
     unfinished load.
+15. Truncating one table never deletes a row of another.
+16. A refused or duplicate batch empties nothing.
 
 ## Other rules
 - A subscriber that keeps reading, or whose view is costly, may set the feeder's pace through holds.
   Otherwise a bulk import would make every screen start again. Each single wait has its time limit.
 - The feeder must give the whole row, before and after. The broker has no schema to check that by.
-- A batch's limit is 16 MiB, however large the transaction.
+- A batch's limit is 16 MiB of its own line, however large the transaction or a table that it truncates.
+- Plan for at most ten million kept rows. That isn't enforced, and rule 14 may not hold beyond it.
 - The feeder gives each row's key. It sends a change of primary key as a deletion and a creation.
 - Each role has its own tokens, and a subscriber's token opens every table and column.
 - The broker gives starting rows only for a table that's kept. For any other, a subscriber subscribes
@@ -47,26 +47,30 @@
 - Values are sent in one spelling, with nothing rounded: `1.50` becomes `1.5`, and `1E21` becomes
   `1e+21`. A subscriber that needs a decimal's exact spelling should be fed it as a string.
 - A row's key is always sent, even if its columns weren't asked for.
-- Events are in the order that the batch first touched their rows.
-- A row that's deleted and created again in one batch counts as updated, if anything differs.
+- Events are in the order that the batch first touched their rows, unless it truncates the table.
+- A row that's deleted and created again in one batch counts as updated, if anything differs. That
+  includes one that a truncate deleted.
 - A batch is refused if a change's `before` isn't the `after` of that row's previous change in the
-  batch. From one batch to the next, that's checked only in a kept table.
+  batch, or null if the table has been truncated since. From one batch to the next, that's checked
+  only in a kept table.
 - A message is refused if it has an unknown or repeated member or half of a surrogate pair, or if a
   value is a number whose exponent has over 15 digits. But in an object that's over 100 levels deep,
   a repeated member takes its last value.
 - All feeders share one numbering. To number from a lower start, or after a number that was too high
   by mistake, restart the broker. Until then those batches are duplicates, and no subscriber is told.
 - `accepted` means that a batch is queued in memory, and not that subscribers have it.
-- A batch counts toward the backlog of its tables' subscribers by the length of its whole line.
+- A batch counts toward the backlog of its tables' subscribers by the length of its whole line. The
+  rows that it truncates don't count, so they start no hold.
 - A subscriber that's cut off is first sent the rest of the share that it's on, unless it's dropped
   or evicted for memory. After a skipped batch, it's also sent its share of all that came before.
 - In a shortage of memory, a subscriber is as far behind as its backlog and the rest of the batch
   that it's on. For a snapshot, that's about the length as JSON of the table's remaining rows, matching
-  or not. One that's cut off counts as behind all that aren't. Ties are dropped together.
+  or not. The rows of a truncate that it's on or has waiting are added in the same way. One that's cut
+  off counts as behind all that aren't. Ties are dropped together.
 - A shortage's five seconds run from the first batch that didn't fit since one was last accepted,
   and include any hold. Subscribers are only dropped when a try fails.
-- A subscriber that's dropped for memory is told `too_slow`, even if a skipped batch or a reload had
-  cut it off. Between those two, it's told of whichever came first.
+- A subscriber that's dropped for memory is told `too_slow`, even if a skipped batch, a reload or a
+  truncate had cut it off. Among those, it's told of whichever came first.
 - Whether a batch could ever fit isn't known beforehand. So a feeder that keeps trying one that
   can't has everyone who's behind dropped, and every kept table forgotten. So does a duplicate that's
   too large to parse.
@@ -75,6 +79,9 @@
 - A load that doesn't fit is no shortage: nobody is dropped for it, and no table is forgotten. A line
   counts as a piece if its first member is one of a piece's.
 - Every unfinished load is ended as soon as a batch doesn't fit, since that batch would make it stale.
+- A load that would fit may be refused to let a batch in. Once a batch has failed to fit after a load
+  was begun in its shortage, loads are `busy` until a batch is accepted or none has failed for ten
+  seconds.
 - A `wrong_before` batch is refused before any hold or shortage, so it cuts nobody off.
 - A piece that's both of another table and stale is `bad_message`.
 - Loading a table that isn't kept cuts nobody off, even if it was kept earlier and forgotten.
