@@ -133,7 +133,7 @@ fn ShareWriter.write_share(edit self, edit connection: Connection, view: View, d
     @take_turns(view)
     if @rows_since_flush >= max_rows_per_flush { @flush(edit connection) }
     @rows_since_flush += 1
-    event = view.event(change) else continue
+    event = view.event(change.before, change.after) else continue
     if has_begun {
       @pending.add(",")
     } else {

@@ -1,5 +1,4 @@
 // A subscriber's view of a table, and what a row's change looks like through it.
-import ./changes { Change }
 import ./values { Order, Row, Value }
 
 pub data View { table_name: Text, conditions: List<Condition>, columns: List<Text> }
@@ -65,10 +64,10 @@ spec fn is_in_view(view: View, image: Row?) -> Bool {
     and every condition in view.conditions { condition.test.passes(row.at(condition.column)) }
 }
 
-spec fn touches_columns(view: View, change: Change) -> Bool {
-  change.before is some(before)
-    and change.after is some(after)
-    and any column in view.columns { before.at(column) != after.at(column) }
+spec fn touches_columns(view: View, before: Row?, after: Row?) -> Bool {
+  before is some(was)
+    and after is some(now)
+    and any column in view.columns { was.at(column) != now.at(column) }
 }
 
 spec fn shows(view: View, image: Row?, cells: [Str]) -> Bool {
@@ -78,27 +77,27 @@ spec fn shows(view: View, image: Row?, cells: [Str]) -> Bool {
 }
 
 // Returns what the subscriber has to be told about a row's net change, if anything.
-pub fn View.event(self, change: Change) -> Event? {
-  from change
-  spec was_in = is_in_view(self, change.before)
-  spec is_in = is_in_view(self, change.after)
+pub fn View.event(self, before: read Row?, after: read Row?) -> Event? {
+  from after
+  spec was_in = is_in_view(self, before)
+  spec is_in = is_in_view(self, after)
   claim (result is some(:remove)) == (was_in and not is_in)
   claim (result is some(:add(_))) == (is_in and not was_in)
-  claim (result is some(:update(_))) == (was_in and is_in and touches_columns(self, change))
+  claim (result is some(:update(_))) == (was_in and is_in and touches_columns(self, before, after))
 
   // Whatever is sent holds the wanted columns of the row as it is now, and nothing else.
-  claim if result is some(:add(cells) | :update(cells)) { shows(self, change.after, cells) }
+  claim if result is some(:add(cells) | :update(cells)) { shows(self, after, cells) }
 
-  if change.after is some(after) and @matches(after) {
-    if change.before is some(before) and @matches(before) {
-      is_same = @columns.all(column => before.at(column) == after.at(column))
-      return if is_same { none } else { :update(@cells(after)) }
+  if after is some(now) and @matches(now) {
+    if before is some(was) and @matches(was) {
+      is_same = @columns.all(column => was.at(column) == now.at(column))
+      return if is_same { none } else { :update(@cells(now)) }
     }
 
-    return :add(@cells(after))
+    return :add(@cells(now))
   }
 
-  if change.before is some(before) and @matches(before) { :remove } else { none }
+  if before is some(was) and @matches(was) { :remove } else { none }
 }
 
 // Returns what a snapshot holds of a row, if anything.
@@ -130,15 +129,14 @@ spec fn is_right(view: View, image: Row?, held: Cells?) -> Bool {
 
 // The harm to rule out is a screen that's left wrong. Each event also has to make sense for what
 // the subscriber holds, and has to change it.
-pub proof fn a_copy_stays_right(view: View, change: Change, held: Cells?, sent: Event?) {
-  require is_right(view, change.before, held)
-  require sent == view.event(change)
+pub proof fn a_copy_stays_right(view: View, before: Row?, after: Row?, held: Cells?, sent: Event?) {
+  require is_right(view, before, held)
+  require sent == view.event(before, after)
 
   claim match sent {
-    none => is_right(view, change.after, held)
-    some(:add(cells)) => held is none and is_right(view, change.after, cells)
-    some(:update(cells)) =>
-      held is some(stale) and stale != cells and is_right(view, change.after, cells)
-    some(:remove) => held is not none and is_right(view, change.after, none)
+    none => is_right(view, after, held)
+    some(:add(cells)) => held is none and is_right(view, after, cells)
+    some(:update(cells)) => held is some(stale) and stale != cells and is_right(view, after, cells)
+    some(:remove) => held is not none and is_right(view, after, none)
   }
 }

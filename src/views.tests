@@ -11,8 +11,8 @@ fn image(source: Str) -> Row? {
 
 // Describes the event for a change between two rows, where "" is no row.
 fn told(before: Str, after: Str, view: View = open_tickets()) -> Text {
-  change = Change { key: value("1"), before: image(before), after: image(after) }
-  match view.event(change) else return "nothing" {
+  (was, now) = (image(before), image(after))
+  match view.event(was, now) else return "nothing" {
     :add(cells) => "add {cells.join(" ")}"
     :update(cells) => "update {cells.join(" ")}"
     :remove => "remove"
