@@ -7,7 +7,16 @@ pub data Change { key: Value, before: Row?, after: Row? }
 // One table's net changes by key, in the order that the batch first touched the rows.
 pub type NetChanges = Map<Value, Change>
 
-// A change didn't start from where the same row's previous change left it.
+// What a batch does to one table. If it truncates the table, `net` has just the changes after its
+// last truncate, and `before_truncate` has those before its first.
+pub data Effect { net: NetChanges, before_truncate: NetChanges? = none }
+
+pub fn Effect.truncates(self) -> Bool { @before_truncate is not none }
+
+// The changes that start from the table as the previous batch left it.
+pub fn Effect.opening(self) -> read NetChanges { @before_truncate else @net }
+
+// A change didn't start from where the same row's previous change, or a truncate, left it.
 pub data BrokenChain { key: Value }
 
 spec fn first_change(changes: [Change], key: Value) -> Change? {
@@ -60,6 +69,31 @@ pub fn net_effect(take changes: List<Change>) -> NetChanges fails BrokenChain {
       key = copy change.key
       net[key] = change
     }
+  }
+
+  net
+}
+
+// One table's changes in the order that they happened, in runs. A truncate follows each of `ended`.
+pub data Runs { ended: List<List<Change>> = [], latest: List<Change> = [] }
+
+pub fn Runs.truncate(edit self) { @ended.push(replace(edit @latest, [])) }
+
+pub fn effect_of(take runs: Runs) -> Effect fails BrokenChain {
+  Runs { ended, latest } = take runs
+  var before_truncate: NetChanges? = none
+  for index, run in take ended {
+    if index == 0 { before_truncate = net_effect(run) } else { _ = net_from_empty(run) }
+  }
+
+  net = if before_truncate is none { net_effect(latest) } else { net_from_empty(latest) }
+  Effect { net, before_truncate }
+}
+
+fn net_from_empty(take changes: List<Change>) -> NetChanges fails BrokenChain {
+  net = net_effect(changes)
+  for key, change in net {
+    if change.before is not none { fail BrokenChain { key } }
   }
 
   net

@@ -29,3 +29,27 @@ test "changes that can't have followed one another are refused" {
   expect net([step(1, 1, 0), step(1, 1, 2)]) fails BrokenChain { .. }
   expect net([step(1, 1, 2), step(2, 1, 3), step(1, 3, 4)]) fails BrokenChain { .. }
 }
+
+// A truncate comes between each run and the next.
+fn effect(runs: [List<Change>]) -> Effect {
+  effect_of(Runs { ended: runs[..runs.size - 1], latest: runs[runs.size - 1] })
+}
+
+test "only the changes after the last truncate take effect, and those before the first open" {
+  total = effect([[step(1, 1, 2)], [step(1, 0, 3), step(2, 0, 1)], [step(1, 0, 4), step(1, 4, 5)]])
+  expect total.truncates()
+  expect total.opening().values() == [step(1, 1, 2)] and total.net.values() == [step(1, 0, 5)]
+
+  plain = effect([[step(1, 1, 2)]])
+  expect not plain.truncates()
+  expect plain.opening().values() == [step(1, 1, 2)] and plain.net.values() == [step(1, 1, 2)]
+}
+
+test "each run is checked, even if a truncate undoes it, and starts from nothing after one" {
+  twice: List<Change> = [step(1, 0, 1), step(1, 0, 2)]
+  expect effect([twice, []]) fails BrokenChain { .. }
+  expect effect([[], twice, []]) fails BrokenChain { .. }
+  expect effect([[], [step(1, 1, 0)]]) fails BrokenChain { .. }
+  expect effect([[], [step(1, 1, 2)], []]) fails BrokenChain { .. }
+  expect effect([[step(1, 0, 1)], [step(1, 1, 2)]]) fails BrokenChain { .. }
+}
