@@ -5,7 +5,7 @@
 // task applies its view, so a batch is in memory once however many of them there are.
 import shared_state { SharedState, Table, Tx, Visitor }
 import tasks
-import ./changes { NetChanges }
+import ./changes { Effect }
 import ./inbox { BatchNumber, Cutoff, Delivery, Inbox, News }
 import ./loads { Load, LoadError }
 import ./patience { Patience }
@@ -21,7 +21,7 @@ pub const batch_kept_out: tasks.Notify = tasks.Notify.new()
 pub shared port Shared = SharedState<Broker>
 
 // `size` is the length of the line that the feeder sent.
-pub data Batch { number: BatchNumber, size: Size, tables: Map<Text, Frozen<NetChanges>> }
+pub data Batch { number: BatchNumber, size: Size, tables: Map<Text, Frozen<Effect>> }
 
 type Subscriber { table_name: Text, inbox: Inbox = Inbox() }
 
@@ -52,7 +52,7 @@ pub type Broker {
   }
 
   // Only a batch adds to what a subscriber is owed, and only its own task takes from that.
-  claim every method except [publish, take_news] {
+  claim every method except [publish, deliver, take_news] {
     every id: Int {
       if (old @subscribers).get(id) is some(was) and @subscribers.get(id) is some(now) {
         is_also_owed(was, now, [])
@@ -72,9 +72,21 @@ spec fn keeps_others(was: Broker, now: Broker, id: Int) -> Bool {
   }
 }
 
-spec fn part_for(batch: Batch, table_name: Str) -> [Delivery] {
-  changes = batch.tables.get(table_name) else return []
-  [Delivery { number: batch.number, size: batch.size, changes }]
+spec fn truncates(batch: Batch, table_name: Str) -> Bool {
+  batch.tables.get(table_name) is some(effect) and effect.before_truncate is not none
+}
+
+spec fn part_for(batch: Batch, kept: Table<Text, Rows>, table_name: Str) -> [Delivery] {
+  effect = batch.tables.get(table_name) else return []
+  if truncates(batch, table_name) and kept.get(table_name) is some(its_rows) {
+    [Delivery { number: batch.number, size: batch.size, effect, emptied: Frozen.of(its_rows) }]
+  } else {
+    [Delivery { number: batch.number, size: batch.size, effect }]
+  }
+}
+
+spec fn empties_unknown_rows(batch: Batch, kept: Table<Text, Rows>, table_name: Str) -> Bool {
+  truncates(batch, table_name) and not kept.has(table_name)
 }
 
 fn Subscriber.visit_tables(edit self, edit visitor: Visitor) { @inbox.visit_tables(edit visitor) }
@@ -99,11 +111,10 @@ fn Broker.is_next(self, batch: Batch) -> Bool {
 pub data WrongBefore { table_name: Text, key: Value }
 
 spec fn has_wrong_before(state: Broker, batch: Batch) -> Bool {
-  state.last_batch is some(last)
-    and batch.number == last + 1
-    and any name, changes in batch.tables {
-      state.kept.get(name) is some(kept) and not rows.starts_from(changes.value, kept)
-    }
+  state.last_batch is some(last) and batch.number == last + 1 and any name, effect in batch.tables {
+    state.kept.get(name) is some(kept)
+      and not rows.starts_from(effect.before_truncate else effect.net, kept)
+  }
 }
 
 // The kept rows say nothing about a duplicate, or about a batch that skips a number.
@@ -111,8 +122,9 @@ pub fn Broker.check_batch(self, batch: Batch) fails WrongBefore {
   claim fails == has_wrong_before(self, batch)
 
   if not @is_next(batch) { return }
-  for table_name, changes in batch.tables {
-    if @kept.get(table_name) is some(kept) and kept.find_wrong_before(changes.value) is some(key) {
+  for table_name, effect in batch.tables {
+    if @kept.get(table_name) is some(kept)
+        and kept.find_wrong_before(effect.opening()) is some(key) {
       fail WrongBefore { table_name, key }
     }
   }
@@ -131,7 +143,7 @@ fn update_kept(edit kept: Table<Text, Rows>, batch: Batch) {
     is_updated((old kept).get(name), kept.get(name), batch, name)
   }
 
-  for table_name, changes in batch.tables {
+  for table_name, effect in batch.tables {
     invariant every name: Text {
       if _rest.has(name) {
         identical(kept.get(name), (old kept).get(name))
@@ -140,7 +152,7 @@ fn update_kept(edit kept: Table<Text, Rows>, batch: Batch) {
       }
     }
 
-    if edit kept.get_to_edit(table_name) is some(its_rows) { its_rows.apply(changes.value) }
+    if edit kept.get_to_edit(table_name) is some(its_rows) { its_rows.apply(effect.value) }
   }
 }
 
@@ -153,18 +165,24 @@ pub fn Broker.publish(edit self, edit tx: Tx, batch: Batch) -> Receipt fails Wro
   claim if fails or result is :duplicate { identical(self, old self) }
   claim if succeeds and result is :accepted { @shortage.began is none and @shortage.sweep is none }
 
+  spec is_gap = old @last_batch is some(last) and batch.number > last + 1
+  spec known = if is_gap { Table<Text, Rows>() } else { old @kept }
+
   // An accepted batch is owed once to each subscriber of its tables, and to nobody else.
   claim every id: Int {
     if succeeds and result is :accepted and (old @subscribers).get(id) is some(was) {
-      @subscribers.get(id) is some(now) and is_also_owed(was, now, part_for(batch, was.table_name))
+      @subscribers.get(id) is some(now)
+        and is_also_owed(was, now, part_for(batch, known, was.table_name))
     }
   }
 
-  // Everyone is cut off if a batch was skipped, and nobody otherwise. Nothing is queued after that.
-  spec is_gap = old @last_batch is some(last) and batch.number > last + 1
+  // Everyone is cut off if a batch was skipped, and otherwise just the subscribers of a table
+  // that's truncated and isn't kept. Nothing is queued after that.
   claim every id: Int {
     if succeeds and (old @subscribers).get(id) is some(was) and @subscribers.get(id) is some(now) {
-      (now.inbox.cutoff is none) == (was.inbox.cutoff is none and not is_gap)
+      is_lost =
+        is_gap or (result is :accepted and empties_unknown_rows(batch, known, was.table_name))
+      (now.inbox.cutoff is none) == (was.inbox.cutoff is none and not is_lost)
         and (now.inbox.cutoff is none or now.inbox.queued == was.inbox.queued)
     }
   }
@@ -189,31 +207,55 @@ pub fn Broker.publish(edit self, edit tx: Tx, batch: Batch) -> Receipt fails Wro
     @kept = Table()
   }
 
+  @deliver(edit tx, batch)  // This comes first, since a truncate hands on the rows as they were.
   update_kept(edit @kept, batch)
   @last_batch = batch.number
   @shortage = Shortage()
-  spec before = @subscribers
+  :accepted
+}
+
+spec fn is_delivered(
+  was: Subscriber,
+  now: Subscriber,
+  batch: Batch,
+  kept: Table<Text, Rows>,
+) -> Bool {
+  is_also_owed(was, now, part_for(batch, kept, was.table_name))
+    and if empties_unknown_rows(batch, kept, was.table_name) {
+      now.inbox.cutoff == (was.inbox.cutoff else :truncated)
+    } else {
+      now.inbox.cutoff == was.inbox.cutoff
+    }
+    and (now.inbox.cutoff is none or now.inbox.queued == was.inbox.queued)
+}
+
+fn Broker.deliver(edit self, edit tx: Tx, batch: Batch) {
   readers = @ids_where(subscriber => batch.tables.has(subscriber.table_name))
   for id in readers {
     invariant every other: Int {
       if readers.has(other) and not _rest.has(other) {
-        before.get(other) is some(was)
+        (old @subscribers).get(other) is some(was)
           and @subscribers.get(other) is some(now)
-          and is_also_owed(was, now, part_for(batch, was.table_name))
-          and now.inbox.cutoff == was.inbox.cutoff
-          and (now.inbox.cutoff is none or now.inbox.queued == was.inbox.queued)
+          and is_delivered(was, now, batch, @kept)
       } else {
-        identical(@subscribers.get(other), before.get(other))
+        identical(@subscribers.get(other), (old @subscribers).get(other))
       }
     }
 
     edit subscriber = @subscribers.at_to_edit(id)
-    changes = batch.tables[subscriber.table_name]
-    subscriber.inbox.offer(Delivery { number: batch.number, size: batch.size, changes })
+    effect = batch.tables[subscriber.table_name]
+    var delivery = Delivery { number: batch.number, size: batch.size, effect }
+    if effect.truncates() {
+      if @kept.get(subscriber.table_name) is some(its_rows) {
+        delivery.emptied = Frozen.of(its_rows)
+      } else {
+        subscriber.inbox.close(:truncated)  // Nobody knows which removals it's owed.
+      }
+    }
+
+    subscriber.inbox.offer(delivery)
     tx.wake_all(news_signal(id))
   }
-
-  :accepted
 }
 
 // It's a Set so that a proof knows that no id comes twice.
@@ -324,9 +366,9 @@ pub fn Broker.memory_to_publish(self) -> Int {
 pub fn Broker.memory_to_keep(self, batch: Batch) -> Int {
   if not @is_next(batch) { return 0 }
   var total = 0
-  for table_name, changes in batch.tables {
+  for table_name, effect in batch.tables {
     if not @kept.has(table_name) { continue }
-    for key, change in changes.value {
+    for key, change in effect.net {
       if change.after is some(row) { total += rows.memory_to_keep(key, row) }
     }
   }

@@ -1,9 +1,8 @@
-import ./changes { NetChanges }
 import ./requests
 
 fn Broker.publish_to_tickets(edit self, number: BatchNumber) {
   var tx = Tx.for_test(), batch = Batch { number, size: 100, tables: Map() }
-  batch.tables["tickets"] = Frozen.of(NetChanges())
+  batch.tables["tickets"] = Frozen.of(Effect { net: Map() })
   expect @publish(edit tx, batch) == :accepted
 }
 

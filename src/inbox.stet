@@ -1,17 +1,27 @@
 // What one subscriber has yet to be sent.
 import shared_state { Table, Visitor }
-import ./changes { NetChanges }
+import ./changes { Effect }
+import ./rows { Rows }
 
 // An inbox grows by doubling, which briefly takes up to this much more for each delivery in it.
 const growth_per_delivery = 128
 
 pub type BatchNumber = Int where it >= 0
 
-// The part of a batch that's about one table.
-pub data Delivery { number: BatchNumber, size: Size, changes: Frozen<NetChanges> }
+// The part of a batch that's about one table. If it truncates the table, `emptied` has the rows
+// that were there before the batch.
+pub data Delivery {
+  number: BatchNumber,
+  size: Size,
+  effect: Frozen<Effect>,
+  emptied: Frozen<Rows>? = none,
+}
+
+// How many rows a subscriber has to look at.
+pub fn Delivery.row_count(self) -> Size { @effect.net.size + (@emptied?.count else 0) }
 
 // Why a subscriber's view can't be kept right any longer.
-pub type Cutoff = too_slow | missed_batches | reloaded
+pub type Cutoff = too_slow | missed_batches | reloaded | truncated
 
 pub type News = delivery(Delivery) | cut_off(Cutoff) | nothing
 

@@ -2,7 +2,7 @@
 test "an inbox keeps no delivery that it has handed out or dropped" {
   var box = Inbox()
   for number in 0..3 {
-    box.offer(Delivery { number, size: 100, changes: Frozen.of(NetChanges()) })
+    box.offer(Delivery { number, size: 100, effect: Frozen.of(Effect { net: Map() }) })
   }
 
   expect box.take_news() is :delivery(_)

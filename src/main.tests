@@ -1077,8 +1077,13 @@ fn snapshot_rows(line: Str, number: Int) -> List<Text> {
   entries.sorted()
 }
 
-fn open_screen(connection: Str, number: Int, view: Str = screen_view) -> List<Text> {
-  lines = send(connection, subscribe_hello(view))
+fn open_screen(
+  connection: Str,
+  number: Int,
+  view: Str = screen_view,
+  table_name: Str = "tickets",
+) -> List<Text> {
+  lines = send(connection, subscribe_hello(view, table_name))
   expect lines.size == 2 and lines[0] == `{"type":"subscribed","last_batch":` + "{number}}"
   snapshot_rows(lines[1], number)
 }
@@ -1442,5 +1447,157 @@ test "a screen that opens while two feeders load is left with the kept rows, or 
     }
 
     expect refusal("a", "") == "reloaded"
+  })
+}
+
+const fan = `{"status":"open","title":"Fan"}`
+const greeting = `{"text":"Hi"}`
+const notes_view = `"snapshot":true,"columns":["text"]`
+const jam_and_fan: List<Text> = [titled(1, "Jam"), titled(3, "Fan")]
+
+fn truncate(table_name: Str = "tickets") -> Text {
+  `{"table":"` + table_name + `","truncate":true}`
+}
+
+fn titled(key: Int, title: Str) -> Text { entry("{key}", `{"title":"` + title + `"}`) }
+
+fn removed(key: Int) -> Text { `{"type":"remove","key":` + "{key}}" }
+
+// A truncate's events may come in any order. This checks a share's line, and sorts them.
+fn sorted_share(line: Str) -> Text {
+  message = json.parse(line)
+  number = message.at("batch").int()
+  events = message.at("events").items().map(node => node.json())
+  expect line == share(number, events.map(text => text[..]))
+  in_order = events.sorted()
+  share(number, in_order.map(text => text[..]))
+}
+
+fn receive_sorted(connection: Str) -> List<Text> {
+  receive(connection).map(line => sorted_share(line))
+}
+
+// Starts with both tables loaded as of batch 10. Screen "a" has its snapshot of the tickets, and
+// "q" has one of the notes.
+fn with_tickets_and_notes(scenario: fn()) {
+  with_server(() => {
+    connect_feeder()
+    feed(10, [])
+    load(10, [entry("1", jam), entry("2", ink), entry("3", fan)])
+    load(10, [entry("1", greeting)], "notes")
+    expect open_screen("a", 10) == jam_and_fan
+    expect open_screen("q", 10, notes_view, "notes") == [entry("1", greeting)]
+    scenario()
+  })
+}
+
+test "a truncate removes each row of a view, and leaves its table kept and empty" {
+  with_tickets_and_notes(() => {
+    subscribe("no-snapshot")
+    feed(11, [truncate()])
+    for name in ["a", "no-snapshot"] {
+      expect receive_sorted(name) == [share(11, [removed(1), removed(3)])]
+    }
+
+    expect_quiet("q")
+    expect send("new", feed_hello)
+      == [`{"type":"ready","last_batch":11,"loaded":["notes","tickets"]}`]
+    expect open_screen("late", 11).is_empty()
+  })
+}
+
+test "a batch that empties a table and fills it again sends just the differences" {
+  with_tickets_and_notes(() => {
+    feed(11, [
+      truncate(),
+      change(1, "null", ticket("open", "Jam", owner: 5)),
+      change(2, "null", `{"status":"open","title":"Ink"}`),
+      change(3, "null", `{"status":"open","title":"Belt"}`),
+    ])
+    expect receive_sorted("a")
+      == [share(11, [added(2, "Ink"), `{"type":"update","key":3,"row":{"title":"Belt"}}`])]
+    expect open_screen("late", 11) == [titled(1, "Jam"), titled(2, "Ink"), titled(3, "Belt")]
+  })
+}
+
+test "a truncate undoes the earlier changes to its own table, and to no other" {
+  with_tickets_and_notes(() => {
+    farewell = `{"text":"Bye"}`
+    feed(11, [
+      change(1, jam, jam.replace("Jam", "Smoke")),
+      change(2, "null", farewell, "notes"),
+      truncate(),
+    ])
+    expect receive_sorted("a") == [share(11, [removed(1), removed(3)])]
+    expect receive("q") == [share(11, [`{"type":"add","key":2,"row":{"text":"Bye"}}`])]
+    expect open_screen("late", 11, notes_view, "notes")
+      == [entry("1", greeting), entry("2", farewell)]
+  })
+}
+
+test "a duplicate truncate empties nothing, and one of an empty table sends nothing" {
+  with_tickets_and_notes(() => {
+    feed(11, [truncate()])
+    expect receive_sorted("a") == [share(11, [removed(1), removed(3)])]
+    feed(12, [change(4, "null", `{"status":"open","title":"Tray"}`)])
+    expect receive("a") == [share(12, [added(4, "Tray")])]
+    expect send("feeder", batch(11, [truncate()])) == [duplicate(11)]
+    expect open_screen("late", 12) == [titled(4, "Tray")]
+
+    feed(13, [truncate(), truncate()])
+    expect receive("a") == [`{"type":"changes","batch":13,"events":[{"type":"remove","key":4}]}`]
+    feed(14, [truncate()])
+    expect_quiet("a")
+  })
+}
+
+test "a refused batch empties nothing" {
+  with_tickets_and_notes(() => {
+    for i, flag in ["false", "null", `true,"key":1`] {
+      expect feeder_refusal("try-{i}", [batch(11, [truncate().replace("true", flag)])])
+        == "bad_message"
+    }
+
+    expect feeder_refusal("after", [batch(11, [truncate(), change(1, jam, "null")])])
+      == "bad_message"
+    expect feeder_refusal("before", [batch(11, [change(1, `{"id":1}`, "null"), truncate()])])
+      == "wrong_before"
+    expect feeder_refusal("other", [batch(11, [truncate(), change(1, "null", jam, "notes")])])
+      == "wrong_before"
+
+    for name in ["a", "q"] { expect_quiet(name) }
+    expect send("new", feed_hello)
+      == [`{"type":"ready","last_batch":10,"loaded":["notes","tickets"]}`]
+    expect open_screen("late", 10) == jam_and_fan
+  })
+}
+
+test "truncating a table that isn't kept cuts off just its subscribers, after what came before" {
+  with_tickets_and_notes(() => {
+    fall_behind("users", 11, 1000)
+    subscribe("up-to-date", table_name: "users")
+    feed(13, [truncate("users"), change(5, "null", jam, "users"), change(4, "null", jam)])
+    expect refusal("up-to-date", "") == "reloaded"
+    expect receive_kinds("users") == ["changes", "changes", "reloaded"]
+    expect receive("a") == [share(13, [added(4, "Jam")])]
+    expect_quiet("q")
+    expect send("new", feed_hello)
+      == [`{"type":"ready","last_batch":13,"loaded":["notes","tickets"]}`]
+  })
+}
+
+test "a truncate that skips a number sends no removals" {
+  with_tickets_and_notes(() => {
+    feed(12, [truncate()])
+    expect refusal("a", "") == "missed_batches"
+    expect_not_loaded("late")
+  })
+}
+
+test "a screen is cut off if a shortage forgets its table while a truncate waits" {
+  with_tickets_and_notes(() => {
+    feed_in_shortage(batch(11, [truncate()]), 5500ms, 200ms)
+    expect refusal("a", "") == "reloaded"
+    expect_quiet("q")
   })
 }

@@ -1,7 +1,7 @@
 // Reads what clients send. Each message is a JSON object on a line of its own.
 import json
 import ./broker { Batch }
-import ./changes { Change, NetChanges, net_effect }
+import ./changes { Change, Effect, Runs, effect_of }
 import ./loads { LoadError, Piece }
 import ./replies { Refusal }
 import ./rows { Entry }
@@ -74,24 +74,32 @@ pub fn parse_batch(line: [u8]) -> Batch {
   message.deny_unknown_names(["batch", "changes"])
   number = message.at("batch").int(min: 0)
 
-  var by_table = Map<Text, List<Change>>()
+  var by_table = Map<Text, Runs>()
   for node in message.at("changes").items() {
-    by_table.get_or_insert(node.at("table").text(min: 1), []).push(read_change(node))
+    edit runs = by_table.get_or_insert(node.at("table").text(min: 1), Runs {})
+    if is_truncate(node) { runs.truncate() } else { runs.latest.push(read_change(node)) }
   }
 
-  var tables = Map<Text, Frozen<NetChanges>>()
-  for name, list in take by_table {
-    net = net_effect(list) catch e {
+  var tables = Map<Text, Frozen<Effect>>()
+  for name, runs in take by_table {
+    effect = effect_of(runs) catch e {
       fail Refusal {
         code: :bad_message,
         message: "a change to row {e.key.json} of {name} doesn't start where the last one ended",
       }
     }
 
-    tables[name] = Frozen.of(net)
+    tables[name] = Frozen.of(effect)
   }
 
   Batch { number, size: line.size, tables }
+}
+
+fn is_truncate(node: json.Node) -> Bool {
+  flag = node.get("truncate") else return false
+  node.deny_unknown_names(["table", "truncate"])
+  if flag.value() is not :bool(true) { fail flag.error("must be true") }
+  true
 }
 
 fn read_change(node: json.Node) -> Change {

@@ -12,8 +12,8 @@ test "one key in two tables is two rows" {
       + `{"table":"a","key":[1.0,"x"],"before":{"n":1},"after":{"n":3}}`
   )
   expect batch.tables.keys() == ["a", "b"]
-  expect batch.tables["a"].values().map(change => change.after?.at("n").json else "") == ["3"]
-  expect batch.tables["b"].values().map(change => change.after?.at("n").json else "") == ["2"]
+  expect batch.tables["a"].net.values().map(change => change.after?.at("n").json else "") == ["3"]
+  expect batch.tables["b"].net.values().map(change => change.after?.at("n").json else "") == ["2"]
 }
 
 test "a bad change is refused with its place and the reason" {
@@ -25,6 +25,24 @@ test "a bad change is refused with its place and the reason" {
   expect batch_error(`{"table":"t","key":1,"before":[],"after":{}}`).contains("changes[0].before")
   expect batch_error(`{"table":"t","key":1,"before":{},"after":{},"op":1}`).contains("op")
   expect batch_error(`{"table":"t","key":"\ud800","before":{},"after":{}}`).contains("surrogate")
+}
+
+test "a truncate has just a table's name and true" {
+  good = `{"table":"t","truncate":true}`
+  (part, replacement) = each(
+    ("true", "false"),
+    ("true", "null"),
+    ("true", "1"),
+    ("true", `"true"`),
+    ("true", `true,"key":1`),
+    ("true", `true,"after":null`),
+    ("true", `true,"truncate":true`),
+    ("true", `null,"key":1,"before":null,"after":{}`),
+    (`"table":"t",`, ""),
+    (`"t"`, `""`),
+  )
+  expect batch_of(good).tables["t"].truncates()
+  expect batch_of(good.replace(part, replacement)) fails json.Error { .. }
 }
 
 test "a row that's created twice is refused" {

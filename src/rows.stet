@@ -3,7 +3,7 @@
 // It's a trie on the keys' hashes. Copies share its sealed nodes, and an edit takes its own copy of
 // just those above its row.
 import siphash
-import ./changes { NetChanges }
+import ./changes { Effect, NetChanges }
 import ./values { Row, Value }
 
 const digit_bits = 4
@@ -89,22 +89,25 @@ pub fn Rows.find_wrong_before(self, changes: NetChanges) -> Value? {
   none
 }
 
-pub spec fn is_applied(was: Rows, now: Rows, changes: NetChanges) -> Bool {
-  every key: Value {
-    identical(now.row_at(key), if changes.has(key) { changes[key].after } else { was.row_at(key) })
-  }
+spec fn row_after(was: Rows, effect: Effect, key: Value) -> Row? {
+  if effect.net.has(key) { return effect.net[key].after }
+  if effect.before_truncate is none { was.row_at(key) } else { none }
 }
 
-pub fn Rows.apply(edit self, changes: NetChanges) {
-  claim is_applied(old self, self, changes)
+pub spec fn is_applied(was: Rows, now: Rows, effect: Effect) -> Bool {
+  every key: Value { identical(now.row_at(key), row_after(was, effect, key)) }
+}
 
+pub fn Rows.apply(edit self, effect: Effect) {
+  claim is_applied(old self, self, effect)
+
+  if effect.truncates() { self = Rows() }
+  spec start = self
+  changes = effect.net
   for key, change in changes {
     invariant every other: Value {
       is_done = changes.has(other) and not _rest.has(other)
-      identical(
-        @row_at(other),
-        if is_done { changes[other].after } else { (old self).row_at(other) },
-      )
+      identical(@row_at(other), if is_done { changes[other].after } else { start.row_at(other) })
     }
 
     if change.after is some(row) { @put(Frozen.of(Entry { key, row })) } else { @remove(key) }

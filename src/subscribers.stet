@@ -99,6 +99,7 @@ fn refusal_for(reason: Cutoff) -> Refusal {
     :too_slow => Refusal { code: :too_slow, message: "you fell too far behind" }
     :missed_batches => Refusal { code: :missed_batches, message: "the feeder skipped a batch" }
     :reloaded => Refusal { code: :reloaded, message: "the table was loaded with different rows" }
+    :truncated => Refusal { code: :reloaded, message: "the table was truncated, and isn't loaded" }
   }
 }
 
@@ -116,6 +117,7 @@ type ShareWriter {
   output: Output,
   labels: List<Text>,  // what goes before each column's value
   pending: Text = "",
+  has_begun_share: Bool = false,
   rows_since_flush: Size = 0,
   cells_since_yield: Size = 0,
 }
@@ -126,26 +128,49 @@ fn ShareWriter.new(subscriber_id: Int, columns: [Text]) -> ShareWriter {
 }
 
 fn ShareWriter.write_share(edit self, edit connection: Connection, view: View, delivery: Delivery) {
-  var has_begun = false, rows_done = 0
-  for key, change in delivery.changes.value {
-    @report_progress(delivery.size, delivery.changes.value.size, rows_done)
-    rows_done += 1
-    @take_turns(view)
-    if @rows_since_flush >= max_rows_per_flush { @flush(edit connection) }
-    @rows_since_flush += 1
-    event = view.event(change.before, change.after) else continue
-    if has_begun {
-      @pending.add(",")
-    } else {
-      @pending.add(`{"type":"changes","batch":` + "{delivery.number}" + `,"events":[`)
-      has_begun = true
-    }
-
-    @write_event(edit connection, key.json, event)
+  net = delivery.effect.net
+  var rows_done = 0
+  if delivery.emptied is some(emptied) {
+    emptied.each(entry => {
+      @begin_row(edit connection, view, delivery, rows_done)
+      rows_done += 1
+      event = view.event(entry.row, none) else return
+      if net.has(entry.key) { return }  // It was created again, so it's dealt with below.
+      @write_event(edit connection, delivery.number, entry.key.json, event)
+    })
   }
 
-  if has_begun { @pending.add("]}\n") }
+  for key, change in net {
+    @begin_row(edit connection, view, delivery, rows_done)
+    rows_done += 1
+    event = if delivery.emptied?.get(key) is some(replaced) {
+      view.event(replaced.row, change.after)
+    } else {
+      view.event(change.before, change.after)
+    }
+
+    if event is some(told) {
+      @write_event(edit connection, delivery.number, key.json, told)
+    }
+  }
+
+  if @has_begun_share { @pending.add("]}\n") }
+  @has_begun_share = false
   Progress.finish(@output.subscriber_id)
+}
+
+// Call this before each row of a share, whether or not it gives an event.
+fn ShareWriter.begin_row(
+  edit self,
+  edit connection: Connection,
+  view: View,
+  delivery: Delivery,
+  rows_done: Int,
+) {
+  @report_progress(delivery.size, delivery.row_count(), rows_done)
+  @take_turns(view)
+  if @rows_since_flush >= max_rows_per_flush { @flush(edit connection) }
+  @rows_since_flush += 1
 }
 
 fn ShareWriter.write_snapshot(
@@ -187,7 +212,20 @@ fn ShareWriter.take_turns(edit self, view: View) {
   if not tasks.yield_now() { fail listener.EndReason.aborted }
 }
 
-fn ShareWriter.write_event(edit self, edit connection: Connection, key: Str, event: Event) {
+fn ShareWriter.write_event(
+  edit self,
+  edit connection: Connection,
+  number: BatchNumber,
+  key: Str,
+  event: Event,
+) {
+  if @has_begun_share {
+    @pending.add(",")
+  } else {
+    @pending.add(`{"type":"changes","batch":` + "{number}" + `,"events":[`)
+    @has_begun_share = true
+  }
+
   @pending.add(match event {
     :add(_) => `{"type":"add","key":`
     :update(_) => `{"type":"update","key":`
