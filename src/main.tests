@@ -637,6 +637,9 @@ data Query { filters: [Filter?; 2], wants_a: Bool, wants_b: Bool }
 // Puts a record at a key, or deletes what's there.
 data Write { is_other_table: Bool, key: Small, record: Record?, commits: Bool }
 
+// Comes just before or after one of the writes.
+data Truncate { is_other_table: Bool, write_number: u8, is_after: Bool }
+
 type Database = Map<(Text, Sample), Record>
 
 fn cell_json(cell: Small?, base: Sample, is_normal: Bool = true) -> Text {
@@ -743,19 +746,33 @@ fn Query.snapshot(self, database: Database, base: Sample) -> List<Text> {
     .sorted()
 }
 
+fn empty_tables(edit database: Database, edit pending: List<Text>, truncates: [Truncate]) {
+  for step in truncates {
+    table_name = if step.is_other_table { "users" } else { "tickets" }
+    database.retain((id, _) => id.0 != table_name)
+    pending.push(truncate(table_name))
+  }
+}
+
 // With `is_kept`, the table is loaded after the first batch, and each query asks for a snapshot
-// after the last.
+// after the last. The first batch has no truncates.
 fn check_against_model(
   queries: [Query; 3],
   writes: [Write],
   base: Sample,
   first_key: Sample,
   is_kept: Bool = false,
+  truncates: [Truncate] = [],
 ) {
   var first_rows = List<Text>()
   var database = Database(), committed = Database(), batches = List<Text>()
   var pending = List<Text>(), touched = List<Sample>(), expected = List.filled(3, List<Text>())
+  var unordered = Set<Int>()
   for index, write in writes {
+    nearby = truncates.filter(step => batches.size > 0 and step.write_number % writes.size == index)
+    if nearby.any(step => not step.is_other_table) { unordered.add(batches.size) }
+    empty_tables(edit database, edit pending, nearby.filter(step => not step.is_after))
+
     table_name = if write.is_other_table { "users" } else { "tickets" }
     key = first_key.plus(write.key)
     id: (Text, Sample) = (table_name, key)
@@ -768,11 +785,17 @@ fn check_against_model(
       if not write.is_other_table { touched.push_unique(key) }
     }
 
+    empty_tables(edit database, edit pending, nearby.filter(step => step.is_after))
     if not write.commits and index < writes.size - 1 { continue }
     number = batches.size
     batches.push(batch(number, pending.map(text => text[..])) + "\n")
     for i, query in queries {
-      events = query.differences(committed, database, touched, base)
+      events = if unordered.has(number) {
+        query.differences(committed, database, Sample.all, base).sorted()
+      } else {
+        query.differences(committed, database, touched, base)
+      }
+
       if not events.is_empty() {
         expected[i].push(share(number, events.map(text => text[..])))
       }
@@ -799,7 +822,11 @@ fn check_against_model(
     expect exchange("feeder", lines.join("")) == answers
     for i, query in queries {
       if not query.is_valid(base) { continue }
-      expect receive("screen-{i}") == expected[i]
+      shares = receive("screen-{i}").map(line => {
+        if unordered.has(json.parse(line).at("batch").int()) { sorted_share(line) } else { line }
+      })
+
+      expect shares == expected[i]
       if is_kept {
         view = `"snapshot":true,` + query.json(base)
         expect open_screen("late-{i}", batches.size - 1, view) == query.snapshot(database, base)
@@ -832,6 +859,31 @@ test "the model also agrees on a kept table, and on its snapshots" (
   first_key: Sample,
 ) {
   check_against_model(queries, [first] + writes, base, first_key, is_kept: true)
+}
+
+test "the model also agrees on truncates, wherever they come in a batch" (
+  queries: [Query; 3],
+  records: [Record; 3],
+  writes: List<Write>,
+  truncates: List<Truncate>,
+  base: Sample,
+  first_key: Sample,
+) {
+  filling = List.filled_by(3, key => Write {
+    is_other_table: false,
+    key,
+    record: records[key],
+    commits: key == 2,
+  })
+
+  check_against_model(
+    queries,
+    filling + writes,
+    base,
+    first_key,
+    is_kept: true,
+    truncates: truncates,
+  )
 }
 
 test "each condition picks just its rows from all of the samples, however they're spelled" {
@@ -1599,5 +1651,42 @@ test "a screen is cut off if a shortage forgets its table while a truncate waits
     feed_in_shortage(batch(11, [truncate()]), 5500ms, 200ms)
     expect refusal("a", "") == "reloaded"
     expect_quiet("q")
+  })
+}
+
+test "a subscriber that reads late gets each truncate's own removals, even of a forgotten table" {
+  with_tickets(() => {
+    socket = stall_in_snapshot()
+    feed(11, [truncate("long"), change(0, "null", long_row, "long")])
+    feed(12, [truncate("long"), change(10, "null", jam, "long")])
+    feed(14, [])
+
+    lines = read_lines(socket)
+    removals = List.filled_by(9, i => removed(i + 1))
+    expect lines.size == 4 and snapshot_rows(lines[0], 10) == long_entries()
+    expect sorted_share(lines[1]) == share(11, removals.map(text => text[..]))
+    expect sorted_share(lines[2]) == share(12, [added(10, "Jam"), removed(0)])
+    expect error_code(lines[3]) == "missed_batches"
+  })
+}
+
+test "screens that open while two feeders race to truncate see each row come and go once" {
+  with_tickets(() => {
+    feed(11, [truncate(), change(11, "null", jam)])
+    for i in 0..2 { connect_feeder("client-{i}") }
+    numbers = [12, 13, 14]
+    stream = numbers.map(n => batch(n, [truncate(), change(n, "null", jam)])).join("\n")
+    answers = simulate(only: [], () => tasks.map_index(4, i => {
+      send("client-{i}", if i < 2 { stream } else { subscribe_hello(screen_view) })
+    }))
+
+    for i in 2..4 {
+      lines = answers[i] + receive("client-{i}")
+      joined_after = json.parse(lines[0]).at("last_batch").int()
+      later = numbers.filter(n => n > joined_after)
+      expect snapshot_rows(lines[1], joined_after) == [titled(joined_after, "Jam")]
+      expect lines[2..].map(line => sorted_share(line))
+        == later.map(n => share(n, [added(n, "Jam"), removed(n - 1)]))
+    }
   })
 }
