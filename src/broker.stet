@@ -443,10 +443,10 @@ pub fn Broker.begin_shortage(edit self, now: MonotonicTime) {
   @shortage.begin(now)
 }
 
-// How many bytes of batches a subscriber has yet to get through.
+// How many bytes of batches and truncated rows a subscriber has yet to get through.
 spec fn bytes_behind(state: Broker, unfinished: Unfinished, id: Int) -> Int {
   subscriber = state.subscribers.get(id) else return 0
-  subscriber.inbox.backlog + (unfinished.get(id) else 0)
+  subscriber.inbox.backlog + subscriber.inbox.emptied_length + (unfinished.get(id) else 0)
 }
 
 spec fn is_cut_off(state: Broker, id: Int) -> Bool {
@@ -548,7 +548,8 @@ fn Broker.lags(self, unfinished: Unfinished) -> Map<Int, Size> {
       }
     }
 
-    left = @subscribers.at(id).inbox.backlog + (unfinished.get(id) else 0)
+    waiting = @subscribers.at(id).inbox
+    left = waiting.backlog + waiting.emptied_length + (unfinished.get(id) else 0)
     if left > 0 { bytes[id] = left }
   }
 

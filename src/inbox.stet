@@ -20,6 +20,10 @@ pub data Delivery {
 // How many rows a subscriber has to look at.
 pub fn Delivery.row_count(self) -> Size { @effect.net.size + (@emptied?.count else 0) }
 
+// About how long the truncated rows are as JSON. A short line can hold any amount of them in
+// memory.
+pub fn Delivery.emptied_length(self) -> Size { @emptied?.length else 0 }
+
 // Why a subscriber's view can't be kept right any longer.
 pub type Cutoff = too_slow | missed_batches | reloaded | truncated
 
@@ -33,11 +37,13 @@ pub type Inbox {
   pub readonly queued: Size = 0,
   waiting: Table<Int, Delivery> = Table(),
   pub readonly backlog: Size = 0,
+  pub readonly emptied_length: Size = 0,
   pub readonly cutoff: Cutoff? = none,
 }
   claim @taken <= @queued <= @owed.size
   claim every i in @taken..@queued { identical(@waiting.get(i), some(@owed[i])) }
   claim @backlog == @owed[@taken..@queued].sum(delivery => delivery.size)
+  claim @emptied_length == @owed[@taken..@queued].sum(delivery => delivery.emptied_length())
 
   // Nothing is lost without a cutoff, and a cutoff is for good.
   claim @queued == @owed.size or @cutoff is not none
@@ -56,6 +62,7 @@ pub fn Inbox.offer(edit self, take delivery: Delivery) {
   @owed = proof_only(@owed + [delivery])
   if @cutoff is not none { return }
   @backlog += delivery.size
+  @emptied_length += delivery.emptied_length()
   @waiting.put(@queued, delivery)
   @queued += 1
 }
@@ -70,6 +77,7 @@ pub fn Inbox.drop_backlog(edit self) {
   @waiting = Table()
   @queued = @taken
   @backlog = 0
+  @emptied_length = 0
   @cutoff = :too_slow
 }
 
@@ -101,5 +109,6 @@ pub fn Inbox.take_news(edit self) -> News {
   @waiting.remove(@taken)
   @taken += 1
   @backlog -= delivery.size
+  @emptied_length -= delivery.emptied_length()
   :delivery(delivery)
 }

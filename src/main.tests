@@ -1690,3 +1690,35 @@ test "screens that open while two feeders race to truncate see each row come and
     }
   })
 }
+
+// Leaves the subscriber "large" with 400 KB of truncated rows, in the share that it's on or in one
+// that's waiting. That takes batches 11 and 12.
+fn stall_on_truncate(is_waiting: Bool) {
+  keys = List.filled_by(20, i => json.quote("{i}".pad_end(20_000)))
+  load(10, keys.map(key => entry(key, jam)), "large")
+  subscribe("large", table_name: "large")
+  title = "x".repeat(if is_waiting { 100_000 } else { 1 })
+  feed(11, [change(1, "null", ticket("open", title), "large")])
+  feed(12, [truncate("large")])
+}
+
+test "truncated rows start no hold" {
+  is_waiting = each(false, true)
+  with_tickets(() => {
+    stall_on_truncate(is_waiting)
+    expect time_of(() => feed(13, [])) < 200
+    expect receive("large").map(line => line.count("remove")) == [0, 21]
+  })
+}
+
+test "in a shortage, a subscriber is behind by the truncated rows that it holds on to" {
+  is_waiting = each(false, true)
+  with_tickets(() => {
+    stall_on_truncate(is_waiting)
+    fall_behind("nearer", 13, 20_000)
+    feed_in_shortage(batch(15), 5500ms, 200ms)
+    expect receive_kinds("nearer") == ["changes", "changes"]
+    expect write_bytes("large", "", 1s).is_closed()
+    expect keeps_tables("new")
+  })
+}

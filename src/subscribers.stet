@@ -167,7 +167,7 @@ fn ShareWriter.begin_row(
   delivery: Delivery,
   rows_done: Int,
 ) {
-  @report_progress(delivery.size, delivery.row_count(), rows_done)
+  @report_progress(delivery.size + delivery.emptied_length(), delivery.row_count(), rows_done)
   @take_turns(view)
   if @rows_since_flush >= max_rows_per_flush { @flush(edit connection) }
   @rows_since_flush += 1
