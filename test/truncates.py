@@ -1,0 +1,108 @@
+#!/usr/bin/env python3
+"""Truncates large tables in the built broker, and checks that their memory comes back."""
+import time
+
+from clients import Feeder, broker, condition, creation, subscriber
+from shortages import Screen, StubbornFeeder, batch, share
+from snapshots import first_feeder, kept_tables, piece, read_snapshot
+
+MAX_BATCH = 16 << 20
+
+
+def truncate(table="t"):
+    return {"table": table, "truncate": True}
+
+
+def load(feeder, rows, piece_count):
+    keys = list(rows)
+    for n in range(piece_count):
+        some = {key: rows[key] for key in keys[n::piece_count]}
+        answer = feeder.ask(piece(some, more=n < piece_count - 1, as_of=feeder.number))
+    assert answer == {"type": "loaded", "table": "t", "rows": len(rows)}, answer
+
+
+def read_sorted_events(client, number):
+    message = client.read()
+    assert (message["type"], message["batch"]) == ("changes", number)
+    return sorted(message["events"], key=lambda event: event["key"])
+
+
+def removals(keys):
+    return [{"type": "remove", "key": key} for key in keys]
+
+
+def a_large_table_is_emptied_promptly():
+    feeder = first_feeder()
+    load(feeder, {key: {"owner": key % 200, "title": "x" * 100} for key in range(200_000)}, 20)
+    screen = subscriber("t", ["title"], [condition("owner", "=", 7)], snapshot=True)
+    assert len(read_snapshot(screen)) == 1000
+    began = time.monotonic()
+    feeder.feed([truncate()])
+    assert time.monotonic() - began < 2
+    assert read_sorted_events(screen, 11) == removals(range(7, 200_000, 200))
+
+
+def largest_batch_refills_a_million_rows():
+    """Its share is one line, and is far longer than a batch may be."""
+    feeder = first_feeder()
+    load(feeder, {key: {"n": 0} for key in range(1_000_000)}, 10)
+    screen = subscriber("t", ["n"])
+    rows = {key: {"n": key % 2} for key in range(800_000, 1_070_000)}
+    feeder.feed([truncate()] + [creation("t", key, row) for key, row in rows.items()], MAX_BATCH)
+    assert read_sorted_events(screen, 11) == (
+        removals(range(800_000))
+        + [{"type": "update", "key": key, "row": {"n": 1}} for key in range(800_001, 1_000_000, 2)]
+        + [{"type": "add", "key": key, "row": rows[key]} for key in range(1_000_000, 1_070_000)]
+    )
+    assert read_snapshot(subscriber("t", ["n"], snapshot=True)) == rows
+
+
+def largest_batches_of_truncates():
+    feeder = first_feeder()
+    load(feeder, {1: {}}, 1)
+    screen = subscriber("t", [])
+    feeder.feed([truncate(f"t{n}") for n in range(465_000)], MAX_BATCH)
+    feeder.feed([truncate()] * 559_000, MAX_BATCH)
+    assert read_sorted_events(screen, 12) == removals([1])
+
+
+def truncated_rows_are_freed():
+    """The table takes over half of the room for rows, so it can't be there twice."""
+    feeder, rows = first_feeder(), dict.fromkeys(range(400), {"a": "x" * 100_000})
+    screens = []
+    for _ in range(4):
+        load(feeder, rows, 40)
+        screens.append(subscriber("t", []))
+        feeder.feed([truncate()])
+        assert read_sorted_events(screens[-1], feeder.number) == removals(rows)
+
+
+def a_stalled_subscriber_holds_truncated_rows():
+    """It's dropped when their memory is needed, and the table stays kept."""
+    feeder = first_feeder()
+    load(feeder, {f"{key:100000}": {} for key in range(400)}, 40)
+    stalled = Screen([], pace=0)
+    feeder.feed([truncate()])
+    screen, expected = Screen([]), []
+    spares = [Feeder() for _ in range(100)]  # A new connection would evict those who don't read.
+    stubborn = StubbornFeeder(spares.pop)
+    for number in range(12, 412):
+        stubborn.feed(batch(number, [creation("t", number, {"a": "x" * 100_000})]))
+        expected.append(share(number, "add", [number], {}))
+    assert not screen.is_dropped(expected)
+    assert kept_tables() == ["t"]
+    stalled.pace = None
+    stalled.reading.join(10)
+    assert not stalled.reading.is_alive() and stalled.line_count == 0
+
+
+for check in [
+    a_large_table_is_emptied_promptly,
+    largest_batch_refills_a_million_rows,
+    largest_batches_of_truncates,
+]:
+    with broker(STET_MEMORY="1500M"):
+        check()
+for check in [truncated_rows_are_freed, a_stalled_subscriber_holds_truncated_rows]:
+    with broker(STET_MEMORY="128M"):
+        check()
