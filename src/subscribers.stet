@@ -156,6 +156,9 @@ fn ShareWriter.write_share(edit self, edit connection: Connection, view: View, d
 
   if @has_begun_share { @pending.add("]}\n") }
   @has_begun_share = false
+
+  // Freeing a large table takes seconds, and the end of the share needn't wait for that.
+  if delivery.emptied is not none { @flush(edit connection) }
   Progress.finish(@output.subscriber_id)
 }
 
