@@ -156,6 +156,16 @@ fn update_kept(edit kept: Table<Text, Rows>, batch: Batch) {
   }
 }
 
+spec fn is_row_kept(state: Broker, table_name: Text, key: Value) -> Bool {
+  state.kept.get(table_name) is some(kept) and kept.row_at(key) is not none
+}
+
+spec fn deletes(batch: Batch, table_name: Text, key: Value) -> Bool {
+  batch.tables.get(table_name) is some(effect)
+    and effect.net.get(key) is some(change)
+    and change.after is none
+}
+
 // A feeder that didn't hear the answer sends its batch again, so a number is accepted only once.
 pub fn Broker.publish(edit self, edit tx: Tx, batch: Batch) -> Receipt fails WrongBefore {
   claim (succeeds and result is :duplicate)
@@ -196,6 +206,15 @@ pub fn Broker.publish(edit self, edit tx: Tx, batch: Batch) -> Receipt fails Wro
       } else {
         is_updated((old @kept).get(name), @kept.get(name), batch, name)
       }
+    }
+  }
+
+  // A kept row is lost only to a change or a truncate that names its own table, or to a gap.
+  claim every name: Text, key: Value {
+    if is_row_kept(old self, name, key) and not is_row_kept(self, name, key) {
+      succeeds
+        and result is :accepted
+        and (is_gap or truncates(batch, name) or deletes(batch, name, key))
     }
   }
 

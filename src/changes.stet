@@ -79,7 +79,31 @@ pub data Runs { ended: List<List<Change>> = [], latest: List<Change> = [] }
 
 pub fn Runs.truncate(edit self) { @ended.push(replace(edit @latest, [])) }
 
+spec fn starts_from_empty(changes: [Change]) -> Bool {
+  every key: Value {
+    if first_change(changes, key) is some(first) { first.before is none }
+  }
+}
+
+spec fn is_valid_run(changes: [Change], follows_truncate: Bool) -> Bool {
+  is_chained(changes) and (not follows_truncate or starts_from_empty(changes))
+}
+
 pub fn effect_of(take runs: Runs) -> Effect fails BrokenChain {
+  spec given = old runs
+  claim succeeds
+    == ((every i in 0..given.ended.size { is_valid_run(given.ended[i], i > 0) })
+      and is_valid_run(given.latest, given.ended.size > 0))
+
+  claim if succeeds { is_net_of(result.net, given.latest) }
+  claim if succeeds {
+    if result.before_truncate is some(opening) {
+      given.ended.size > 0 and is_net_of(opening, given.ended[0])
+    } else {
+      given.ended.size == 0
+    }
+  }
+
   Runs { ended, latest } = take runs
   var before_truncate: NetChanges? = none
   for index, run in take ended {
@@ -91,6 +115,9 @@ pub fn effect_of(take runs: Runs) -> Effect fails BrokenChain {
 }
 
 fn net_from_empty(take changes: List<Change>) -> NetChanges fails BrokenChain {
+  claim if succeeds { is_net_of(result, old changes) }
+  claim succeeds == is_valid_run(old changes, true)
+
   net = net_effect(changes)
   for key, change in net {
     if change.before is not none { fail BrokenChain { key } }
