@@ -3,6 +3,7 @@
 import time
 
 from clients import Feeder, broker, condition, creation, subscriber
+from memory import stalled_subscribers_fill_memory
 from shortages import Screen, StubbornFeeder, batch, share
 from snapshots import first_feeder, kept_tables, piece, read_snapshot
 
@@ -13,12 +14,12 @@ def truncate(table="t"):
     return {"table": table, "truncate": True}
 
 
-def load(feeder, rows, piece_count):
+def load(feeder, rows, piece_count, table="t"):
     keys = list(rows)
     for n in range(piece_count):
         some = {key: rows[key] for key in keys[n::piece_count]}
-        answer = feeder.ask(piece(some, more=n < piece_count - 1, as_of=feeder.number))
-    assert answer == {"type": "loaded", "table": "t", "rows": len(rows)}, answer
+        answer = feeder.ask(piece(some, n < piece_count - 1, table, feeder.number))
+    assert answer == {"type": "loaded", "table": table, "rows": len(rows)}, answer
 
 
 def read_sorted_events(client, number):
@@ -96,6 +97,12 @@ def a_stalled_subscriber_holds_truncated_rows():
     assert not stalled.reading.is_alive() and stalled.line_count == 0
 
 
+def waiting_truncates_fill_memory(subscriber_count):
+    load(first_feeder(), {}, 1, "files")
+    stalled_subscribers_fill_memory(subscriber_count, [truncate("files")])
+    assert kept_tables() == ["files"]
+
+
 for check in [
     a_large_table_is_emptied_promptly,
     largest_batch_refills_a_million_rows,
@@ -106,3 +113,5 @@ for check in [
 for check in [truncated_rows_are_freed, a_stalled_subscriber_holds_truncated_rows]:
     with broker(STET_MEMORY="128M"):
         check()
+with broker(STET_MEMORY="64M"):
+    waiting_truncates_fill_memory(80)
