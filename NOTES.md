@@ -82,6 +82,8 @@
 - A load that would fit may be refused to let a batch in. Once a batch has failed to fit after a load
   was begun in its shortage, loads are `busy` until a batch is accepted or none has failed for ten
   seconds.
+- A batch gets no credit for the memory of the rows that it truncates. So one whose new rows don't fit
+  beside them is a shortage like any other, and may have the kept tables forgotten.
 - A `wrong_before` batch is refused before any hold or shortage, so it cuts nobody off.
 - A piece that's both of another table and stale is `bad_message`.
 - Loading a table that isn't kept cuts nobody off, even if it was kept earlier and forgotten.
