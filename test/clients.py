@@ -86,7 +86,7 @@ def broker(*options, **variables):
     )
     try:
         assert process.stdout.readline().startswith(b"listening on")
-        yield
+        yield process
         process.terminate()
         assert process.wait(10) == 0
     finally:
