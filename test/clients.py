@@ -91,3 +91,4 @@ def broker(*options, **variables):
         assert process.wait(10) == 0
     finally:
         process.kill()
+        process.wait()

@@ -2,6 +2,7 @@
 import time
 from concurrent.futures import ThreadPoolExecutor
 from contextlib import contextmanager
+from pathlib import Path
 
 from clients import condition, subscriber
 from snapshots import first_feeder, piece
@@ -44,6 +45,11 @@ def at_once(action, items):
 def hang_up(client):
     client.input.close()
     client.socket.close()
+
+
+def serving_time(process):
+    """How many seconds the broker's one core has worked. Other scripts' load doesn't add to it."""
+    return int(Path(f"/proc/{process.pid}/schedstat").read_text().split()[0]) / 1e9
 
 
 @contextmanager

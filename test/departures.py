@@ -1,9 +1,14 @@
 #!/usr/bin/env python3
 """Checks that the built broker stops working for screens that have closed."""
+import socket
+import struct
 import time
+from itertools import product
 
-from clients import broker
-from crowds import TITLE, TRUNCATE, at_once, feeder_of_tickets, hang_up, screen_of, within
+from clients import broker, condition, creation, subscriber
+from crowds import (
+    TITLE, TRUNCATE, at_once, feeder_of_tickets, hang_up, screen_of, serving_time, ticket, within,
+)
 from snapshots import read_snapshot
 
 OWNERS = 10_000
@@ -37,8 +42,45 @@ def screens_leave_a_truncate(rows):
     assert events == [{"type": "remove", "key": key} for key in range(7, rows, OWNERS)]
 
 
+def reset(client):
+    client.socket.setsockopt(socket.SOL_SOCKET, socket.SO_LINGER, struct.pack("ii", 1, 0))
+    hang_up(client)
+
+
+def say_goodbye(client):
+    client.socket.sendall(b"bye\n")
+    hang_up(client)
+
+
+def leaving_ends_any_work(process, work, leave):
+    """They have every place, and their views take long and give nothing to write."""
+    feeder = feeder_of_tickets(20_000)
+    where = [condition("n", "<", 0.5)] * 63 + [condition("n", "=", 1)]
+
+    def take_every_place(**members):
+        screens = list(at_once(lambda _: subscriber("t", [], where, **members), range(120)))
+        assert all(screen.greeting["type"] == "subscribed" for screen in screens)
+        return screens
+
+    screens = take_every_place(snapshot=work == "snapshot")
+    if work == "truncate":
+        feeder.feed([TRUNCATE])
+    if work == "batches":
+        for first in range(-20_000, 0, 1000):
+            feeder.feed([creation("t", key, ticket(key)) for key in range(first, first + 1000)])
+    for screen in screens:
+        leave(screen)
+    left_at = serving_time(process)
+    time.sleep(1)
+    assert serving_time(process) - left_at < 0.3, (work, leave)
+    take_every_place()
+
+
 if __name__ == "__main__":
     with broker(STET_MEMORY="1500M"):
         screens_leave_their_snapshots(300_000, 300, seconds=5)
     with broker(STET_MEMORY="1500M"):
         screens_leave_a_truncate(300_000)
+    for work, leave in product(["snapshot", "truncate", "batches"], [hang_up, reset, say_goodbye]):
+        with broker(STET_MEMORY="64M") as process:
+            leaving_ends_any_work(process, work, leave)
