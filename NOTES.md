@@ -30,6 +30,7 @@
     unfinished load.
 15. Truncating one table never deletes a row of another.
 16. A refused or duplicate batch empties nothing.
+17. A screen that has closed doesn't go on costing the others time or places.
 
 ## Other rules
 - A subscriber that keeps reading, or whose view is costly, may set the feeder's pace through holds.

@@ -25,6 +25,8 @@ const rows_per_report = 256  // how often a subscriber reports its progress thro
 // call for each row would leave a cheap view with a fraction of the time that a costly one gets.
 const cells_per_yield = 32
 
+const turn_time = 1ms  // how long `yield_now` lets a task run
+
 // However the connection ends, even in a panic, this is dropped, and that frees its inbox.
 unique type Subscription { id: Int } cleanup unsubscribe(id)
 
@@ -120,11 +122,12 @@ type ShareWriter {
   has_begun_share: Bool = false,
   rows_since_flush: Size = 0,
   cells_since_yield: Size = 0,
+  turn_ends: MonotonicTime,
 }
 
 fn ShareWriter.new(subscriber_id: Int, columns: [Text]) -> ShareWriter {
   labels = columns.map(column => json.quote(column) + ":")
-  ShareWriter { output: Output { subscriber_id }, labels }
+  ShareWriter { output: Output { subscriber_id }, labels, turn_ends: Clock.monotonic() + turn_time }
 }
 
 fn ShareWriter.write_share(edit self, edit connection: Connection, view: View, delivery: Delivery) {
@@ -171,7 +174,7 @@ fn ShareWriter.begin_row(
   rows_done: Int,
 ) {
   @report_progress(delivery.size + delivery.emptied_length(), delivery.row_count(), rows_done)
-  @take_turns(view)
+  @take_turns(edit connection, view)
   if @rows_since_flush >= max_rows_per_flush { @flush(edit connection) }
   @rows_since_flush += 1
 }
@@ -188,7 +191,7 @@ fn ShareWriter.write_snapshot(
   snapshot.each(entry => {
     @report_progress(snapshot.length, snapshot.count, rows_done)
     rows_done += 1
-    @take_turns(view)
+    @take_turns(edit connection, view)
     cells = view.select(entry.row) else return
     @pending.add(if has_begun { `,{"key":` } else { `{"key":` })
     has_begun = true
@@ -208,11 +211,21 @@ fn ShareWriter.report_progress(self, size: Size, rows: Size, rows_done: Int) {
 }
 
 // Call this before each row.
-fn ShareWriter.take_turns(edit self, view: View) {
+fn ShareWriter.take_turns(edit self, edit connection: Connection, view: View) {
   @cells_since_yield += 1 + view.columns.size + view.conditions.size
   if @cells_since_yield < cells_per_yield { return }
   @cells_since_yield = 0
   if not tasks.yield_now() { fail listener.EndReason.aborted }
+  if Clock.monotonic() < @turn_ends { return }
+  check_for_close(edit connection, @output.subscriber_id)
+  @turn_ends = Clock.monotonic() + turn_time
+}
+
+// A write would show it too, but a narrow view may have nothing to write for minutes.
+fn check_for_close(edit connection: Connection, id: Int) {
+  if connection.wait_for(broker.news_signal(id), 0s, () => false) is :peer_closed {
+    fail listener.EndReason.closed
+  }
 }
 
 fn ShareWriter.write_event(
