@@ -1078,6 +1078,24 @@ test "feeders that are refused together don't shorten a subscriber's time to mak
   })
 }
 
+test "a feeder's signing in drops the stalled only if a batch hasn't fitted since the last that did" {
+  (has_failed, is_accepted_since) = each((false, false), (true, false), (true, true))
+  with_server(() => {
+    connect_feeder()
+    connect_feeder("spare")
+    fall_behind("stalled", 1, 1000)
+    runtime.simulate_memory_shortage(has_failed)
+    if has_failed { expect refusal("spare", batch(3) + "\n") == "busy" }
+    runtime.simulate_memory_shortage(false)
+    if is_accepted_since { feed(3, []) }
+
+    wait(1s)
+    runtime.simulate_memory_shortage(true)
+    connect_feeder("new")
+    expect write_bytes("stalled", "", 1s).is_closed() == (has_failed and not is_accepted_since)
+  })
+}
+
 test "a subscriber that's dropped partway through a share is sent no error" {
   (row_count, size) = each((1, 200_000), (10, 20_000), (4000, 1))
   with_server(() => {
