@@ -51,6 +51,13 @@ pub type Broker {
     every id: Int { @subscribers.has(id) or not (old @subscribers).has(id) }
   }
 
+  // While every batch has fitted, a subscriber is removed only by its own task.
+  claim every method except [unsubscribe] {
+    every id: Int {
+      @subscribers.has(id) or not (old @subscribers).has(id) or @shortage.began is not none
+    }
+  }
+
   // Only a batch adds to what a subscriber is owed, and only its own task takes from that.
   claim every method except [publish, deliver, take_news] {
     every id: Int {

@@ -1,10 +1,12 @@
 #!/usr/bin/env python3
 """Checks that a feeder's signing in to the built broker disconnects no screen that's reading."""
+import threading
 import time
 from contextlib import suppress
 
-from clients import Feeder, broker, line, subscriber
+from clients import Feeder, broker, creation, line, subscriber
 from crowds import TITLE, at_once, feeder_of_tickets, ticket
+from shortages import WIDE_ROW, share
 
 
 def length_of_line(client):
@@ -58,8 +60,32 @@ def a_screen_is_on_a_slow_link(slow_seconds):
     assert screen.read() == share
 
 
+def screens_wait_for_the_broker_in_a_shortage(rows, title_size):
+    """Each waits for hundreds of others, in whichever step its turn ends. None has stopped."""
+    feeder, keys, row = Feeder(), range(rows), {"title": "x" * title_size}
+    screens = [subscriber("t", ["title"]) for _ in range(450)]
+    feeder.feed([creation("t", key, row) for key in keys])
+    assert not feeder.try_to_feed([creation("u", key, WIDE_ROW) for key in range(64_000)])
+
+    start, have_begun = 500_000, threading.Semaphore(0)
+
+    def read_rest(screen):
+        screen.input.read(start)
+        have_begun.release()
+        return length_of_line(screen)
+
+    reading = at_once(read_rest, screens)
+    assert all(have_begun.acquire(timeout=60) for _ in screens)
+    sign_in_after([0, 0.3, 0.6, 0.9])
+    lengths, expected = list(reading), len(share(1, "add", keys, row)) - start
+    assert set(lengths) == {expected}, f"{lengths.count(None)} were reset"
+
+
 if __name__ == "__main__":
     with broker(STET_MEMORY="1500M"):
         many_screens_read_at_once(50_000, [1, 2, 3])
     with broker(STET_MEMORY="1500M"):
         a_screen_is_on_a_slow_link(4)
+    for rows, title_size in [(30_000, 100), (100, 100_000)]:
+        with broker(STET_MEMORY="256M"):
+            screens_wait_for_the_broker_in_a_shortage(rows, title_size)
