@@ -31,6 +31,7 @@
 15. Truncating one table never deletes a row of another.
 16. A refused or duplicate batch empties nothing.
 17. A screen that has closed doesn't go on costing the others time or places.
+18. If I keep reading, a feeder's signing in never disconnects me while every batch has fitted.
 
 ## Other rules
 - A subscriber that keeps reading, or whose view is costly, may set the feeder's pace through holds.
@@ -70,6 +71,7 @@
   off counts as behind all that aren't. Ties are dropped together.
 - A shortage's five seconds run from the first batch that didn't fit since one was last accepted,
   and include any hold. Subscribers are only dropped when a try fails.
+- A `ready` that doesn't fit in memory counts as a batch that didn't, since it keeps every batch out.
 - A subscriber that's dropped for memory is told `too_slow`, even if a skipped batch, a reload or a
   truncate had cut it off. Among those, it's told of whichever came first.
 - Whether a batch could ever fit isn't known beforehand. So a feeder that keeps trying one that

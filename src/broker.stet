@@ -47,7 +47,7 @@ pub type Broker {
   }
 
   // A subscriber that was removed without being woken would wait for ever, with a stale view.
-  claim every method except [unsubscribe, evict, relieve_shortage] {
+  claim every method except [unsubscribe, evict, evict_in_shortage, relieve_shortage] {
     every id: Int { @subscribers.has(id) or not (old @subscribers).has(id) }
   }
 
@@ -603,9 +603,19 @@ fn greatest(sizes: Map<Int, Size>) -> Size {
   sizes.values().max() else 0
 }
 
+pub fn Broker.evict_in_shortage(edit self, edit tx: Tx, ids: Set<Int>) {
+  claim every id: Int {
+    @subscribers.has(id)
+      == ((old @subscribers).has(id) and not (ids.has(id) and @shortage.began is not none))
+  }
+
+  if @shortage.began is not none { @evict(edit tx, ids) }
+}
+
 // Ends these subscribers' connections. Being cut off isn't enough to free memory, since a
 // subscriber keeps the whole batch that it's partway through.
-pub fn Broker.evict(edit self, edit tx: Tx, ids: Set<Int>) {
+fn Broker.evict(edit self, edit tx: Tx, ids: Set<Int>) {
+  proved require @shortage.began is not none
   claim every id: Int {
     if ids.has(id) {
       not @subscribers.has(id)

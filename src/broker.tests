@@ -11,7 +11,8 @@ test "an eviction takes just the stalled, and one whose write then ends hears th
   reading = state.subscribe("tickets")
   stalled = state.subscribe("tickets")
   state.publish_to_tickets(1)
-  state.evict(edit tx, Set.of([stalled]))
+  state.begin_shortage(Clock.monotonic())
+  state.evict_in_shortage(edit tx, Set.of([stalled]))
   expect state.is_subscribed(reading) and not state.is_subscribed(stalled)
 
   state.publish_to_tickets(2)

@@ -200,8 +200,8 @@ fn relieve_shortage() -> Bool {
 // that isn't reading won't make room, so it's given no time to.
 fn evict_stalled() {
   if has_memory_to_publish(max_batch_memory) { return }
-  stalled = Writes.stalled(Clock.monotonic())
-  shared_state.change(Shared, (state, tx) => state.evict(edit tx, stalled))
+  stalled = Writes.stalled()
+  shared_state.change(Shared, (state, tx) => state.evict_in_shortage(edit tx, stalled))
 }
 
 // The longest line takes a second or so, which the other connections mustn't wait for.
@@ -243,8 +243,7 @@ fn wait(time: Duration) {
 }
 
 fn extend_hold(limit: Int) -> Bool {
-  now = Clock.monotonic()
-  stalled = Writes.stalled(now)
+  (stalled, now) = (Writes.stalled(), Clock.monotonic())
   shared_state.change(Shared, (state, _) => state.extend_hold(limit, stalled, now))
 }
 

@@ -52,6 +52,7 @@ fn main() {
       port => Console.line("listening on {address.line_with_port(port)}"),
       connection => talk.handle_connection(edit connection, tokens, max_backlog),
       talk.send_goodbye,
+      background: writes.count_ticks,
     )
     if not has_listened { tasks.quit(1) }
   }

@@ -282,7 +282,7 @@ type Output { subscriber_id: Int, is_mid_line: Bool = false }
 // reading.
 fn Output.send(edit self, edit connection: Connection, bytes: [u8]) {
   for chunk in bytes.chunks(max_write_size) {
-    Writes.begin(@subscriber_id, Clock.monotonic())
+    Writes.begin(@subscriber_id, connection.socket)
     @is_mid_line = true
     connection.send(chunk)
     @is_mid_line = not chunk.ends_with("\n")

@@ -1,19 +1,56 @@
-// When each subscriber's unfinished write began, which tells who has stopped reading. It's kept out
-// of the Broker, since two more changes to that for every write would slow small shares down.
+// How long each subscriber's unfinished write has waited for it, which tells who has stopped
+// reading. It's kept out of the Broker, since two more changes to that for every write would slow
+// small shares down.
+//
+// A write also waits for its task's turn, which isn't the subscriber's doing. So the time is
+// counted in ticks, and a tick counts only if the socket holds bytes that the subscriber hasn't
+// taken.
+import net
+import tasks
 
-// A subscriber has stopped reading if one write to it has taken this long.
-pub const stall_time = 250ms
+// A subscriber has stopped reading if one write has waited for it this long.
+pub const stall_time: Duration = 250ms
 
-pub shared port Writes = Unfinished { begin, finish, stalled }
+const tick_time = 10ms
+const write_begun = tasks.Notify.new()
 
-pub type Unfinished { began: Map<Int, MonotonicTime> = Map() }
+pub shared port Writes = Unfinished { begin, finish, needs_ticks, tick, stalled }
+
+data Write { socket: net.ConnId, waited: Duration = 0s }
+
+fn Write.is_waiting(self) -> Bool { Net.unacked_bytes(@socket) > 0 }
+
+pub type Unfinished { writes: Map<Int, Write> = Map() }
 
 pub fn new() -> Unfinished { Unfinished {} }
 
-pub fn Unfinished.begin(edit self, id: Int, now: MonotonicTime) { @began[id] = now }
+pub fn Unfinished.begin(edit self, id: Int, socket: net.ConnId) {
+  @writes[id] = Write { socket }
+  write_begun.wake_all()
+}
 
-pub fn Unfinished.finish(edit self, id: Int) { @began.swap_remove(id) }
+pub fn Unfinished.finish(edit self, id: Int) { @writes.swap_remove(id) }
 
-pub fn Unfinished.stalled(self, now: MonotonicTime) -> Set<Int> {
-  Set.of(@began.filter_map((id, start) => if now - start >= stall_time { id } else { none }))
+pub fn Unfinished.needs_ticks(self) -> Bool { @writes.any((_, write) => write.waited < stall_time) }
+
+pub fn Unfinished.tick(edit self) {
+  for _, edit write in @writes {
+    if write.waited < stall_time and write.is_waiting() { write.waited += tick_time }
+  }
+}
+
+pub fn Unfinished.stalled(self) -> Set<Int> {
+  Set.of(@writes.filter_map((id, write) => if write.waited >= stall_time and write.is_waiting() {
+    id
+  } else {
+    none
+  }))
+}
+
+// Runs until it's canceled.
+pub fn count_ticks() {
+  while write_begun.wait_until(forever, () => Writes.needs_ticks())
+      and tasks.sleep(tick_time) is :woke {
+    Writes.tick()
+  }
 }
