@@ -1,9 +1,12 @@
 #!/usr/bin/env python3
 """Has many screens go through a large table in the built broker, while batches arrive."""
+import json
 import time
 
-from clients import broker, creation, line
-from crowds import TITLE, at_once, feeder_of_tickets, screen_of, ticket, within
+from clients import broker, condition, creation, line, subscriber
+from crowds import (
+    TITLE, TRUNCATE, at_once, feeder_of_tickets, hang_up, screen_of, serving_time, ticket, within,
+)
 from snapshots import read_snapshot
 
 
@@ -40,6 +43,27 @@ def a_large_batch_comes_beside_snapshots(rows):
     expect_still_connected(feeder, list(watching))
 
 
+def live_screens_stay_prompt(process, work):
+    """A large batch gets in and out again, while the crowd has minutes of work left."""
+    feeder, live = feeder_of_tickets(100_000), subscriber("u", [])
+    where = [condition("n", "<", 0.5)] * 63 + [condition("n", "=", 1)]
+    members = {"snapshot": work == "snapshot"}
+    crowd = list(at_once(lambda _: subscriber("t", [], where, **members), range(2500)))
+    assert all(screen.greeting["type"] == "subscribed" for screen in crowd)
+    request = line({"batch": 12, "changes": creations("u", range(80_000))})
+    feeder.feed([TRUNCATE] if work == "truncate" else [])
+    began = serving_time(process)
+    assert feeder.ask(request) == {"type": "accepted", "batch": 12}
+    share = live.input.readline()
+    assert serving_time(process) - began < 5, work
+    assert len(json.loads(share)["events"]) == 80_000
+    for screen in crowd:
+        hang_up(screen)
+
+
 if __name__ == "__main__":
     with broker(STET_MEMORY="1500M"):
         a_large_batch_comes_beside_snapshots(100_000)
+    for work in ["snapshot", "truncate"]:
+        with broker(STET_MEMORY="1500M") as process:
+            live_screens_stay_prompt(process, work)
