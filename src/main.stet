@@ -14,6 +14,7 @@ import ./feeders
 import ./places { Places }
 import ./progress { Progress }
 import ./talk
+import ./turns { Turns }
 import ./writes { Writes }
 import ./subscribers
 
@@ -44,6 +45,7 @@ fn main() {
   with Shared = broker.new(),
       Writes = writes.new(),
       Progress = progress.new(),
+      Turns = turns.new(),
       Places = take vacancies {
     has_listened = listener.serve(
       address.host,

@@ -9,6 +9,7 @@ import ./inbox { BatchNumber, Cutoff, Delivery, News }
 import ./progress { Progress }
 import ./replies { Refusal }
 import ./rows { Rows }
+import ./turns
 import ./views { Cells, Event, View }
 import ./writes { Writes }
 
@@ -79,6 +80,7 @@ fn send_shares(edit connection: Connection, edit writer: ShareWriter, view: View
       :delivery(delivery) => writer.write_share(edit connection, view, delivery)
       :nothing => {
         writer.flush(edit connection)
+        writer.is_catching_up = false
         wait_for_news(edit connection, id)
       }
       :cut_off(reason) => {
@@ -123,6 +125,7 @@ type ShareWriter {
   rows_since_flush: Size = 0,
   cells_since_yield: Size = 0,
   turn_ends: MonotonicTime,
+  is_catching_up: Bool = false,  // from the start of a snapshot or a truncate until it's up to date
 }
 
 fn ShareWriter.new(subscriber_id: Int, columns: [Text]) -> ShareWriter {
@@ -134,6 +137,7 @@ fn ShareWriter.write_share(edit self, edit connection: Connection, view: View, d
   net = delivery.effect.net
   var rows_done = 0
   if delivery.emptied is some(emptied) {
+    @begin_table()
     emptied.each(entry => {
       @begin_row(edit connection, view, delivery, rows_done)
       rows_done += 1
@@ -188,6 +192,7 @@ fn ShareWriter.write_snapshot(
 ) {
   @pending.add(`{"type":"snapshot","batch":` + "{number}" + `,"rows":[`)
   var has_begun = false, rows_done = 0
+  @begin_table()
   snapshot.each(entry => {
     @report_progress(snapshot.length, snapshot.count, rows_done)
     rows_done += 1
@@ -210,13 +215,20 @@ fn ShareWriter.report_progress(self, size: Size, rows: Size, rows_done: Int) {
   Progress.report(@output.subscriber_id, (size * (rows - rows_done)).ceil_div(rows))
 }
 
+// Even the first turn is waited for, since a truncate starts all of a table's subscribers at once.
+fn ShareWriter.begin_table(edit self) {
+  @is_catching_up = true
+  @turn_ends = MonotonicTime.distant_past()
+}
+
 // Call this before each row.
 fn ShareWriter.take_turns(edit self, edit connection: Connection, view: View) {
   @cells_since_yield += 1 + view.columns.size + view.conditions.size
   if @cells_since_yield < cells_per_yield { return }
   @cells_since_yield = 0
-  if not tasks.yield_now() { fail listener.EndReason.aborted }
+  if not @is_catching_up and not tasks.yield_now() { fail listener.EndReason.aborted }
   if Clock.monotonic() < @turn_ends { return }
+  if @is_catching_up and not turns.wait_in_line() { fail listener.EndReason.aborted }
   check_for_close(edit connection, @output.subscriber_id)
   @turn_ends = Clock.monotonic() + turn_time
 }
