@@ -1,10 +1,10 @@
 #!/usr/bin/env python3
 """Checks that the built broker drops no screen for the time that it takes over a large table."""
 from catching_up import creations, expect_still_connected, feed_promptly
-from clients import broker
+from clients import broker, condition, subscriber
 from crowds import TITLE, TRUNCATE, at_once, feeder_of_tickets, screen_of
-from shortages import share
-from snapshots import kept_tables
+from shortages import Screen, share
+from snapshots import kept_tables, read_snapshot
 
 
 def expect_removals(screen, keys):
@@ -35,6 +35,35 @@ def a_table_is_refreshed(rows):
     expect_still_connected(feeder, screens)
 
 
+def only_the_screens_own_delay_counts(work):
+    """The crowd's views take longer than a hold, and two other screens are to blame themselves."""
+    feeder, numbers = feeder_of_tickets(40_000), range(12, 16)
+    where = [condition("n", "<", 0.5)] * 63 + [condition("owner", "=", 7)]
+    members = {"snapshot": work == "snapshot"}
+    crowd = list(at_once(lambda _: subscriber("t", ["title"], where, **members), range(60)))
+    stalled, slow = [Screen(["title"], pace, snapshot=True) for pace in [0, 300_000]]
+    feeder.feed([TRUNCATE] if work == "truncate" else [])
+    for number in numbers:
+        feed_promptly(feeder, creations("t", range(-200 * number, -200 * (number - 1))))
+
+    for screen in [stalled, slow]:
+        screen.pace = None
+        screen.reading.join(60)
+        assert screen.line_count == 2 and b"too_slow" in screen.received[-100:]
+    for screen in crowd:
+        if work == "snapshot":
+            assert read_snapshot(screen) == dict.fromkeys(range(7, 40_000, 200), TITLE)
+        else:
+            expect_removals(screen, range(7, 40_000, 200))
+        for number in numbers:
+            received = screen.input.readline()
+            assert received == share(number, "add", [7 - 200 * number], TITLE), received[:100]
+    expect_still_connected(feeder, crowd)
+
+
 if __name__ == "__main__":
     with broker("--max-backlog", "4000000", STET_MEMORY="4000M"):
         a_table_is_refreshed(400_000)
+    for work in ["snapshot", "truncate"]:
+        with broker("--max-backlog", "100000"):
+            only_the_screens_own_delay_counts(work)
