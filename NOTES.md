@@ -32,6 +32,8 @@
 16. A refused or duplicate batch empties nothing.
 17. A screen that has closed doesn't go on costing the others time or places.
 18. If I keep reading, a feeder's signing in never disconnects me while every batch has fitted.
+19. If I read at once and memory isn't short, I'm never dropped for the time that the broker takes over
+    a truncate or a snapshot.
 
 ## Other rules
 - A subscriber that keeps reading, or whose view is costly, may set the feeder's pace through holds.

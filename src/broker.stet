@@ -433,16 +433,16 @@ pub fn Broker.extend_hold(edit self, limit: Int, stalled: Set<Int>, now: Monoton
   @has_reader_over(limit, stalled) or (@has_backlog_over(limit) and @patience.spend(now))
 }
 
-spec fn is_cut_off_if_over(was: Subscriber, now: Subscriber, limit: Int) -> Bool {
-  if was.inbox.backlog <= limit { return identical(now, was) }
+spec fn is_cut_off_if_over(was: Subscriber, now: Subscriber, limit: Int, is_spared: Bool) -> Bool {
+  if is_spared or was.inbox.backlog <= limit { return identical(now, was) }
   is_also_owed(was, now, []) and now.inbox.backlog == 0 and now.inbox.cutoff == :too_slow
 }
 
 // A subscriber with a backlog isn't waiting for news, so it needs no waking.
-pub fn Broker.cut_off_backlogs_over(edit self, limit: Int) {
+pub fn Broker.cut_off_backlogs_over(edit self, limit: Int, spared: Set<Int>) {
   claim every id: Int {
     if (old @subscribers).get(id) is some(was) {
-      @subscribers.get(id) is some(now) and is_cut_off_if_over(was, now, limit)
+      @subscribers.get(id) is some(now) and is_cut_off_if_over(was, now, limit, spared.has(id))
     }
   }
 
@@ -454,12 +454,12 @@ pub fn Broker.cut_off_backlogs_over(edit self, limit: Int) {
           and if _rest.has(other) {
             identical(now, was)
           } else {
-            is_cut_off_if_over(was, now, limit)
+            is_cut_off_if_over(was, now, limit, spared.has(other))
           }
       }
     }
 
-    @subscribers.at_to_edit(id).inbox.drop_backlog()
+    if not spared.has(id) { @subscribers.at_to_edit(id).inbox.drop_backlog() }
   }
 }
 

@@ -27,7 +27,7 @@ unique type StopAlarm {} cleanup relieve_shortage()
 
 pub fn serve(edit connection: Connection, max_backlog: Size) {
   // Nobody is cut off to make room for a batch that will be ignored.
-  claim before cut_off_backlogs_over(_) { last is_duplicate(_) returned false }
+  claim before cut_off_backlogs_over(_, _) { last is_duplicate(_) returned false }
 
   with_alarm(() => greet(edit connection))
   loop {
@@ -221,21 +221,30 @@ fn has_backlog_over(limit: Int) -> Bool {
 // Waits for subscribers to catch up, and cuts off those that don't. They have to get down to half
 // of the limit, so that one that barely reads can't delay every batch.
 //
-// The wait is counted in pauses and not by the clock. On a busy broker a pause lasts until the
-// other tasks have had a turn, so a subscriber isn't blamed for the time that its neighbors take.
+// The wait is counted in pauses and not by the clock, so a subscriber isn't blamed for a long step
+// that holds up the whole broker.
 fn shrink_backlogs(batch: Batch, max_backlog: Size) {
   goal = max_backlog / 2
-  var pauses = 0
+  var pauses = 0, pauses_held_up = Map<Int, Int>()
   while not is_duplicate(batch) {  // Another feeder may get it in during any pause.
-    if pauses == max_pauses { return cut_off_backlogs_over(goal) }
+    if pauses == max_pauses {
+      return cut_off_backlogs_over(goal, blameless(pauses_held_up))
+    }
+
     if not extend_hold(goal) {
       // Any that are still behind didn't get their whole time, so they only have to fit the limit.
-      return cut_off_backlogs_over(max_backlog)
+      return cut_off_backlogs_over(max_backlog, Set())
     }
 
     wait(pause)
     pauses += 1
+    for id in Writes.held_up() { pauses_held_up.increment(id) }
   }
+}
+
+// Those that are catching up, and that spent the hold waiting for the broker more than it for them.
+fn blameless(pauses_held_up: Map<Int, Int>) -> Set<Int> {
+  Progress.catching_up().filter(id => (pauses_held_up.get(id) else 0) <= max_pauses / 2)
 }
 
 fn wait(time: Duration) {
@@ -247,6 +256,6 @@ fn extend_hold(limit: Int) -> Bool {
   shared_state.change(Shared, (state, _) => state.extend_hold(limit, stalled, now))
 }
 
-fn cut_off_backlogs_over(limit: Int) {
-  shared_state.change(Shared, (state, _) => state.cut_off_backlogs_over(limit))
+fn cut_off_backlogs_over(limit: Int, spared: Set<Int>) {
+  shared_state.change(Shared, (state, _) => state.cut_off_backlogs_over(limit, spared))
 }

@@ -14,7 +14,7 @@ import ./feeders
 import ./places { Places }
 import ./progress { Progress }
 import ./talk
-import ./turns { Turns }
+import ./turns { Line }
 import ./writes { Writes }
 import ./subscribers
 
@@ -45,7 +45,7 @@ fn main() {
   with Shared = broker.new(),
       Writes = writes.new(),
       Progress = progress.new(),
-      Turns = turns.new(),
+      Line = turns.new_line(),
       Places = take vacancies {
     has_listened = listener.serve(
       address.host,

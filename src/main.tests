@@ -1740,3 +1740,30 @@ test "in a shortage, a subscriber is behind by the truncated rows that it holds 
     expect keeps_tables("new")
   })
 }
+
+test "a hold spares a subscriber on a truncate only if the broker isn't waiting for it to read" {
+  (delay, is_spared) = each((10ms, true), (100ms, false))
+  with_tickets(() => {
+    keys = List.filled_by(600, i => json.quote("{i}".pad_end(20_000)))
+    load(10, keys.map(key => entry(key, jam)), "large")
+    :ok(socket) = Net.connect("127.0.0.1", scenarios.port) else panic("the broker is listening")
+    expect Net.write(socket, subscribe_hello(table_name: "large") + "\n") is :sent
+    var input = List<u8>()
+    tasks.all(
+      () => tasks.limit_waits(70s, () => {
+        while Net.read(socket, edit input, 20_000) is :ok(_) { _ = tasks.sleep(delay) }
+      }),
+      () => {
+        wait(100ms)
+        feed(11, [truncate("large")])
+        expect send("feeder", batch(12, [change(1, "null", jam, "large")]).pad_end(300_001))
+          == [accepted(12)]
+        expect 5000 <= time_of(() => feed(13, [])) < 5500
+      },
+    )
+
+    lines = input.utf8_lossy().lines()
+    expect lines.size == 3 and lines[1].count("remove") == keys.size
+    expect lines[2].contains(if is_spared { "Jam" } else { "too_slow" })
+  })
+}

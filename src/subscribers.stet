@@ -9,7 +9,7 @@ import ./inbox { BatchNumber, Cutoff, Delivery, News }
 import ./progress { Progress }
 import ./replies { Refusal }
 import ./rows { Rows }
-import ./turns
+import ./turns { Turns }
 import ./views { Cells, Event, View }
 import ./writes { Writes }
 
@@ -26,14 +26,13 @@ const rows_per_report = 256  // how often a subscriber reports its progress thro
 // call for each row would leave a cheap view with a fraction of the time that a costly one gets.
 const cells_per_yield = 32
 
-const turn_time = 1ms  // how long `yield_now` lets a task run
-
 // However the connection ends, even in a panic, this is dropped, and that frees its inbox.
 unique type Subscription { id: Int } cleanup unsubscribe(id)
 
 fn unsubscribe(id: Int) {
   Writes.finish(id)
   Progress.finish(id)
+  Progress.end_catching_up(id)
   shared_state.change(Shared, (state, _) => state.unsubscribe(id))
 }
 
@@ -80,7 +79,7 @@ fn send_shares(edit connection: Connection, edit writer: ShareWriter, view: View
       :delivery(delivery) => writer.write_share(edit connection, view, delivery)
       :nothing => {
         writer.flush(edit connection)
-        writer.is_catching_up = false
+        writer.turns.go_live()
         wait_for_news(edit connection, id)
       }
       :cut_off(reason) => {
@@ -119,25 +118,24 @@ fn wait_for_news(edit connection: Connection, id: Int) {
 // that each subscriber needs little memory of its own.
 type ShareWriter {
   output: Output,
+  turns: Turns,
   labels: List<Text>,  // what goes before each column's value
   pending: Text = "",
   has_begun_share: Bool = false,
   rows_since_flush: Size = 0,
   cells_since_yield: Size = 0,
-  turn_ends: MonotonicTime,
-  is_catching_up: Bool = false,  // from the start of a snapshot or a truncate until it's up to date
 }
 
 fn ShareWriter.new(subscriber_id: Int, columns: [Text]) -> ShareWriter {
   labels = columns.map(column => json.quote(column) + ":")
-  ShareWriter { output: Output { subscriber_id }, labels, turn_ends: Clock.monotonic() + turn_time }
+  ShareWriter { output: Output { subscriber_id }, turns: Turns(subscriber_id), labels }
 }
 
 fn ShareWriter.write_share(edit self, edit connection: Connection, view: View, delivery: Delivery) {
   net = delivery.effect.net
   var rows_done = 0
   if delivery.emptied is some(emptied) {
-    @begin_table()
+    @turns.begin_table()
     emptied.each(entry => {
       @begin_row(edit connection, view, delivery, rows_done)
       rows_done += 1
@@ -145,6 +143,8 @@ fn ShareWriter.write_share(edit self, edit connection: Connection, view: View, d
       if net.has(entry.key) { return }  // It was created again, so it's dealt with below.
       @write_event(edit connection, delivery.number, entry.key.json, event)
     })
+
+    @turns.end_table()
   }
 
   for key, change in net {
@@ -192,7 +192,7 @@ fn ShareWriter.write_snapshot(
 ) {
   @pending.add(`{"type":"snapshot","batch":` + "{number}" + `,"rows":[`)
   var has_begun = false, rows_done = 0
-  @begin_table()
+  @turns.begin_table()
   snapshot.each(entry => {
     @report_progress(snapshot.length, snapshot.count, rows_done)
     rows_done += 1
@@ -205,6 +205,7 @@ fn ShareWriter.write_snapshot(
     @pending.add("}")
   })
 
+  @turns.end_table()
   @pending.add("]}\n")
   Progress.finish(@output.subscriber_id)
 }
@@ -215,22 +216,12 @@ fn ShareWriter.report_progress(self, size: Size, rows: Size, rows_done: Int) {
   Progress.report(@output.subscriber_id, (size * (rows - rows_done)).ceil_div(rows))
 }
 
-// Even the first turn is waited for, since a truncate starts all of a table's subscribers at once.
-fn ShareWriter.begin_table(edit self) {
-  @is_catching_up = true
-  @turn_ends = MonotonicTime.distant_past()
-}
-
 // Call this before each row.
 fn ShareWriter.take_turns(edit self, edit connection: Connection, view: View) {
   @cells_since_yield += 1 + view.columns.size + view.conditions.size
   if @cells_since_yield < cells_per_yield { return }
   @cells_since_yield = 0
-  if not @is_catching_up and not tasks.yield_now() { fail listener.EndReason.aborted }
-  if Clock.monotonic() < @turn_ends { return }
-  if @is_catching_up and not turns.wait_in_line() { fail listener.EndReason.aborted }
-  check_for_close(edit connection, @output.subscriber_id)
-  @turn_ends = Clock.monotonic() + turn_time
+  if @turns.pass_if_over() { check_for_close(edit connection, @output.subscriber_id) }
 }
 
 // A write would show it too, but a narrow view may have nothing to write for minutes.

@@ -1,18 +1,62 @@
-// The line in which subscribers that are catching up wait for their turns on the core.
+// How a subscriber shares the core with the other tasks.
 //
-// Thousands may be going through a table at once. If they were all ready to run, the feeder and
-// each live screen would get one turn in thousands.
+// It's catching up from the start of a snapshot or a truncate until nothing more is waiting for it.
+// Thousands may be doing that at once. If they were all ready to run, the feeder and each live
+// screen would get one turn in thousands, so they wait in a line.
 import semaphore
 import tasks
+import server/listener
+import ./progress { Progress }
 
-const max_ready = 4
+const turn_time = 1ms  // how long `yield_now` lets a task run
+const max_ready = 8
 
-pub shared port Turns = semaphore.Semaphore
+// A hold spares those that are catching up. Without an end to that, a view that's too costly ever
+// to be up to date would slow the feeder for good. This is as much of the core as a hold could give
+// it.
+const turns_after_table = 5000
 
-pub fn new() -> semaphore.Semaphore { semaphore.Semaphore.new(max_ready) }
+pub shared port Line = semaphore.Semaphore
 
-// Returns false if the task was canceled. The permit covers only the wait for the core, so one
-// that's stuck in a write holds nobody up.
-pub fn wait_in_line() -> Bool {
-  semaphore.with_permit(Turns, f: () => tasks.sleep(0s) is :woke) catch _ { false }
+pub fn new_line() -> semaphore.Semaphore { semaphore.Semaphore.new(max_ready) }
+
+type Stage = live | in_table | after_table(turns_left: Size)
+
+pub type Turns { subscriber_id: Int, stage: Stage = :live, turn_ends: MonotonicTime }
+
+pub fn Turns.new(subscriber_id: Int) -> Turns {
+  Turns { subscriber_id, turn_ends: Clock.monotonic() + turn_time }
+}
+
+// Even the first turn is waited for, since a truncate starts all of a table's subscribers at once.
+pub fn Turns.begin_table(edit self) {
+  Progress.begin_catching_up(@subscriber_id)
+  @stage = :in_table
+  @turn_ends = MonotonicTime.distant_past()
+}
+
+pub fn Turns.end_table(edit self) { @stage = :after_table(turns_after_table) }
+
+pub fn Turns.go_live(edit self) {
+  if @stage is not :live { Progress.end_catching_up(@subscriber_id) }
+  @stage = :live
+}
+
+// Lets the others run if this turn is over, and returns whether it was.
+pub fn Turns.pass_if_over(edit self) -> Bool {
+  if @stage is :live and not tasks.yield_now() { fail listener.EndReason.aborted }
+  if Clock.monotonic() < @turn_ends { return false }
+  if @stage is not :live { wait_in_line() }
+  if @stage is :after_table(turns_left) {
+    if turns_left == 0 { @go_live() } else { @stage = :after_table(turns_left - 1) }
+  }
+
+  @turn_ends = Clock.monotonic() + turn_time
+  true
+}
+
+// The permit covers only the wait for the core, so one that's stuck in a write holds nobody up.
+fn wait_in_line() {
+  is_woken = semaphore.with_permit(Line, f: () => tasks.sleep(0s) is :woke) catch _ { false }
+  if not is_woken { fail listener.EndReason.aborted }
 }

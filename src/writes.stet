@@ -14,11 +14,13 @@ pub const stall_time: Duration = 250ms
 const tick_time = 10ms
 const write_begun = tasks.Notify.new()
 
-pub shared port Writes = Unfinished { begin, finish, needs_ticks, tick, stalled }
+pub shared port Writes = Unfinished { begin, finish, needs_ticks, tick, stalled, held_up }
 
 data Write { socket: net.ConnId, waited: Duration = 0s }
 
 fn Write.is_waiting(self) -> Bool { Net.unacked_bytes(@socket) > 0 }
+
+fn Write.has_waited(self, time: Duration) -> Bool { @waited >= time and @is_waiting() }
 
 pub type Unfinished { writes: Map<Int, Write> = Map() }
 
@@ -39,12 +41,13 @@ pub fn Unfinished.tick(edit self) {
   }
 }
 
-pub fn Unfinished.stalled(self) -> Set<Int> {
-  Set.of(@writes.filter_map((id, write) => if write.waited >= stall_time and write.is_waiting() {
-    id
-  } else {
-    none
-  }))
+pub fn Unfinished.stalled(self) -> Set<Int> { @waiting_for(stall_time) }
+
+// Any write may happen to be on its way at one tick, so it takes two to show a reader's pace.
+pub fn Unfinished.held_up(self) -> Set<Int> { @waiting_for(tick_time * 2) }
+
+fn Unfinished.waiting_for(self, time: Duration) -> Set<Int> {
+  Set.of(@writes.filter_map((id, write) => if write.has_waited(time) { id } else { none }))
 }
 
 // Runs until it's canceled.
