@@ -9,6 +9,7 @@ pub shared port Progress = Shares {
   begin_catching_up,
   end_catching_up,
   catching_up,
+  catching_up_count,
 }
 
 // For each subscriber that's on a share or a snapshot, about how many bytes of its rows are left.
@@ -29,3 +30,5 @@ pub fn Shares.begin_catching_up(edit self, id: Int) { @catching_up_ids.add(id) }
 pub fn Shares.end_catching_up(edit self, id: Int) { @catching_up_ids.swap_remove(id) }
 
 pub fn Shares.catching_up(self) -> Set<Int> { @catching_up_ids }
+
+pub fn Shares.catching_up_count(self) -> Size { @catching_up_ids.size }

@@ -178,7 +178,7 @@ fn ShareWriter.begin_row(
   rows_done: Int,
 ) {
   @report_progress(delivery.size + delivery.emptied_length(), delivery.row_count(), rows_done)
-  @take_turns(edit connection, view)
+  @take_turns(edit connection, view, rows_done)
   if @rows_since_flush >= max_rows_per_flush { @flush(edit connection) }
   @rows_since_flush += 1
 }
@@ -195,8 +195,8 @@ fn ShareWriter.write_snapshot(
   @turns.begin_table()
   snapshot.each(entry => {
     @report_progress(snapshot.length, snapshot.count, rows_done)
+    @take_turns(edit connection, view, rows_done)
     rows_done += 1
-    @take_turns(edit connection, view)
     cells = view.select(entry.row) else return
     @pending.add(if has_begun { `,{"key":` } else { `{"key":` })
     has_begun = true
@@ -217,7 +217,8 @@ fn ShareWriter.report_progress(self, size: Size, rows: Size, rows_done: Int) {
 }
 
 // Call this before each row.
-fn ShareWriter.take_turns(edit self, edit connection: Connection, view: View) {
+fn ShareWriter.take_turns(edit self, edit connection: Connection, view: View, rows_done: Int) {
+  @turns.reach_row(rows_done)
   @cells_since_yield += 1 + view.columns.size + view.conditions.size
   if @cells_since_yield < cells_per_yield { return }
   @cells_since_yield = 0

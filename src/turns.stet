@@ -9,7 +9,11 @@ import server/listener
 import ./progress { Progress }
 
 const turn_time = 1ms  // how long `yield_now` lets a task run
-const max_ready = 8
+const max_ready = 32
+
+// Most of a pass through a table goes on fetching its rows from memory. Subscribers that end their
+// turns at the same rows stay in step, and all but the first find them in the processor's cache.
+const rows_per_step = 512
 
 // A hold spares those that are catching up. Without an end to that, a view that's too costly ever
 // to be up to date would slow the feeder for good. This is as much of the core as a hold could give
@@ -22,7 +26,12 @@ pub fn new_line() -> semaphore.Semaphore { semaphore.Semaphore.new(max_ready) }
 
 type Stage = live | in_table | after_table(turns_left: Size)
 
-pub type Turns { subscriber_id: Int, stage: Stage = :live, turn_ends: MonotonicTime }
+pub type Turns {
+  subscriber_id: Int,
+  stage: Stage = :live,
+  turn_ends: MonotonicTime,
+  may_end_early_at: MonotonicTime = MonotonicTime.distant_past(),
+}
 
 pub fn Turns.new(subscriber_id: Int) -> Turns {
   Turns { subscriber_id, turn_ends: Clock.monotonic() + turn_time }
@@ -37,6 +46,12 @@ pub fn Turns.begin_table(edit self) {
 
 pub fn Turns.end_table(edit self) { @stage = :after_table(turns_after_table) }
 
+pub fn Turns.reach_row(edit self, rows_done: Int) {
+  if @stage is :in_table and rows_done % rows_per_step == 0 {
+    @turn_ends = min(@turn_ends, @may_end_early_at)
+  }
+}
+
 pub fn Turns.go_live(edit self) {
   if @stage is not :live { Progress.end_catching_up(@subscriber_id) }
   @stage = :live
@@ -46,7 +61,7 @@ pub fn Turns.go_live(edit self) {
 pub fn Turns.pass_if_over(edit self) -> Bool {
   if @stage is :live and not tasks.yield_now() { fail listener.EndReason.aborted }
   if Clock.monotonic() < @turn_ends { return false }
-  if @stage is not :live { wait_in_line() }
+  if @stage is not :live { @wait_in_line() }
   if @stage is :after_table(turns_left) {
     if turns_left == 0 { @go_live() } else { @stage = :after_table(turns_left - 1) }
   }
@@ -56,7 +71,12 @@ pub fn Turns.pass_if_over(edit self) -> Bool {
 }
 
 // The permit covers only the wait for the core, so one that's stuck in a write holds nobody up.
-fn wait_in_line() {
+fn Turns.wait_in_line(edit self) {
+  began = Clock.monotonic()
   is_woken = semaphore.with_permit(Line, f: () => tasks.sleep(0s) is :woke) catch _ { false }
   if not is_woken { fail listener.EndReason.aborted }
+
+  // Keeping in step mustn't cost a cheap view its part of the time, beside others' long turns.
+  (now, count) = (Clock.monotonic(), Progress.catching_up_count())
+  @may_end_early_at = now + if count > max_ready { (now - began) / count / 2 } else { turn_time }
 }

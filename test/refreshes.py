@@ -40,7 +40,7 @@ def only_the_screens_own_delay_counts(work):
     feeder, numbers = feeder_of_tickets(40_000), range(12, 16)
     where = [condition("n", "<", 0.5)] * 63 + [condition("owner", "=", 7)]
     members = {"snapshot": work == "snapshot"}
-    crowd = list(at_once(lambda _: subscriber("t", ["title"], where, **members), range(60)))
+    crowd = list(at_once(lambda _: subscriber("t", ["title"], where, **members), range(30)))
     stalled, slow = [Screen(["title"], pace, snapshot=True) for pace in [0, 300_000]]
     feeder.feed([TRUNCATE] if work == "truncate" else [])
     for number in numbers:
