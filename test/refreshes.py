@@ -2,7 +2,7 @@
 """Checks that the built broker drops no screen for the time that it takes over a large table."""
 from catching_up import creations, expect_still_connected, feed_promptly
 from clients import broker, condition, subscriber
-from crowds import TITLE, TRUNCATE, at_once, feeder_of_tickets, screen_of
+from crowds import TITLE, TRUNCATE, at_once, feeder_of_tickets, hang_up, screen_of
 from shortages import Screen, share
 from snapshots import kept_tables, read_snapshot
 
@@ -61,9 +61,27 @@ def only_the_screens_own_delay_counts(work):
     expect_still_connected(feeder, crowd)
 
 
+def a_live_screen_is_slowed_by_a_crowd():
+    """It watches another table, and alone it would catch up well within a hold."""
+    feeder, keys = feeder_of_tickets(100_000), range(80_000)
+    where = [condition("n", "<", 0.5)] * 63 + [condition("owner", "=", 7)]
+    live = subscriber("u", ["title"], where)
+    crowd = list(at_once(lambda _: subscriber("t", [], where, snapshot=True), range(100)))
+    feed_promptly(feeder, creations("u", keys))
+    feed_promptly(feeder, creations("u", range(-1000, 0)))
+    feed_promptly(feeder, [])
+    for screen in crowd:
+        hang_up(screen)
+    for number, added in [(11, keys[7::200]), (12, range(-993, 0, 200))]:
+        received = live.input.readline()
+        assert received == share(number, "add", added, TITLE), received[:100]
+
+
 if __name__ == "__main__":
     with broker("--max-backlog", "4000000", STET_MEMORY="4000M"):
         a_table_is_refreshed(400_000)
     for work in ["snapshot", "truncate"]:
         with broker("--max-backlog", "100000"):
             only_the_screens_own_delay_counts(work)
+    with broker("--max-backlog", "100000"):
+        a_live_screen_is_slowed_by_a_crowd()
