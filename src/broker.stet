@@ -6,6 +6,7 @@
 import shared_state { SharedState, Table, Tx, Visitor }
 import tasks
 import ./changes { Effect }
+import ./holds { Tally }
 import ./inbox { BatchNumber, Cutoff, Delivery, Inbox, News }
 import ./loads { Load, LoadError }
 import ./patience { Patience }
@@ -439,10 +440,10 @@ spec fn is_cut_off_if_over(was: Subscriber, now: Subscriber, limit: Int, is_spar
 }
 
 // A subscriber with a backlog isn't waiting for news, so it needs no waking.
-pub fn Broker.cut_off_backlogs_over(edit self, limit: Int, spared: Set<Int>) {
+pub fn Broker.cut_off_backlogs_over(edit self, limit: Int, tally: Tally) {
   claim every id: Int {
     if (old @subscribers).get(id) is some(was) {
-      @subscribers.get(id) is some(now) and is_cut_off_if_over(was, now, limit, spared.has(id))
+      @subscribers.get(id) is some(now) and is_cut_off_if_over(was, now, limit, tally.spares(id))
     }
   }
 
@@ -454,12 +455,12 @@ pub fn Broker.cut_off_backlogs_over(edit self, limit: Int, spared: Set<Int>) {
           and if _rest.has(other) {
             identical(now, was)
           } else {
-            is_cut_off_if_over(was, now, limit, spared.has(other))
+            is_cut_off_if_over(was, now, limit, tally.spares(other))
           }
       }
     }
 
-    if not spared.has(id) { @subscribers.at_to_edit(id).inbox.drop_backlog() }
+    if not tally.spares(id) { @subscribers.at_to_edit(id).inbox.drop_backlog() }
   }
 }
 

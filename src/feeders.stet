@@ -7,8 +7,9 @@ import tasks
 import server/config
 import server/listener { Connection }
 import ./broker { Batch, Comparison, Shared, WrongBefore }
+import ./holds { Tally }
 import ./loads { Load, LoadError }
-import ./patience { max_pauses, pause }
+import ./patience { pause }
 import ./progress { Progress }
 import ./replies { Refusal }
 import ./requests
@@ -220,31 +221,21 @@ fn has_backlog_over(limit: Int) -> Bool {
 
 // Waits for subscribers to catch up, and cuts off those that don't. They have to get down to half
 // of the limit, so that one that barely reads can't delay every batch.
-//
-// The wait is counted in pauses and not by the clock, so a subscriber isn't blamed for a long step
-// that holds up the whole broker.
 fn shrink_backlogs(batch: Batch, max_backlog: Size) {
   goal = max_backlog / 2
-  var pauses = 0, pauses_held_up = Map<Int, Int>()
+  began = Clock.monotonic()
+  var tally = Tally()
   while not is_duplicate(batch) {  // Another feeder may get it in during any pause.
-    if pauses == max_pauses {
-      return cut_off_backlogs_over(goal, blameless(pauses_held_up))
-    }
+    if tally.is_time_up(Clock.monotonic() - began) { return cut_off_backlogs_over(goal, tally) }
 
     if not extend_hold(goal) {
       // Any that are still behind didn't get their whole time, so they only have to fit the limit.
-      return cut_off_backlogs_over(max_backlog, Set())
+      return cut_off_backlogs_over(max_backlog, Tally())
     }
 
     wait(pause)
-    pauses += 1
-    for id in Writes.held_up() { pauses_held_up.increment(id) }
+    tally.add_pause(Writes.held_up(), Progress.catching_up())
   }
-}
-
-// Those that are catching up, and that spent the hold waiting for the broker more than it for them.
-fn blameless(pauses_held_up: Map<Int, Int>) -> Set<Int> {
-  Progress.catching_up().filter(id => (pauses_held_up.get(id) else 0) <= max_pauses / 2)
 }
 
 fn wait(time: Duration) {
@@ -256,6 +247,6 @@ fn extend_hold(limit: Int) -> Bool {
   shared_state.change(Shared, (state, _) => state.extend_hold(limit, stalled, now))
 }
 
-fn cut_off_backlogs_over(limit: Int, spared: Set<Int>) {
-  shared_state.change(Shared, (state, _) => state.cut_off_backlogs_over(limit, spared))
+fn cut_off_backlogs_over(limit: Int, tally: Tally) {
+  shared_state.change(Shared, (state, _) => state.cut_off_backlogs_over(limit, tally))
 }
