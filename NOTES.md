@@ -26,8 +26,8 @@
 12. My snapshot is exactly my view as it stood after batch N, however slowly I read it. With the
     shares that follow, no change is missed or repeated.
 13. A refused or duplicate batch, or an unfinished load, never alters a row in anyone's snapshot.
-14. Kept rows and snapshots never keep a batch out for more than about ten seconds. Nor does an
-    unfinished load.
+14. Kept rows and snapshots never keep a batch out for more than about ten seconds, even as a table is
+    given up. Nor does an unfinished load.
 15. Truncating one table never deletes a row of another.
 16. A refused or duplicate batch empties nothing.
 17. A screen that has closed doesn't go on costing the others time or places.

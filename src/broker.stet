@@ -13,6 +13,7 @@ import ./patience { Patience }
 import ./progress { Unfinished }
 import ./rows { Rows }
 import ./shortage { Shortage }
+import ./trash { Trash }
 import ./values { Value }
 
 const inbox_changed = tasks.Notify.new()
@@ -35,6 +36,7 @@ pub type Broker {
   patience: Patience = Patience(),
   shortage: Shortage = Shortage(),
   pub readonly failed_tries: Int = 0,  // how often a batch hasn't fitted, ever
+  discarded: List<Rows> = [],          // the tables that the present change has let go of
 }
   claim every id: Int { id < @next_id or not @subscribers.has(id) }
   claim every method except [publish] { @last_batch == old @last_batch }
@@ -106,6 +108,16 @@ fn Broker.visit_tables(edit self, edit visitor: Visitor) {
 
 pub fn new() -> SharedState<Broker> { shared_state.new(Broker {}, Broker.visit_tables) }
 
+// Make every change through this, which passes what it lets go of to the trash.
+pub fn change<R: Owned, E>(make: pure fn(edit Broker, edit Tx) -> R fails E) -> R fails E {
+  (outcome, discarded) = shared_state.change(
+    Shared,
+    (state, tx) => (make(edit state, edit tx), replace(edit state.discarded, [])),
+  )
+  for table_rows in take discarded { Trash.add(table_rows) }
+  outcome
+}
+
 pub type Receipt = accepted | duplicate
 
 pub fn Broker.has_had(self, number: BatchNumber) -> Bool {
@@ -162,6 +174,20 @@ fn update_kept(edit kept: Table<Text, Rows>, batch: Batch) {
 
     if edit kept.get_to_edit(table_name) is some(its_rows) { its_rows.apply(effect.value) }
   }
+}
+
+fn truncated_tables(kept: Table<Text, Rows>, batch: Batch) -> List<Rows> {
+  var tables = List<Rows>()
+  for table_name, effect in batch.tables {
+    if effect.truncates() and kept.get(table_name) is some(its_rows) { tables.push(its_rows) }
+  }
+
+  tables
+}
+
+fn forget_all(edit kept: Table<Text, Rows>, edit discarded: List<Rows>) {
+  kept.each((_, its_rows) => discarded.push(its_rows))
+  kept = Table()
 }
 
 spec fn is_row_kept(state: Broker, table_name: Text, key: Value) -> Bool {
@@ -231,10 +257,11 @@ pub fn Broker.publish(edit self, edit tx: Tx, batch: Batch) -> Receipt fails Wro
   if @last_batch is some(last) and batch.number - last > 1 {
     // Nobody knows what the skipped batches changed, so any view or kept row may now be wrong.
     @close_inboxes(edit tx, @ids_where(_ => true), :missed_batches)
-    @kept = Table()
+    forget_all(edit @kept, edit @discarded)
   }
 
   @deliver(edit tx, batch)  // This comes first, since a truncate hands on the rows as they were.
+  @discarded.append(truncated_tables(@kept, batch))
   update_kept(edit @kept, batch)
   @last_batch = batch.number
   @shortage = Shortage()
@@ -373,6 +400,7 @@ pub fn Broker.finish_load(edit self, edit tx: Tx, load: Load, compared: Comparis
     @close_inboxes(edit tx, readers, :reloaded)
   }
 
+  if @kept.get(load.table_name) is some(earlier) { @discarded.push(earlier) }
   @kept.put(load.table_name, load.rows)
   @loads_finished += 1
 }
@@ -460,7 +488,9 @@ pub fn Broker.cut_off_backlogs_over(edit self, limit: Int, tally: Tally) {
       }
     }
 
-    if not tally.spares(id) { @subscribers.at_to_edit(id).inbox.drop_backlog() }
+    if tally.spares(id) { continue }
+    @discarded.append(@subscribers.at(id).inbox.large_tables())
+    @subscribers.at_to_edit(id).inbox.drop_backlog()
   }
 }
 
@@ -469,6 +499,8 @@ pub fn Broker.begin_shortage(edit self, now: MonotonicTime) {
 
   @shortage.begin(now)
 }
+
+pub fn Broker.has_given_up_all(self) -> Bool { @shortage.has_cleared and @kept.is_empty() }
 
 // How many bytes of batches and truncated rows a subscriber has yet to get through.
 spec fn bytes_behind(state: Broker, unfinished: Unfinished, id: Int) -> Int {
@@ -547,7 +579,7 @@ pub fn Broker.relieve_shortage(
   is_anyone_behind = lags.any((_, lag) => lag < least)
   if @shortage.is_last_resort(now, not dropped.is_empty(), is_anyone_behind)
       and not @kept.is_empty() {
-    @kept = Table()
+    forget_all(edit @kept, edit @discarded)
     return false
   }
 
@@ -681,6 +713,7 @@ fn Broker.subscribe(edit self, table_name: Str) -> Int {
 pub fn Broker.unsubscribe(edit self, id: Int) {
   claim not @subscribers.has(id) and keeps_others(old self, self, id)
 
+  if @subscribers.get(id) is some(leaving) { @discarded.append(leaving.inbox.large_tables()) }
   @subscribers.remove(id)
 }
 

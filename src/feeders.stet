@@ -13,11 +13,14 @@ import ./patience { pause }
 import ./progress { Progress }
 import ./replies { Refusal }
 import ./requests
+import ./rows { Rows }
+import ./trash { Trash }
 import ./writes { Writes }
 
 const max_line_size = 16 << 20
 const max_memory_per_byte = 64  // Rows of the shortest cells come close to this.
 const max_batch_memory = max_memory_per_byte * max_line_size
+const max_memory_to_read = 3 * max_line_size
 const max_inline_parse_size = 64 << 10
 
 // Memory is sampled every 10 ms or so, and may still show a parse or a subscriber that has ended.
@@ -62,18 +65,19 @@ fn publish_batches(edit connection: Connection, max_backlog: Size) {
   claim before relieve_shortage() { last is_duplicate(_) returned false }
 
   while not is_piece_next(edit connection) {
-    batch = parse(connection.read_line(max_line_size), requests.parse_batch)
+    batch = parse(read_line(edit connection), requests.parse_batch)
     if has_backlog_over(max_backlog) or lacks_memory_for(batch) {
       make_room(edit connection, batch, max_backlog)
     }
 
-    receipt = shared_state.change(Shared, (state, tx) => state.publish(edit tx, batch))
+    receipt = broker.change((state, tx) => state.publish(edit tx, batch))
     connection.send(replies.receipt(receipt, batch.number))
   }
 }
 
 fn make_room(edit connection: Connection, batch: Batch, max_backlog: Size) {
   shared_state.read(Shared, state => state.check_batch(batch))  // Nobody pays for a wrong batch.
+  wait_for_trash(edit connection, () => lacks_memory_for(batch))
   if has_backlog_over(max_backlog) {
     connection.flush()
     if lacks_memory_for(batch) { begin_shortage() }  // The hold is also time to make room.
@@ -82,11 +86,36 @@ fn make_room(edit connection: Connection, batch: Batch, max_backlog: Size) {
 
   while lacks_memory_for(batch) {
     connection.flush()
+    wait_for_trash(edit connection, () => lacks_memory_for(batch))
     wait(time_to_measure_memory)
     if lacks_memory_for(batch) and not relieve_shortage() {
       fail Refusal { code: :busy, message: "the broker is short of memory" }
     }
   }
+}
+
+// Nobody should pay for memory that's about to be freed. So while `is_short`, this waits for the
+// tables that are in the trash now.
+fn wait_for_trash(edit connection: Connection, is_short: fn() -> Bool) {
+  added = Trash.added()
+  while Trash.freed() < added and is_short() {
+    connection.flush()
+    _ = trash.table_freed.wait_until(time_to_measure_memory, () => Trash.freed() >= added)
+    if tasks.is_canceled() { fail listener.EndReason.aborted }
+  }
+}
+
+fn read_line(edit connection: Connection) -> List<u8> {
+  wait_for_trash(edit connection, () => should_wait_for(max_memory_to_read))
+  line = connection.read_line(max_line_size)
+  wait_for_trash(edit connection, () => should_wait_for(line.size * max_memory_per_byte))
+  line
+}
+
+// A line seldom needs the most that it could, and a table gives little back until it's all freed.
+// So once a shortage has cost all that it can, it's quicker just to try.
+fn should_wait_for(most: Int) -> Bool {
+  spare_memory() < most and not shared_state.read(Shared, state => state.has_given_up_all())
 }
 
 fn is_piece_next(edit connection: Connection) -> Bool {
@@ -101,7 +130,7 @@ fn is_piece_next(edit connection: Connection) -> Bool {
 // A batch that doesn't fit ends every load at once, as it would make them stale anyway.
 fn load_table(edit connection: Connection, max_backlog: Size) {
   now = Clock.monotonic()
-  if not shared_state.change(Shared, (state, _) => state.admit_load(now)) { fail LoadError.no_room }
+  if not broker.change((state, _) => state.admit_load(now)) { fail LoadError.no_room }
   tries_before = failed_tries()
   tasks.cancel_when(
     () => load_pieces(edit connection, max_backlog) catch listener.EndReason(reason) {
@@ -117,8 +146,10 @@ fn load_table(edit connection: Connection, max_backlog: Size) {
 fn failed_tries() -> Int { shared_state.read(Shared, state => state.failed_tries) }
 
 fn load_pieces(edit connection: Connection, max_backlog: Size) {
+  pin = Trash.pin(Rows())
   var load = load_piece(edit connection, none)
-  while load is not none {
+  while load is some(so_far) {
+    Trash.advance(pin.id, so_far.rows)
     with_alarm(() => publish_batches(edit connection, max_backlog))
     load = load_piece(edit connection, load)
   }
@@ -128,6 +159,7 @@ fn load_pieces(edit connection: Connection, max_backlog: Size) {
 fn load_piece(edit connection: Connection, so_far: Load?) -> Load? {
   (load, has_more) = read_piece(edit connection, so_far)
   if lacks_memory() {
+    wait_for_trash(edit connection, () => lacks_memory())
     wait(time_to_measure_memory)
     if lacks_memory() { fail LoadError.no_room }
   }
@@ -135,7 +167,7 @@ fn load_piece(edit connection: Connection, so_far: Load?) -> Load? {
   shared_state.read(Shared, state => state.check_load(load))
   if not has_more {
     compared = compare_with_kept(load)
-    shared_state.change(Shared, (state, tx) => state.finish_load(edit tx, load, compared))
+    broker.change((state, tx) => state.finish_load(edit tx, load, compared))
   }
 
   connection.send(replies.load_receipt(load, has_more))
@@ -146,13 +178,14 @@ fn compare_with_kept(load: Load) -> Comparison? {
   (kept, loads_finished) =
     shared_state.read(Shared, state => (state.kept_rows(load.table_name), state.loads_finished))
   earlier = try kept
+  _pin = Trash.pin(earlier)
   is_same = cores.compute(() => earlier.equals(load.rows)) else fail listener.EndReason.aborted
   Comparison { loads_finished, is_same }
 }
 
 // Returns the load with the next piece added, and whether there's more to come.
 fn read_piece(edit connection: Connection, so_far: Load?) -> (Load, Bool) {
-  line = connection.read_line(max_line_size)
+  line = read_line(edit connection)
   if spare_memory() < line.size * max_memory_per_byte { wait(time_to_measure_memory) }
   room = spare_memory()
   parse(line, bytes => {
@@ -189,12 +222,12 @@ fn has_memory_to_publish(extra: Int = 0) -> Bool {
 
 fn begin_shortage() {
   now = Clock.monotonic()
-  shared_state.change(Shared, (state, _) => state.begin_shortage(now))
+  broker.change((state, _) => state.begin_shortage(now))
 }
 
 fn relieve_shortage() -> Bool {
   (unfinished, now) = (Progress.unfinished(), Clock.monotonic())
-  shared_state.change(Shared, (state, tx) => state.relieve_shortage(edit tx, unfinished, now))
+  broker.change((state, tx) => state.relieve_shortage(edit tx, unfinished, now))
 }
 
 // A shortage of memory ends a feeder's connection, so this runs when it comes back. A subscriber
@@ -202,7 +235,7 @@ fn relieve_shortage() -> Bool {
 fn evict_stalled() {
   if has_memory_to_publish(max_batch_memory) { return }
   stalled = Writes.stalled()
-  shared_state.change(Shared, (state, tx) => state.evict_in_shortage(edit tx, stalled))
+  broker.change((state, tx) => state.evict_in_shortage(edit tx, stalled))
 }
 
 // The longest line takes a second or so, which the other connections mustn't wait for.
@@ -244,9 +277,9 @@ fn wait(time: Duration) {
 
 fn extend_hold(limit: Int) -> Bool {
   (stalled, now) = (Writes.stalled(), Clock.monotonic())
-  shared_state.change(Shared, (state, _) => state.extend_hold(limit, stalled, now))
+  broker.change((state, _) => state.extend_hold(limit, stalled, now))
 }
 
 fn cut_off_backlogs_over(limit: Int, tally: Tally) {
-  shared_state.change(Shared, (state, _) => state.cut_off_backlogs_over(limit, tally))
+  broker.change((state, _) => state.cut_off_backlogs_over(limit, tally))
 }

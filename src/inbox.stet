@@ -73,6 +73,18 @@ pub fn Inbox.memory_to_grow(self) -> Int { (@queued - @taken + 1) * growth_per_d
 // What's already waiting came before the view went wrong, so it's still handed out.
 pub fn Inbox.close(edit self, reason: Cutoff) { @cutoff = @cutoff else reason }
 
+// The truncated tables that are waiting, apart from small ones, which may be very many.
+pub fn Inbox.large_tables(self) -> List<Rows> {
+  var tables = List<Rows>()
+  @waiting.each((_, delivery) => {
+    if delivery.emptied is some(emptied) and emptied.is_slow_to_free() {
+      tables.push(emptied.value)
+    }
+  })
+
+  tables
+}
+
 pub fn Inbox.drop_backlog(edit self) {
   @waiting = Table()
   @queued = @taken

@@ -14,6 +14,7 @@ import ./feeders
 import ./places { Places }
 import ./progress { Progress }
 import ./talk
+import ./trash { Trash }
 import ./turns { Line }
 import ./writes { Writes }
 import ./subscribers
@@ -45,6 +46,7 @@ fn main() {
   with Shared = broker.new(),
       Writes = writes.new(),
       Progress = progress.new(),
+      Trash = trash.new(),
       Line = turns.new_line(),
       Places = take vacancies {
     has_listened = listener.serve(
@@ -54,7 +56,7 @@ fn main() {
       port => Console.line("listening on {address.line_with_port(port)}"),
       connection => talk.handle_connection(edit connection, tokens, max_backlog),
       talk.send_goodbye,
-      background: writes.count_ticks,
+      background: () => { _ = tasks.all(writes.count_ticks, trash.keep_emptying) },
     )
     if not has_listened { tasks.quit(1) }
   }

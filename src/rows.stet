@@ -11,6 +11,9 @@ const branch_size = 1 << digit_bits
 const max_depth = 64 / digit_bits
 const max_leaf_size = 16
 
+// Rows that are this long as JSON are freed in some tens of milliseconds.
+const max_length_to_free = 1 << 20
+
 pub data Entry { key: Value, row: Row }
 
 // About how long it is as JSON.
@@ -119,6 +122,11 @@ pub fn Rows.apply(edit self, effect: Effect) {
 // The order means nothing.
 pub fn Rows.each<E>(self, visit: fn(Entry) fails E) fails E { @root.each(visit) }
 
+pub fn Rows.is_slow_to_free(self) -> Bool { @length > max_length_to_free }
+
+// Lets go of the rows a part at a time. That frees those that no other copy has.
+pub fn Rows.free(take self, after_part: fn()) { (take @root).free(@length, after_part) }
+
 pub fn Rows.equals(self, other: Rows) -> Bool { @count == other.count and @root.is_within(other) }
 
 // The hash is here so that a search needn't look at the other rows in its leaf.
@@ -216,6 +224,22 @@ fn Node.each<E>(self, visit: fn(Entry) fails E) fails E {
     :branch(children) => for child in children { child.each(visit) }
     :sealed(node) => node.each(visit)
   }
+}
+
+fn Node.children(self) -> List<Node> {
+  match self {
+    :leaf(_) => []
+    :branch(children) => children
+    :sealed(node) => node.children()
+  }
+}
+
+// `length` is an estimate, since the hash spreads rows evenly.
+fn Node.free(take self, length: Size, after_part: fn()) {
+  parts = if length > max_length_to_free { @children() } else { List<Node>() }
+  _ = take self
+  after_part()
+  for part in take parts { part.free(length / branch_size, after_part) }
 }
 
 fn Node.is_within(self, rows: Rows) -> Bool {

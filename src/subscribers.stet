@@ -9,6 +9,7 @@ import ./inbox { BatchNumber, Cutoff, Delivery, News }
 import ./progress { Progress }
 import ./replies { Refusal }
 import ./rows { Rows }
+import ./trash { Trash }
 import ./turns { Turns }
 import ./views { Cells, Event, View }
 import ./writes { Writes }
@@ -33,20 +34,22 @@ fn unsubscribe(id: Int) {
   Writes.finish(id)
   Progress.finish(id)
   Progress.end_catching_up(id)
-  shared_state.change(Shared, (state, _) => state.unsubscribe(id))
+  broker.change((state, _) => state.unsubscribe(id))
 }
 
 pub fn serve(edit connection: Connection, view: View, wants_snapshot: Bool) {
-  var start = shared_state.change(Shared, (state, _) => state.join(view.table_name, wants_snapshot))
+  var start = broker.change((state, _) => state.join(view.table_name, wants_snapshot))
     else fail Refusal { code: :not_loaded, message: "that table isn't loaded" }
   id = start.id
   subscription = Subscription { id }
+  var pin = start.snapshot.map(snapshot => Trash.pin(snapshot))
   connection.send(replies.subscribed(start.last_batch))
   var writer = ShareWriter.new(subscription.id, view.columns)
   tasks.cancel_when(
     () => {
-      // Taking the snapshot frees it once it's sent.
+      // Taking the snapshot and its pin frees it once it's sent.
       if start.snapshot.take() is some(snapshot) {
+        _pin = pin.take()
         number = start.last_batch else panic("a table is loaded as of a batch")
         writer.write_snapshot(edit connection, view, number, snapshot)
       }
@@ -94,7 +97,7 @@ fn has_news(id: Int) -> Bool { shared_state.read(Shared, state => state.has_news
 
 fn take_news(id: Int) -> News {
   if not has_news(id) { return :nothing }  // A read costs much less than a change.
-  shared_state.change(Shared, (state, _) => state.take_news(id))
+  broker.change((state, _) => state.take_news(id))
 }
 
 fn refusal_for(reason: Cutoff) -> Refusal {
@@ -132,6 +135,7 @@ fn ShareWriter.new(subscriber_id: Int, columns: [Text]) -> ShareWriter {
 }
 
 fn ShareWriter.write_share(edit self, edit connection: Connection, view: View, delivery: Delivery) {
+  _pin = delivery.emptied.map(emptied => Trash.pin(emptied.value))
   net = delivery.effect.net
   var rows_done = 0
   if delivery.emptied is some(emptied) {
@@ -163,9 +167,6 @@ fn ShareWriter.write_share(edit self, edit connection: Connection, view: View, d
 
   if @has_begun_share { @pending.add("]}\n") }
   @has_begun_share = false
-
-  // Freeing a large table takes seconds, and the end of the share needn't wait for that.
-  if delivery.emptied is not none { @flush(edit connection) }
   Progress.finish(@output.subscriber_id)
 }
 
