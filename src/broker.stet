@@ -31,7 +31,8 @@ pub type Broker {
   pub readonly last_batch: BatchNumber? = none,
   subscribers: Table<Int, Subscriber> = Table(),
   kept: Table<Text, Rows> = Table(),
-  pub readonly loads_finished: Int = 0,
+  loads_finished: Int = 0,
+  load_numbers: Table<Text, Int> = Table(),  // which load each kept table came from
   next_id: Int = 0,
   patience: Patience = Patience(),
   shortage: Shortage = Shortage(),
@@ -104,6 +105,7 @@ fn Subscriber.visit_tables(edit self, edit visitor: Visitor) { @inbox.visit_tabl
 fn Broker.visit_tables(edit self, edit visitor: Visitor) {
   @subscribers.visit_with_rows(edit visitor, Subscriber.visit_tables)
   @kept.visit(edit visitor)
+  @load_numbers.visit(edit visitor)
 }
 
 pub fn new() -> SharedState<Broker> { shared_state.new(Broker {}, Broker.visit_tables) }
@@ -185,9 +187,14 @@ fn truncated_tables(kept: Table<Text, Rows>, batch: Batch) -> List<Rows> {
   tables
 }
 
-fn forget_all(edit kept: Table<Text, Rows>, edit discarded: List<Rows>) {
+fn forget_all(
+  edit kept: Table<Text, Rows>,
+  edit load_numbers: Table<Text, Int>,
+  edit discarded: List<Rows>,
+) {
   kept.each((_, its_rows) => discarded.push(its_rows))
   kept = Table()
+  load_numbers = Table()
 }
 
 spec fn is_row_kept(state: Broker, table_name: Text, key: Value) -> Bool {
@@ -257,7 +264,7 @@ pub fn Broker.publish(edit self, edit tx: Tx, batch: Batch) -> Receipt fails Wro
   if @last_batch is some(last) and batch.number - last > 1 {
     // Nobody knows what the skipped batches changed, so any view or kept row may now be wrong.
     @close_inboxes(edit tx, @ids_where(_ => true), :missed_batches)
-    forget_all(edit @kept, edit @discarded)
+    forget_all(edit @kept, edit @load_numbers, edit @discarded)
   }
 
   @deliver(edit tx, batch)  // This comes first, since a truncate hands on the rows as they were.
@@ -365,9 +372,11 @@ pub fn Broker.check_load(self, load: Load) fails LoadError {
 
 pub fn Broker.kept_rows(self, table_name: Str) -> Rows? { copy (try @kept.get(table_name)) }
 
-// Comparing large tables takes seconds, so it's done beforehand. The answer is good until another
-// load is finished.
-pub data Comparison { loads_finished: Int, is_same: Bool }
+// Comparing large tables takes many seconds, so it's done a piece at a time, as they come.
+// `is_within` says whether a load's rows are all in the kept table, as load `load_number` left it.
+pub data Comparison { load_number: Int, is_within: Bool }
+
+pub fn Broker.load_number(self, table_name: Str) -> Int? { try @load_numbers.get(table_name) }
 
 // If the table was kept with other rows, its subscribers' views may be wrong.
 pub fn Broker.finish_load(edit self, edit tx: Tx, load: Load, compared: Comparison? = none)
@@ -380,13 +389,15 @@ pub fn Broker.finish_load(edit self, edit tx: Tx, load: Load, compared: Comparis
   }
 
   claim if succeeds { @loads_finished > old @loads_finished }
+  claim if succeeds { @load_number(load.table_name) == @loads_finished }
 
   spec differs = (old @kept).get(load.table_name) is some(was)
-    and if compared is some(given) and given.loads_finished == old @loads_finished {
-      not given.is_same
-    } else {
-      not was.equals(load.rows)
-    }
+    and if compared is some(given)
+        and (old self).load_number(load.table_name) == given.load_number {
+          not given.is_within or was.count != load.rows.count
+        } else {
+          true
+        }
 
   claim every id: Int {
     was = (old @subscribers).get(id)
@@ -403,11 +414,14 @@ pub fn Broker.finish_load(edit self, edit tx: Tx, load: Load, compared: Comparis
   if @kept.get(load.table_name) is some(earlier) { @discarded.push(earlier) }
   @kept.put(load.table_name, load.rows)
   @loads_finished += 1
+  @load_numbers.put(load.table_name, @loads_finished)
 }
 
 fn Broker.is_same(self, earlier: Rows, load: Load, compared: Comparison?) -> Bool {
-  if compared is some(given) and given.loads_finished == @loads_finished { return given.is_same }
-  earlier.equals(load.rows)
+  compared is some(given)
+    and given.is_within
+    and @load_number(load.table_name) == given.load_number
+    and earlier.count == load.rows.count
 }
 
 // Subscribers that fall behind together all outgrow their inboxes on the same batch, however small.
@@ -579,7 +593,7 @@ pub fn Broker.relieve_shortage(
   is_anyone_behind = lags.any((_, lag) => lag < least)
   if @shortage.is_last_resort(now, not dropped.is_empty(), is_anyone_behind)
       and not @kept.is_empty() {
-    forget_all(edit @kept, edit @discarded)
+    forget_all(edit @kept, edit @load_numbers, edit @discarded)
     return false
   }
 

@@ -51,7 +51,7 @@ test "a comparison isn't trusted once another feeder has loaded the table" {
   state.publish_to_tickets(1)
   empty = Load { table_name: "t", as_of: 1 }
   state.finish_load(edit tx, empty)
-  compared = Comparison { loads_finished: state.loads_finished, is_same: true }
+  compared = Comparison { load_number: state.loads_finished, is_within: true }
 
   piece =
     requests.parse_piece(`{"load":"t","as_of":1,"rows":[{"key":1,"row":{}}],"more":false}`, 1000)

@@ -8,7 +8,7 @@ import server/config
 import server/listener { Connection }
 import ./broker { Batch, Comparison, Shared, WrongBefore }
 import ./holds { Tally }
-import ./loads { Load, LoadError }
+import ./loads { Load, LoadError, Piece }
 import ./patience { pause }
 import ./progress { Progress }
 import ./replies { Refusal }
@@ -147,50 +147,60 @@ fn failed_tries() -> Int { shared_state.read(Shared, state => state.failed_tries
 
 fn load_pieces(edit connection: Connection, max_backlog: Size) {
   pin = Trash.pin(Rows())
-  var load = load_piece(edit connection, none)
-  while load is some(so_far) {
-    Trash.advance(pin.id, so_far.rows)
+  var so_far: Load? = none, compared: Comparison? = none
+  loop {
+    (load, piece) = read_piece(edit connection, so_far)
+    Trash.advance(pin.id, load.rows)
+    so_far = load
+    if lacks_memory() {
+      wait_for_trash(edit connection, () => lacks_memory())
+      wait(time_to_measure_memory)
+      if lacks_memory() { fail LoadError.no_room }
+    }
+
+    shared_state.read(Shared, state => state.check_load(load))
+    compared = compare_with_kept(load, piece, compared)
+    if not piece.has_more {
+      broker.change((state, tx) => state.finish_load(edit tx, load, compared))
+    }
+
+    connection.send(replies.load_receipt(load, piece.has_more))
+    if not piece.has_more { return }
     with_alarm(() => publish_batches(edit connection, max_backlog))
-    load = load_piece(edit connection, load)
   }
 }
 
-// Returns the load if it's still unfinished.
-fn load_piece(edit connection: Connection, so_far: Load?) -> Load? {
-  (load, has_more) = read_piece(edit connection, so_far)
-  if lacks_memory() {
-    wait_for_trash(edit connection, () => lacks_memory())
-    wait(time_to_measure_memory)
-    if lacks_memory() { fail LoadError.no_room }
-  }
+// Only the latest piece is looked at, unless another feeder has loaded the table since `earlier`.
+// Returns none if the table isn't kept.
+fn compare_with_kept(load: Load, latest: Piece, earlier: Comparison?) -> Comparison? {
+  loop {
+    load_number = try kept_load_number(load)
+    kept = try shared_state.read(Shared, state => state.kept_rows(load.table_name))
+    _pin = Trash.pin(kept)
+    is_within = cores.compute(() => {
+      if earlier is some(so_far) and so_far.load_number == load_number {
+        so_far.is_within and latest.entries.all(entry => kept.has(entry.value))
+      } else {
+        load.rows.is_within(kept)
+      }
+    }) else fail listener.EndReason.aborted
 
-  shared_state.read(Shared, state => state.check_load(load))
-  if not has_more {
-    compared = compare_with_kept(load)
-    broker.change((state, tx) => state.finish_load(edit tx, load, compared))
+    if kept_load_number(load) == load_number { return Comparison { load_number, is_within } }
   }
-
-  connection.send(replies.load_receipt(load, has_more))
-  if has_more { load } else { none }
 }
 
-fn compare_with_kept(load: Load) -> Comparison? {
-  (kept, loads_finished) =
-    shared_state.read(Shared, state => (state.kept_rows(load.table_name), state.loads_finished))
-  earlier = try kept
-  _pin = Trash.pin(earlier)
-  is_same = cores.compute(() => earlier.equals(load.rows)) else fail listener.EndReason.aborted
-  Comparison { loads_finished, is_same }
+fn kept_load_number(load: Load) -> Int? {
+  shared_state.read(Shared, state => state.load_number(load.table_name))
 }
 
-// Returns the load with the next piece added, and whether there's more to come.
-fn read_piece(edit connection: Connection, so_far: Load?) -> (Load, Bool) {
+// Returns the next piece, and the load with that added.
+fn read_piece(edit connection: Connection, so_far: Load?) -> (Load, Piece) {
   line = read_line(edit connection)
   if spare_memory() < line.size * max_memory_per_byte { wait(time_to_measure_memory) }
   room = spare_memory()
   parse(line, bytes => {
     piece = requests.parse_piece(bytes, room)
-    (loads.extend(so_far, piece), piece.has_more)
+    (loads.extend(so_far, piece), piece)
   })
 }
 

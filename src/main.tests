@@ -1257,6 +1257,49 @@ test "loading a table again cuts off its subscribers only if a row differs" {
   })
 }
 
+// Which of the three tickets a load has, and which of those have another title.
+data Version { has: [Bool; 3], is_edited: [Bool; 3] }
+
+fn Version.entries(self) -> List<Text> {
+  [0, 1, 2].filter(i => @has[i]).map(i => entry("{i}", if @is_edited[i] { ink } else { jam }))
+}
+
+test "a load in pieces cuts off just when it differs from what's kept as it ends" (
+  first: Version,
+  second: Version,
+  flips: [Bool; 3],
+  other_load: (u8, Bool)?,
+) {
+  // The last is the version before it, or nearly.
+  is_replaced_midway = other_load is some((_, true))
+  kept = if is_replaced_midway { second } else { first }
+  last = Version {
+    has: [kept.has[0], kept.has[1] != flips[0], kept.has[2]],
+    is_edited: [kept.is_edited[0] != flips[1], kept.is_edited[1], kept.is_edited[2] != flips[2]],
+  }
+
+  with_server(() => {
+    connect_feeder()
+    connect_feeder("loader")
+    feed(10, [])
+    load(10, first.entries())
+    entries = last.entries()
+    for at in 0..=entries.size {
+      if other_load is some((when, _)) and when % (entries.size + 1) == at {
+        load(10, second.entries(), if is_replaced_midway { "tickets" } else { "notes" })
+      }
+
+      if at == entries.size { break }
+      expect send("loader", piece(10, entries[at..at + 1], true)) == [counted("loading", at + 1)]
+    }
+
+    subscribe("screen")
+    expect send("loader", piece(10, [])) == [counted("loaded", entries.size)]
+    expected: List<Text> = if entries == kept.entries() { [] } else { ["reloaded"] }
+    expect receive_kinds("screen") == expected
+  })
+}
+
 test "a subscriber gets what was queued before it hears of a reload" {
   with_tickets(() => {
     load(10, [], "notes")

@@ -127,7 +127,11 @@ pub fn Rows.is_slow_to_free(self) -> Bool { @length > max_length_to_free }
 // Lets go of the rows a part at a time. That frees those that no other copy has.
 pub fn Rows.free(take self, after_part: fn()) { (take @root).free(@length, after_part) }
 
-pub fn Rows.equals(self, other: Rows) -> Bool { @count == other.count and @root.is_within(other) }
+pub fn Rows.has(self, entry: Entry) -> Bool {
+  @get(entry.key) is some(kept) and kept.row == entry.row
+}
+
+pub fn Rows.is_within(self, other: Rows) -> Bool { @root.is_within(other) }
 
 // The hash is here so that a search needn't look at the other rows in its leaf.
 data Slot { hash: u64, entry: Frozen<Entry> }
@@ -244,8 +248,7 @@ fn Node.free(take self, length: Size, after_part: fn()) {
 
 fn Node.is_within(self, rows: Rows) -> Bool {
   match self {
-    :leaf(slots) =>
-      slots.all(slot => rows.get(slot.entry.key) is some(kept) and kept.row == slot.entry.row)
+    :leaf(slots) => slots.all(slot => rows.has(slot.entry.value))
     :branch(children) => children.all(child => child.is_within(rows))
     :sealed(node) => node.is_within(rows)
   }

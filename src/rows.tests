@@ -10,6 +10,8 @@ type KeyNumber = Int where 0 <= it < 400
 // Puts a version at each of a run of keys, or removes them.
 data Edit { first: KeyNumber, last: KeyNumber, version: u8? }
 
+fn Rows.equals(self, other: Rows) -> Bool { @count == other.count and @is_within(other) }
+
 type Model = Map<Value, Row>
 
 fn expect_same(rows: Rows, model: Model) {
