@@ -58,6 +58,6 @@ fn main() {
       talk.send_goodbye,
       background: () => { _ = tasks.all(writes.count_ticks, trash.keep_emptying) },
     )
-    if not has_listened { tasks.quit(1) }
+    tasks.quit(if has_listened { 0 } else { 1 })  // Returning would first free every row.
   }
 }

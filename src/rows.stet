@@ -124,8 +124,10 @@ pub fn Rows.each<E>(self, visit: fn(Entry) fails E) fails E { @root.each(visit) 
 
 pub fn Rows.is_slow_to_free(self) -> Bool { @length > max_length_to_free }
 
-// Lets go of the rows a part at a time. That frees those that no other copy has.
-pub fn Rows.free(take self, after_part: fn()) { (take @root).free(@length, after_part) }
+// Some of a table's rows. It only keeps them in memory, and is quick to free.
+pub type Part { node: Node }
+
+pub fn Rows.parts(self) -> List<Part> { @root.parts(@length) }
 
 pub fn Rows.has(self, entry: Entry) -> Bool {
   @get(entry.key) is some(kept) and kept.row == entry.row
@@ -230,20 +232,13 @@ fn Node.each<E>(self, visit: fn(Entry) fails E) fails E {
   }
 }
 
-fn Node.children(self) -> List<Node> {
-  match self {
-    :leaf(_) => []
-    :branch(children) => children
-    :sealed(node) => node.children()
-  }
-}
-
 // `length` is an estimate, since the hash spreads rows evenly.
-fn Node.free(take self, length: Size, after_part: fn()) {
-  parts = if length > max_length_to_free { @children() } else { List<Node>() }
-  _ = take self
-  after_part()
-  for part in take parts { part.free(length / branch_size, after_part) }
+fn Node.parts(self, length: Size) -> List<Part> {
+  match self {
+    :sealed(node) if length > max_length_to_free => node.parts(length)
+    :branch(children) => children.flat_map(child => child.parts(length / branch_size))
+    :sealed(_) | :leaf(_) => [Part { node: self }]
+  }
 }
 
 fn Node.is_within(self, rows: Rows) -> Bool {

@@ -4,16 +4,17 @@
 //
 // It's kept out of the Broker, which can't grow when memory is short.
 import tasks
-import ./rows { Rows }
+import ./rows { Part, Rows }
 
 const table_added = tasks.Notify.new()
 pub const table_freed: tasks.Notify = tasks.Notify.new()
 
-pub shared port Trash = Bin { add, take_next, finish, added, freed, pin, advance, unpin }
+pub shared port Trash = Bin { add, free_part, added, freed, pin, advance, unpin }
 
 // Tables are freed in the order that they were added.
 pub type Bin {
   waiting: Deque<Rows> = Deque(),
+  parts_left: List<Part> = [],  // of the table that's being freed
   added_count: Int = 0,
   freed_count: Int = 0,
   pinned: Map<Int, Rows> = Map(),
@@ -28,9 +29,10 @@ pub fn Bin.add(edit self, take discarded: Rows) {
   table_added.wake_all()
 }
 
-pub fn Bin.take_next(edit self) -> Rows? { @waiting.pop_front() }
-
-pub fn Bin.finish(edit self) {
+pub fn Bin.free_part(edit self) {
+  if @parts_left.is_empty() { @parts_left = (@waiting.pop_front() else return).parts() }
+  _ = @parts_left.pop()
+  if not @parts_left.is_empty() { return }
   @freed_count += 1
   table_freed.wake_all()
 }
@@ -58,8 +60,7 @@ pub fn Bin.unpin(edit self, id: Int) {
 
 // Runs until it's canceled.
 pub fn keep_emptying() {
-  while table_added.wait_for_item(() => Trash.take_next()) is :ok(discarded) {
-    discarded.free(() => { _ = tasks.yield_now() })
-    Trash.finish()
+  while table_added.wait_until(forever, () => Trash.freed() < Trash.added()) and tasks.yield_now() {
+    Trash.free_part()
   }
 }
