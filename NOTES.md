@@ -1,10 +1,7 @@
 # Notes
 
 ## Open questions about the spec
-- **What should a truncate do to the subscribers of a table that isn't kept?** The broker doesn't know
-  its keys, so it can't send the removals, and silence would break rules 1 and 5. Refusing the batch
-  would stop every table's feed. So it's accepted, and that table's subscribers get what was queued
-  before it, none of that batch, and then `reloaded`, which screens already start again after.
+None.
 
 ## Rules that must always hold
 1. A row that stops matching my conditions is always sent to me as a removal.
@@ -25,20 +22,24 @@
 11. Clients that haven't signed in can't shut the feeder out.
 12. My snapshot is exactly my view as it stood after batch N, however slowly I read it. With the
     shares that follow, no change is missed or repeated.
-13. A refused or duplicate batch, or an unfinished load, never alters a row in anyone's snapshot.
+13. A refused or duplicate batch, or an unfinished load, never alters a row in anyone's snapshot. But
+    see rule 16.
 14. Kept rows and snapshots never keep a batch out for more than about ten seconds, even as a table is
     given up. Nor does an unfinished load.
-15. Truncating one table never deletes a row of another.
-16. A refused or duplicate batch empties nothing.
+15. Truncating one table never deletes a row of another. But see rule 16.
+16. A refused or duplicate batch empties nothing. But any batch that doesn't fit in memory may have the
+    kept tables forgotten, even a duplicate or one that truncates.
 17. A screen that has closed doesn't go on costing the others time or places.
 18. If I keep reading, a feeder's signing in never disconnects me while every batch has fitted.
 19. If I read at once and memory isn't short, I'm never dropped for the time that the broker takes over
-    a truncate or a snapshot.
+    a truncate or a snapshot of mine.
 
 ## Other rules
 - A subscriber that keeps reading, or whose view is costly, may set the feeder's pace through holds.
   Otherwise a bulk import would make every screen start again. Each single wait has its time limit.
 - The feeder must give the whole row, before and after. The broker has no schema to check that by.
+- A truncate of a table that isn't kept is accepted, and that table's subscribers are told `reloaded`.
+- A subscriber that shuts down only its sending side counts as having closed, even partway through a line.
 - A batch's limit is 16 MiB of its own line, however large the transaction or a table that it truncates.
 - Plan for at most ten million kept rows. That isn't enforced, and rule 14 may not hold beyond it.
 - The feeder gives each row's key. It sends a change of primary key as a deletion and a creation.
@@ -89,6 +90,7 @@
   seconds.
 - A batch gets no credit for the memory of the rows that it truncates. So one whose new rows don't fit
   beside them is a shortage like any other, and may have the kept tables forgotten.
+- Waiting for a table to be freed is no shortage, and comes before its five seconds.
 - A `wrong_before` batch is refused before any hold or shortage, so it cuts nobody off.
 - A piece that's both of another table and stale is `bad_message`.
 - Loading a table that isn't kept cuts nobody off, even if it was kept earlier and forgotten.

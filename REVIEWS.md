@@ -1,5 +1,7 @@
 # Reviews
 
+The bugs below have since been fixed. test/ and slow/ have their cases.
+
 ## 2027-01-07, second review, of 610beb8
 
 Three new bugs, all in serving many snapshots at once, as after a restart or `reloaded`. The first
