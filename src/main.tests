@@ -301,21 +301,31 @@ test "when the feeder skips a batch, every subscriber gets what came before and 
   })
 }
 
+// A subscriber's `last_batch`, or 0 if that was null, and the lines that it got after `subscribed`.
+data Joiner { joined_after: Int, lines: List<Text> }
+
+// Two feeders each send all of the batches, while two subscribers join with `hello`.
+fn join_during_race(batches: [Text], hello: Str) -> List<Joiner> {
+  for i in 0..2 { connect_feeder("client-{i}") }
+  stream = batches.join("\n")
+  answers = simulate(only: [], () => tasks.map_index(4, i => {
+    send("client-{i}", if i < 2 { stream } else { hello })
+  }))
+
+  [2, 3].map(i => {
+    lines = answers[i] + receive("client-{i}")
+    joined_after = json.parse(lines[0]).at("last_batch").opt_int() else 0
+    Joiner { joined_after, lines: lines[1..] }
+  })
+}
+
 test "subscribers that join while two feeders race get each later batch once, in order" {
   with_server(() => {
-    connect_feeder("client-0")
-    connect_feeder("client-1")
     numbers = [1, 2, 3]
-    stream = numbers.map(n => batch(n, [change(n, "null", ticket("open", "Jam"))])).join("\n")
-    answers = simulate(only: [], () => tasks.map_index(4, i => {
-      send("client-{i}", if i < 2 { stream } else { subscribe_hello() })
-    }))
-
-    for i in 2..4 {
-      lines = answers[i] + receive("client-{i}")
-      joined_after = json.parse(lines[0]).at("last_batch").opt_int() else 0
+    batches = numbers.map(n => batch(n, [change(n, "null", ticket("open", "Jam"))]))
+    for Joiner { joined_after, lines } in join_during_race(batches, subscribe_hello()) {
       later = numbers.filter(n => n > joined_after)
-      expect lines[1..] == later.map(n => share(n, [added(n, "Jam")]))
+      expect lines == later.map(n => share(n, [added(n, "Jam")]))
     }
   })
 }
@@ -492,10 +502,16 @@ test "a hold ends with nobody cut off, whenever another feeder gets the same bat
   })
 }
 
+// For a client that reads at its own pace. Connects, sends the lines, and reads nothing.
+fn open_socket(lines: [Str]) -> net.Conn {
+  :ok(socket) = Net.connect("127.0.0.1", scenarios.port) else panic("the broker is listening")
+  expect Net.write(socket, lines.join("\n") + "\n") is :sent
+  socket
+}
+
 // Subscribes, and reads `step` bytes every 50 ms until it has `line_count` lines or is cut off.
 fn read_steadily(step: Size, line_count: Int) -> List<Text> {
-  :ok(socket) = Net.connect("127.0.0.1", scenarios.port) else panic("the broker is listening")
-  expect Net.write(socket, subscribe_hello() + "\n") is :sent
+  socket = open_socket([subscribe_hello()])
   var input = List<u8>(), lines_read = 0
   while lines_read < line_count and Net.read(socket, edit input, step) is :ok(size) {
     lines_read += input.last_items(size).count(byte => byte == '\n')
@@ -1383,9 +1399,7 @@ fn long_entries() -> List<Text> { List.filled_by(10, key => entry("{key}", long_
 // Loads the table "long", and leaves a subscriber partway through its snapshot.
 fn stall_in_snapshot() -> net.Conn {
   load(10, long_entries(), "long")
-  hello = subscribe_hello(`"snapshot":true,"columns":["title"]`, "long")
-  :ok(socket) = Net.connect("127.0.0.1", scenarios.port) else panic("the broker is listening")
-  expect Net.write(socket, hello + "\n") is :sent
+  socket = open_socket([subscribe_hello(`"snapshot":true,"columns":["title"]`, "long")])
   wait(100ms)
   socket
 }
@@ -1437,20 +1451,13 @@ test "a hold cuts off a subscriber that's stalled in its snapshot, which is stil
 
 test "screens that open while two feeders race see each change once" {
   with_tickets(() => {
-    for i in 0..2 { connect_feeder("client-{i}") }
     numbers = [11, 12, 13]
-    stream = numbers.map(n => batch(n, [change(n, "null", jam)])).join("\n")
-    answers = simulate(only: [], () => tasks.map_index(4, i => {
-      send("client-{i}", if i < 2 { stream } else { subscribe_hello(screen_view) })
-    }))
-
-    for i in 2..4 {
-      lines = answers[i] + receive("client-{i}")
-      joined_after = json.parse(lines[0]).at("last_batch").int()
-      earlier = numbers.filter(n => n <= joined_after).map(n => entry("{n}", `{"title":"Jam"}`))
-      expect snapshot_rows(lines[1], joined_after) == (first_snapshot + earlier).sorted()
-      expect lines[2..]
-        == numbers.filter(n => n > joined_after).map(n => share(n, [added(n, "Jam")]))
+    batches = numbers.map(n => batch(n, [change(n, "null", jam)]))
+    for Joiner { joined_after, lines } in join_during_race(batches, subscribe_hello(screen_view)) {
+      earlier = numbers.filter(n => n <= joined_after).map(n => titled(n, "Jam"))
+      later = numbers.filter(n => n > joined_after)
+      expect snapshot_rows(lines[0], joined_after) == (first_snapshot + earlier).sorted()
+      expect lines[1..] == later.map(n => share(n, [added(n, "Jam")]))
     }
   })
 }
@@ -1536,8 +1543,7 @@ test "a shutdown doesn't wait for an unfinished load" {
 
 test "a load that's ended partway through an answer is sent no error" {
   with_tickets(() => {
-    :ok(socket) = Net.connect("127.0.0.1", scenarios.port) else panic("the broker is listening")
-    expect Net.write(socket, "{feed_hello}\n{piece(10, [], true, "x".repeat(500_000))}\n") is :sent
+    socket = open_socket([feed_hello, piece(10, [], true, "x".repeat(500_000))])
     wait(100ms)
     feed_in_shortage(batch(11), 300ms, 200ms)
     expect read_lines(socket).all(line => line.ends_with("x"))
@@ -1563,10 +1569,8 @@ test "a screen that opens while two feeders load is left with the kept rows, or 
   })
 }
 
-const fan = `{"status":"open","title":"Fan"}`
 const greeting = `{"text":"Hi"}`
 const notes_view = `"snapshot":true,"columns":["text"]`
-const jam_and_fan: List<Text> = [titled(1, "Jam"), titled(3, "Fan")]
 
 fn truncate(table_name: Str = "tickets") -> Text {
   `{"table":"` + table_name + `","truncate":true}`
@@ -1590,15 +1594,10 @@ fn receive_sorted(connection: Str) -> List<Text> {
   receive(connection).map(line => sorted_share(line))
 }
 
-// Starts with both tables loaded as of batch 10. Screen "a" has its snapshot of the tickets, and
-// "q" has one of the notes.
+// As `with_tickets`, but one note is loaded too, and screen "q" is past its snapshot of that.
 fn with_tickets_and_notes(scenario: fn()) {
-  with_server(() => {
-    connect_feeder()
-    feed(10, [])
-    load(10, [entry("1", jam), entry("2", ink), entry("3", fan)])
+  with_tickets(() => {
     load(10, [entry("1", greeting)], "notes")
-    expect open_screen("a", 10) == jam_and_fan
     expect open_screen("q", 10, notes_view, "notes") == [entry("1", greeting)]
     scenario()
   })
@@ -1681,7 +1680,7 @@ test "a refused batch empties nothing" {
     for name in ["a", "q"] { expect_quiet(name) }
     expect send("new", feed_hello)
       == [`{"type":"ready","last_batch":10,"loaded":["notes","tickets"]}`]
-    expect open_screen("late", 10) == jam_and_fan
+    expect open_screen("late", 10) == first_snapshot
   })
 }
 
@@ -1734,19 +1733,12 @@ test "a subscriber that reads late gets each truncate's own removals, even of a 
 test "screens that open while two feeders race to truncate see each row come and go once" {
   with_tickets(() => {
     feed(11, [truncate(), change(11, "null", jam)])
-    for i in 0..2 { connect_feeder("client-{i}") }
     numbers = [12, 13, 14]
-    stream = numbers.map(n => batch(n, [truncate(), change(n, "null", jam)])).join("\n")
-    answers = simulate(only: [], () => tasks.map_index(4, i => {
-      send("client-{i}", if i < 2 { stream } else { subscribe_hello(screen_view) })
-    }))
-
-    for i in 2..4 {
-      lines = answers[i] + receive("client-{i}")
-      joined_after = json.parse(lines[0]).at("last_batch").int()
+    batches = numbers.map(n => batch(n, [truncate(), change(n, "null", jam)]))
+    for Joiner { joined_after, lines } in join_during_race(batches, subscribe_hello(screen_view)) {
       later = numbers.filter(n => n > joined_after)
-      expect snapshot_rows(lines[1], joined_after) == [titled(joined_after, "Jam")]
-      expect lines[2..].map(line => sorted_share(line))
+      expect snapshot_rows(lines[0], joined_after) == [titled(joined_after, "Jam")]
+      expect lines[1..].map(line => sorted_share(line))
         == later.map(n => share(n, [added(n, "Jam"), removed(n - 1)]))
     }
   })
@@ -1789,8 +1781,7 @@ test "a hold spares a subscriber on a truncate only if the broker isn't waiting 
   with_tickets(() => {
     keys = List.filled_by(600, i => json.quote("{i}".pad_end(20_000)))
     load(10, keys.map(key => entry(key, jam)), "large")
-    :ok(socket) = Net.connect("127.0.0.1", scenarios.port) else panic("the broker is listening")
-    expect Net.write(socket, subscribe_hello(table_name: "large") + "\n") is :sent
+    socket = open_socket([subscribe_hello(table_name: "large")])
     var input = List<u8>()
     tasks.all(
       () => tasks.limit_waits(70s, () => {
