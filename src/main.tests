@@ -762,90 +762,110 @@ fn Query.snapshot(self, database: Database, base: Sample) -> List<Text> {
     .sorted()
 }
 
-fn empty_tables(edit database: Database, edit pending: List<Text>, truncates: [Truncate]) {
+// One batch: the changes that the feeder sends, and the database as they leave it.
+data Commit {
+  database: Database,
+  changes: List<Text> = [],
+  touched: List<Sample> = [],  // the keys of the tickets that were written, in order
+  truncates_tickets: Bool = false,
+}
+
+fn Commit.empty_tables(edit self, truncates: [Truncate]) {
   for step in truncates {
     table_name = if step.is_other_table { "users" } else { "tickets" }
-    database.retain((id, _) => id.0 != table_name)
-    pending.push(truncate(table_name))
+    @database.retain((id, _) => id.0 != table_name)
+    @changes.push(truncate(table_name))
+    if not step.is_other_table { @truncates_tickets = true }
   }
 }
 
-// With `is_kept`, the table is loaded after the first batch, and each query asks for a snapshot
-// after the last. The first batch has no truncates.
-fn check_against_model(
-  queries: [Query; 3],
+fn Commit.write(edit self, write: Write, base: Sample, first_key: Sample, is_normal: Bool) {
+  table_name = if write.is_other_table { "users" } else { "tickets" }
+  key = first_key.plus(write.key)
+  id: (Text, Sample) = (table_name, key)
+  before = record_json(@database.get(id), base, is_normal)
+  after = record_json(write.record, base, not is_normal)
+  if write.record is some(record) { @database[id] = record } else { @database.swap_remove(id) }
+  if before == "null" and after == "null" { return }
+  @changes.push(keyed_change(key.spelled(is_normal), before, after, table_name))
+  if not write.is_other_table { @touched.push_unique(key) }
+}
+
+// The first has no truncates, since the table can only be loaded after it.
+fn commits_of(
   writes: [Write],
+  truncates: [Truncate],
   base: Sample,
   first_key: Sample,
-  is_kept: Bool = false,
-  truncates: [Truncate] = [],
-) {
-  var first_rows = List<Text>()
-  var database = Database(), committed = Database(), batches = List<Text>()
-  var pending = List<Text>(), touched = List<Sample>(), expected = List.filled(3, List<Text>())
-  var unordered = Set<Int>()
+) -> List<Commit> {
+  var commits = List<Commit>(), open = Commit { database: Database() }
   for index, write in writes {
-    nearby = truncates.filter(step => batches.size > 0 and step.write_number % writes.size == index)
-    if nearby.any(step => not step.is_other_table) { unordered.add(batches.size) }
-    empty_tables(edit database, edit pending, nearby.filter(step => not step.is_after))
-
-    table_name = if write.is_other_table { "users" } else { "tickets" }
-    key = first_key.plus(write.key)
-    id: (Text, Sample) = (table_name, key)
-    is_normal = index % 2 == 0
-    before = record_json(database.get(id), base, is_normal)
-    after = record_json(write.record, base, not is_normal)
-    if write.record is some(record) { database[id] = record } else { database.swap_remove(id) }
-    if before != "null" or after != "null" {
-      pending.push(keyed_change(key.spelled(is_normal), before, after, table_name))
-      if not write.is_other_table { touched.push_unique(key) }
+    nearby = truncates.filter(step => commits.size > 0 and step.write_number % writes.size == index)
+    open.empty_tables(nearby.filter(step => not step.is_after))
+    open.write(write, base, first_key, is_normal: index % 2 == 0)
+    open.empty_tables(nearby.filter(step => step.is_after))
+    if write.commits or index == writes.size - 1 {
+      commits.push(open)
+      open = Commit { database: open.database }
     }
-
-    empty_tables(edit database, edit pending, nearby.filter(step => step.is_after))
-    if not write.commits and index < writes.size - 1 { continue }
-    number = batches.size
-    batches.push(batch(number, pending.map(text => text[..])) + "\n")
-    for i, query in queries {
-      events = if unordered.has(number) {
-        query.differences(committed, database, Sample.all, base).sorted()
-      } else {
-        query.differences(committed, database, touched, base)
-      }
-
-      if not events.is_empty() {
-        expected[i].push(share(number, events.map(text => text[..])))
-      }
-    }
-
-    if number == 0 { first_rows = ticket_entries(database, base) }
-    committed = database
-    pending.clear()
-    touched.clear()
   }
 
+  commits
+}
+
+// The lines that this query's subscriber should get, with a truncate's events sorted.
+fn Query.shares(self, commits: [Commit], base: Sample) -> List<Text> {
+  var shares = List<Text>(), before = Database()
+  for number, commit in commits {
+    events = if commit.truncates_tickets {
+      @differences(before, commit.database, Sample.all, base).sorted()
+    } else {
+      @differences(before, commit.database, commit.touched, base)
+    }
+
+    if not events.is_empty() { shares.push(share(number, events.map(text => text[..]))) }
+    before = commit.database
+  }
+
+  shares
+}
+
+// Sends all of the batches at once. With `is_kept`, the table is loaded after the first.
+fn feed_commits(commits: [Commit], base: Sample, is_kept: Bool) {
+  var lines = List.filled_by(commits.size, n => batch(n, commits[n].changes.map(text => text[..])))
+  var answers = List.filled_by(commits.size, accepted)
+  if is_kept {
+    first_rows = ticket_entries(commits[0].database, base)
+    lines.insert(1, piece(0, first_rows))
+    answers.insert(1, counted("loaded", first_rows.size))
+  }
+
+  expect exchange("feeder", lines.map(line => "{line}\n").join("")) == answers
+}
+
+fn receive_shares(connection: Str, commits: [Commit]) -> List<Text> {
+  receive(connection).map(line => {
+    commit = commits[json.parse(line).at("batch").int()]
+    if commit.truncates_tickets { sorted_share(line) } else { line }
+  })
+}
+
+// With `is_kept`, each query also asks for a snapshot after the last batch.
+fn check_against_model(queries: [Query; 3], commits: [Commit], base: Sample, is_kept: Bool) {
   with_server(() => {
     connect_feeder()
     for i, query in queries {
       subscribe_if_valid("screen-{i}", query.json(base), query.is_valid(base))
     }
 
-    var lines = copy batches, answers = List.filled_by(batches.size, accepted)
-    if is_kept {
-      lines.insert(1, piece(0, first_rows) + "\n")
-      answers.insert(1, counted("loaded", first_rows.size))
-    }
-
-    expect exchange("feeder", lines.join("")) == answers
+    feed_commits(commits, base, is_kept)
     for i, query in queries {
       if not query.is_valid(base) { continue }
-      shares = receive("screen-{i}").map(line => {
-        if unordered.has(json.parse(line).at("batch").int()) { sorted_share(line) } else { line }
-      })
-
-      expect shares == expected[i]
+      expect receive_shares("screen-{i}", commits) == query.shares(commits, base)
       if is_kept {
-        view = `"snapshot":true,` + query.json(base)
-        expect open_screen("late-{i}", batches.size - 1, view) == query.snapshot(database, base)
+        last = commits.size - 1
+        expect open_screen("late-{i}", last, `"snapshot":true,` + query.json(base))
+          == query.snapshot(commits[last].database, base)
       }
     }
   })
@@ -855,7 +875,8 @@ test "subscribers are sent the difference between their queries before and after
   queries: [Query; 3],
   writes: List<Write>,
 ) {
-  check_against_model(queries, writes, base: :zero, first_key: :zero)
+  commits = commits_of(writes, truncates: [], base: :zero, first_key: :zero)
+  check_against_model(queries, commits, base: :zero, is_kept: false)
 }
 
 test "the model also agrees on strings, escapes, long numbers and compound keys" (
@@ -864,7 +885,7 @@ test "the model also agrees on strings, escapes, long numbers and compound keys"
   base: Sample,
   first_key: Sample,
 ) {
-  check_against_model(queries, writes, base, first_key)
+  check_against_model(queries, commits_of(writes, [], base, first_key), base, is_kept: false)
 }
 
 test "the model also agrees on a kept table, and on its snapshots" (
@@ -874,7 +895,8 @@ test "the model also agrees on a kept table, and on its snapshots" (
   base: Sample,
   first_key: Sample,
 ) {
-  check_against_model(queries, [first] + writes, base, first_key, is_kept: true)
+  commits = commits_of([first] + writes, [], base, first_key)
+  check_against_model(queries, commits, base, is_kept: true)
 }
 
 test "the model also agrees on truncates, wherever they come in a batch" (
@@ -892,14 +914,8 @@ test "the model also agrees on truncates, wherever they come in a batch" (
     commits: key == 2,
   })
 
-  check_against_model(
-    queries,
-    filling + writes,
-    base,
-    first_key,
-    is_kept: true,
-    truncates: truncates,
-  )
+  commits = commits_of(filling + writes, truncates, base, first_key)
+  check_against_model(queries, commits, base, is_kept: true)
 }
 
 test "each condition picks just its rows from all of the samples, however they're spelled" {
