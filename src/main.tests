@@ -4,12 +4,25 @@ import net
 import runtime
 import tasks
 import server/scenarios { checkpoint, send_sigterm, wait, write_bytes }
+import ./scenes/clients {
+  Joiner, connect_feeder, exchange, expect_not_loaded, expect_quiet, feed, feeder_refusal,
+  join_during_race, keeps_tables, load, open_screen, open_socket, read_lines, receive,
+  receive_kinds, receive_sorted, refusal, send, subscribe, time_of,
+}
+import ./scenes/messages {
+  accepted, added, batch, change, counted, duplicate, entry, error_code, feed_hello, ink, jam,
+  keyed_change, open_titles, piece, removed, screen_view, share, snapshot_rows, sorted_share,
+  subscribe_hello, ticket, titled, truncate, untitled,
+}
+import ./scenes/setups {
+  fall_behind, feed_in_shortage, first_snapshot, greeting, long_entries, long_row, notes_view,
+  retry_in_shortage, stall_in_snapshot, stall_on_truncate, three_tickets, with_tickets,
+  with_tickets_and_notes,
+}
 
 with scenarios
 
-const feed_hello = `{"type":"feed","token":"feeder-token-0123456789"}`
-
-fn with_server(scenario: fn()) {
+pub fn with_server(scenario: fn()) {
   scenarios.run(
     main,
     settings: [
@@ -20,34 +33,6 @@ fn with_server(scenario: fn()) {
     scenario,
   )
 }
-
-// Sends bytes on the named connection, which stays open, and returns the lines that come back.
-fn exchange(connection: Str, text: Str) -> List<Text> {
-  write_bytes(connection, text, 1s).bytes().utf8_lossy().lines().map(line => copy line)
-}
-
-fn send(connection: Str, line: Str) -> List<Text> { exchange(connection, "{line}\n") }
-
-fn receive(connection: Str) -> List<Text> { exchange(connection, "") }
-
-// Expects the broker to answer `text` with nothing but an error and to hang up. Returns the code.
-fn refusal(connection: Str, text: Str) -> Text {
-  reply = write_bytes(connection, text, 1s)
-  expect reply.is_closed()
-  json.parse(reply.bytes()).at("code").text()
-}
-
-fn connect_feeder(connection: Str = "feeder") {
-  expect send(connection, feed_hello)[0].starts_with(`{"type":"ready"`)
-}
-
-fn batch(number: Int, changes: [Str] = []) -> Text {
-  `{"batch":` + "{number}" + `,"changes":[` + changes.join(",") + "]}"
-}
-
-fn accepted(number: Int) -> Text { `{"type":"accepted","batch":` + "{number}}" }
-
-fn duplicate(number: Int) -> Text { `{"type":"duplicate","batch":` + "{number}}" }
 
 test "a feeder that reconnects learns where it was, and a repeated batch is ignored" {
   with_server(() => {
@@ -124,42 +109,6 @@ test "a shutdown doesn't wait for an idle feeder" {
     expect checkpoint().at - since.at < 1000
     expect refusal("feeder", "") == "shutting_down"
   })
-}
-
-const open_titles = `"where":[{"column":"status","op":"=","value":"open"}],"columns":["title"]`
-
-fn subscribe_hello(view: Str = open_titles, table_name: Str = "tickets") -> Text {
-  `{"type":"subscribe","token":"screen-token-0123456789","table":"` + table_name + `",` + view + "}"
-}
-
-fn subscribe(connection: Str, view: Str = open_titles, table_name: Str = "tickets") {
-  expect send(connection, subscribe_hello(view, table_name))[0].starts_with(`{"type":"subscribed"`)
-}
-
-fn ticket(status: Str, title: Str, owner: Int = 1) -> Text {
-  json.object().put("status", status).put("title", title).put("owner", owner).finish()
-}
-
-fn keyed_change(key: Str, before: Str, after: Str, table_name: Str = "tickets") -> Text {
-  row = `{"table":"` + table_name + `","key":` + key
-  row + `,"before":` + before + `,"after":` + after + "}"
-}
-
-fn change(key: Int, before: Str, after: Str, table_name: Str = "tickets") -> Text {
-  keyed_change("{key}", before, after, table_name)
-}
-
-fn feed(number: Int, changes: [Str]) {
-  reply = write_bytes("feeder", batch(number, changes) + "\n", 6s)
-  expect reply.bytes() == accepted(number) + "\n"
-}
-
-fn share(number: Int, events: [Str]) -> Text {
-  `{"type":"changes","batch":` + "{number}" + `,"events":[` + events.join(",") + "]}"
-}
-
-fn added(key: Int, title: Str) -> Text {
-  `{"type":"add","key":` + "{key}" + `,"row":{"title":"` + title + `"}}`
 }
 
 test "each subscriber gets the net effect of a batch through its own view, on one line" {
@@ -244,8 +193,6 @@ test "a quiet subscriber stays connected until a shutdown" {
   })
 }
 
-fn error_code(line: Str) -> Text { json.parse(line).at("code").text() }
-
 test "a subscriber that stops reading holds the rest up once, and gets whole shares and the reason" {
   with_server(() => {
     connect_feeder()
@@ -301,24 +248,6 @@ test "when the feeder skips a batch, every subscriber gets what came before and 
   })
 }
 
-// A subscriber's `last_batch`, or 0 if that was null, and the lines that it got after `subscribed`.
-data Joiner { joined_after: Int, lines: List<Text> }
-
-// Two feeders each send all of the batches, while two subscribers join with `hello`.
-fn join_during_race(batches: [Text], hello: Str) -> List<Joiner> {
-  for i in 0..2 { connect_feeder("client-{i}") }
-  stream = batches.join("\n")
-  answers = simulate(only: [], () => tasks.map_index(4, i => {
-    send("client-{i}", if i < 2 { stream } else { hello })
-  }))
-
-  [2, 3].map(i => {
-    lines = answers[i] + receive("client-{i}")
-    joined_after = json.parse(lines[0]).at("last_batch").opt_int() else 0
-    Joiner { joined_after, lines: lines[1..] }
-  })
-}
-
 test "subscribers that join while two feeders race get each later batch once, in order" {
   with_server(() => {
     numbers = [1, 2, 3]
@@ -346,13 +275,6 @@ test "the feeder waits for a subscriber that's behind, and goes on as soon as it
   })
 }
 
-// Returns how many milliseconds the steps took.
-fn time_of(steps: fn()) -> Int {
-  since = checkpoint()
-  steps()
-  checkpoint().at - since.at
-}
-
 test "a subscriber that has left never holds the feeder" {
   leaves_mid_share = each(false, true)
   with_server(() => {
@@ -364,23 +286,6 @@ test "a subscriber that has left never holds the feeder" {
     for number in 1..=6 {
       expect time_of(() => feed(number, [change(number, "null", row)])) < 200
     }
-  })
-}
-
-// Subscribes to a table, on a connection of the same name, and feeds it batches `number` and
-// `number + 1`. The first fills its socket, and the second is a backlog of exactly `size` bytes.
-fn fall_behind(table_name: Str, number: Int, size: Size) {
-  subscribe(table_name, table_name: table_name)
-  feed(number, [change(1, "null", ticket("open", "x".repeat(100_000)), table_name)])
-  waiting = batch(number + 1, [change(2, "null", ticket("open", "Jam"), table_name)])
-  expect send("feeder", waiting.pad_end(size)) == [accepted(number + 1)]
-}
-
-// Reads what has come, and returns each line's error code or else its type.
-fn receive_kinds(connection: Str) -> List<Text> {
-  receive(connection).map(line => {
-    message = json.parse(line)
-    message.at("code").opt_text() else message.at("type").text()
   })
 }
 
@@ -500,13 +405,6 @@ test "a hold ends with nobody cut off, whenever another feeder gets the same bat
     wait(10s)
     expect receive_kinds("over-half") == ["changes", "changes"]
   })
-}
-
-// For a client that reads at its own pace. Connects, sends the lines, and reads nothing.
-fn open_socket(lines: [Str]) -> net.Conn {
-  :ok(socket) = Net.connect("127.0.0.1", scenarios.port) else panic("the broker is listening")
-  expect Net.write(socket, lines.join("\n") + "\n") is :sent
-  socket
 }
 
 // Subscribes, and reads `step` bytes every 50 ms until it has `line_count` lines or is cut off.
@@ -982,34 +880,6 @@ fn leave_behind(stragglers: [Straggler]) -> Int {
   number
 }
 
-// Sends a batch until it's accepted, while memory is short for the given time. Its connections are
-// opened beforehand, since a new one would evict the subscribers that aren't reading.
-fn feed_in_shortage(request: Str, shortage: Duration, retry_delay: Duration) {
-  spares = shortage.ms() / retry_delay.ms() + 2
-  for i in 0..spares { connect_feeder("spare-{i}") }
-  retry_in_shortage(request, shortage, retry_delay, spares)
-}
-
-fn retry_in_shortage(request: Str, shortage: Duration, retry_delay: Duration, spares: Int) {
-  runtime.simulate_memory_shortage(true)
-  tasks.all(
-    () => {
-      wait(shortage)
-      runtime.simulate_memory_shortage(false)
-    },
-    () => {
-      for i in 0..spares {
-        answer = json.parse(write_bytes("spare-{i}", "{request}\n", 5s).bytes())
-        if answer.at("type").text() == "accepted" { return }
-        expect answer.at("code").text() == "busy"
-        wait(retry_delay)
-      }
-
-      panic("the batch was refused with memory to spare")
-    },
-  )
-}
-
 test "a shortage gives those who are behind five seconds, and then drops them, furthest first" (
   stragglers: [Straggler; 4],
   tenths: Tenths,
@@ -1142,74 +1012,6 @@ test "a subscriber that's dropped partway through a share is sent no error" {
   })
 }
 
-const jam = `{"status":"open","title":"Jam"}`
-const ink = `{"status":"closed","title":"Ink"}`
-const untitled = `{"status":"open"}`
-const three_tickets: List<Text> = [entry("1", jam), entry("2", ink), entry("3", untitled)]
-
-fn entry(key: Str, row: Str) -> Text { `{"key":` + key + `,"row":` + row + "}" }
-
-fn piece(as_of: Int, entries: [Text], has_more: Bool = false, table_name: Str = "tickets") -> Text {
-  start = `{"load":"` + table_name + `","as_of":` + "{as_of}"
-  start + `,"rows":[` + entries.join(",") + `],"more":` + "{has_more}}"
-}
-
-fn counted(kind: Str, count: Int, table_name: Str = "tickets") -> Text {
-  json.object().put("type", kind).put("table", table_name).put("rows", count).finish()
-}
-
-fn load(as_of: Int, entries: [Text], table_name: Str = "tickets") {
-  expect send("feeder", piece(as_of, entries, false, table_name))
-    == [counted("loaded", entries.size, table_name)]
-}
-
-// Connects a feeder, and returns the code that its last line is refused with.
-fn feeder_refusal(connection: Str, lines: [Text]) -> Text {
-  connect_feeder(connection)
-  for line in lines[..lines.size - 1] { expect not send(connection, line)[0].contains("error") }
-  refusal(connection, lines[lines.size - 1] + "\n")
-}
-
-const screen_view = `"snapshot":true,` + open_titles
-
-// Checks a snapshot's line, and returns its rows in a fixed order.
-fn snapshot_rows(line: Str, number: Int) -> List<Text> {
-  entries = json.parse(line).at("rows").items().map(node => node.json())
-  expect line == `{"type":"snapshot","batch":` + "{number}" + `,"rows":[` + entries.join(",") + "]}"
-  entries.sorted()
-}
-
-fn open_screen(
-  connection: Str,
-  number: Int,
-  view: Str = screen_view,
-  table_name: Str = "tickets",
-) -> List<Text> {
-  lines = send(connection, subscribe_hello(view, table_name))
-  expect lines.size == 2 and lines[0] == `{"type":"subscribed","last_batch":` + "{number}}"
-  snapshot_rows(lines[1], number)
-}
-
-fn expect_not_loaded(connection: Str) {
-  expect refusal(connection, subscribe_hello(screen_view) + "\n") == "not_loaded"
-}
-
-const first_snapshot: List<Text> = [
-  `{"key":1,"row":{"title":"Jam"}}`,
-  `{"key":3,"row":{"title":null}}`,
-]
-
-// Starts with the three tickets loaded as of batch 10, and with screen "a" past its snapshot.
-fn with_tickets(scenario: fn()) {
-  with_server(() => {
-    connect_feeder()
-    feed(10, [])
-    load(10, three_tickets)
-    expect open_screen("a", 10) == first_snapshot
-    scenario()
-  })
-}
-
 test "a table is kept only after its last piece, and loading sends no events" {
   with_server(() => {
     expect feeder_refusal("early", [piece(0, [])]) == "stale_load"
@@ -1227,11 +1029,6 @@ test "a table is kept only after its last piece, and loading sends no events" {
     expect open_screen("spam", 10, screen_view.replace("open", "spam")).is_empty()
     expect_quiet("p")
   })
-}
-
-fn expect_quiet(connection: Str) {
-  reply = write_bytes(connection, "", 1s)
-  expect reply.bytes().is_empty() and not reply.is_closed()
 }
 
 test "kept tables are listed in code point order" {
@@ -1408,29 +1205,6 @@ test "no snapshot is sent unless it's asked for" {
   })
 }
 
-const long_row = `{"title":"` + "x".repeat(20_000) + `"}`
-
-fn long_entries() -> List<Text> { List.filled_by(10, key => entry("{key}", long_row)) }
-
-// Loads the table "long", and leaves a subscriber partway through its snapshot.
-fn stall_in_snapshot() -> net.Conn {
-  load(10, long_entries(), "long")
-  socket = open_socket([subscribe_hello(`"snapshot":true,"columns":["title"]`, "long")])
-  wait(100ms)
-  socket
-}
-
-// Returns the lines that came after `subscribed`.
-fn read_lines(socket: net.Conn) -> List<Text> {
-  var input = List<u8>()
-  tasks.limit_waits(1s, () => {
-    while Net.read(socket, edit input, 64 << 10) is :ok(_) {}
-  })
-
-  (_, rest) = input.cut('\n')
-  (rest else []).utf8_lossy().lines().map(line => copy line)
-}
-
 test "a snapshot that's read late is as it was, and comes whole before any share or cutoff" {
   ending = each("missed_batches", "reloaded", "shutting_down")
   with_tickets(() => {
@@ -1494,8 +1268,6 @@ test "a load that doesn't fit is busy, and costs nobody anything however often i
     expect open_screen("late", 12) == first_snapshot
   })
 }
-
-fn keeps_tables(connection: Str) -> Bool { send(connection, feed_hello)[0].contains("loaded") }
 
 test "a shortage forgets the kept tables after five seconds, and those who are up to date carry on" {
   shortage = each(1s, 4800ms, 5500ms)
@@ -1582,40 +1354,6 @@ test "a screen that opens while two feeders load is left with the kept rows, or 
     }
 
     expect refusal("a", "") == "reloaded"
-  })
-}
-
-const greeting = `{"text":"Hi"}`
-const notes_view = `"snapshot":true,"columns":["text"]`
-
-fn truncate(table_name: Str = "tickets") -> Text {
-  `{"table":"` + table_name + `","truncate":true}`
-}
-
-fn titled(key: Int, title: Str) -> Text { entry("{key}", `{"title":"` + title + `"}`) }
-
-fn removed(key: Int) -> Text { `{"type":"remove","key":` + "{key}}" }
-
-// A truncate's events may come in any order. This checks a share's line, and sorts them.
-fn sorted_share(line: Str) -> Text {
-  message = json.parse(line)
-  number = message.at("batch").int()
-  events = message.at("events").items().map(node => node.json())
-  expect line == share(number, events.map(text => text[..]))
-  in_order = events.sorted()
-  share(number, in_order.map(text => text[..]))
-}
-
-fn receive_sorted(connection: Str) -> List<Text> {
-  receive(connection).map(line => sorted_share(line))
-}
-
-// As `with_tickets`, but one note is loaded too, and screen "q" is past its snapshot of that.
-fn with_tickets_and_notes(scenario: fn()) {
-  with_tickets(() => {
-    load(10, [entry("1", greeting)], "notes")
-    expect open_screen("q", 10, notes_view, "notes") == [entry("1", greeting)]
-    scenario()
   })
 }
 
@@ -1758,17 +1496,6 @@ test "screens that open while two feeders race to truncate see each row come and
         == later.map(n => share(n, [added(n, "Jam"), removed(n - 1)]))
     }
   })
-}
-
-// Leaves the subscriber "large" with 400 KB of truncated rows, in the share that it's on or in one
-// that's waiting. That takes batches 11 and 12.
-fn stall_on_truncate(is_waiting: Bool) {
-  keys = List.filled_by(20, i => json.quote("{i}".pad_end(20_000)))
-  load(10, keys.map(key => entry(key, jam)), "large")
-  subscribe("large", table_name: "large")
-  title = "x".repeat(if is_waiting { 100_000 } else { 1 })
-  feed(11, [change(1, "null", ticket("open", title), "large")])
-  feed(12, [truncate("large")])
 }
 
 test "truncated rows start no hold" {
