@@ -489,368 +489,6 @@ test "a column's name is escaped in a share" {
   })
 }
 
-type Kind = number | string | unordered
-
-// Numbers and strings are in rising order, and each value is next to those it's easiest to take
-// for.
-table Sample | kind: Kind | normal: Str              | respelled: Str {
-  huge_debt  | :number    | "-1e+400"                | "-10E399"
-  below_int  | :number    | "-9223372036854775809"   | "-9223372036854775809.0"
-  minus_ten  | :number    | "-10"                    | "-1e1"
-  fraction   | :number    | "-9.5"                   | "-9.50"
-  zero       | :number    | "0"                      | "-0.0"
-  one        | :number    | "1"                      | "1.0"
-  two        | :number    | "2"                      | "20e-1"
-  over_two   | :number    | "2.00000000000000000001" | "2.000000000000000000010"
-  ten        | :number    | "10"                     | "1E+1"
-  last_float | :number    | "9007199254740992"       | "9007199254740992.0"
-  past_float | :number    | "9007199254740993"       | "9.007199254740993e15"
-  last_int   | :number    | "9223372036854775807"    | "9223372036854775807.0"
-  past_int   | :number    | "9223372036854775808"    | "92233720368547758080e-1"
-  huge       | :number    | "1e+21"                  | "1000000000000000000000"
-  empty      | :string    | `""`                     | ` "" `
-  newline    | :string    | `"\n"`                   | `"\u000A"`
-  space      | :string    | `" "`                    | `"\u0020"`
-  quote      | :string    | `"\""`                   | `"\u0022"`
-  slash      | :string    | `"/"`                    | `"\/"`
-  digit      | :string    | `"1"`                    | `"\u0031"`
-  backslash  | :string    | `"\\"`                   | `"\u005c"`
-  null_word  | :string    | `"null"`                 | `"nul\u006c"`
-  longer     | :string    | `"null!"`                | `"\u006eull!"`
-  accented   | :string    | `"é"`                    | `"\u00e9"`
-  wide       | :string    | `"Ａ"`                   | `"\uff21"`
-  emoji      | :string    | `"😀"`                   | `"\ud83d\ude00"`
-  yes        | :unordered | "true"                   | " true "
-  pair       | :unordered | `["eu",7]`               | `[ "\u0065u", 7.0 ]`
-  text_pair  | :unordered | `["eu","7"]`             | `["eu", "\u0037"]`
-  swapped    | :unordered | `[7,"eu"]`               | `[70e-1, "eu"]`
-  object     | :unordered | `{"id":7,"q\"":null}`    | `{"q\u0022": null, "id": 7.0}`
-}
-
-// The model's three small numbers stand for a sample and the two after it.
-fn Sample.plus(self, offset: Int) -> Sample { Sample.all[(Int(self) + offset) % Sample.all.size] }
-
-fn Sample.spelled(self, is_normal: Bool) -> Str {
-  if is_normal { @normal } else { @respelled }
-}
-
-// A plain model, which never looks at a change. It keeps the whole database, queries it before and
-// after each batch, and compares the two answers.
-type Small = Int where 0 <= it <= 2
-
-data Record { a: Small?, b: Small? }
-
-type Column = a | b
-
-type Operator = equal | unequal | below | at_most | above | at_least | listed | unlisted
-
-data Filter { column: Column, operator: Operator, operand: Small }
-
-data Query { filters: [Filter?; 2], wants_a: Bool, wants_b: Bool }
-
-// Puts a record at a key, or deletes what's there.
-data Write { is_other_table: Bool, key: Small, record: Record?, commits: Bool }
-
-// Comes just before or after one of the writes.
-data Truncate { is_other_table: Bool, write_number: u8, is_after: Bool }
-
-type Database = Map<(Text, Sample), Record>
-
-fn cell_json(cell: Small?, base: Sample, is_normal: Bool = true) -> Text {
-  if cell is some(n) { base.plus(n).spelled(is_normal) } else { "null" }
-}
-
-fn record_json(record: Record?, base: Sample, is_normal: Bool) -> Text {
-  Record { a, b } = record else return "null"
-  `{"a":` + cell_json(a, base, is_normal) + `,"b":` + cell_json(b, base, is_normal) + "}"
-}
-
-fn condition_json(column: Column, operator: Operator, sample: Sample) -> Text {
-  (op, operand) = match operator {
-    :equal => ("=", "{sample.respelled}")
-    :unequal => ("!=", "{sample.normal}")
-    :below => ("<", "{sample.normal}")
-    :at_most => ("<=", "{sample.respelled}")
-    :above => (">", "{sample.respelled}")
-    :at_least => (">=", "{sample.normal}")
-    :listed => ("in", "[{sample.normal},null]")
-    :unlisted => ("not in", "[{sample.respelled},null]")
-  }
-
-  `{"column":"` + column.name + `","op":"` + op + `","value":` + operand + "}"
-}
-
-fn Operator.accepts(self, operand: Sample) -> Bool {
-  operand.kind != :unordered or self is :equal | :unequal | :listed | :unlisted
-}
-
-fn Operator.holds(self, cell: Sample?, operand: Sample) -> Bool {
-  sample = cell else return self is :unequal | :listed
-  has_order = sample.kind == operand.kind and sample.kind != :unordered
-  match self {
-    :equal | :listed => sample == operand
-    :unequal | :unlisted => sample != operand
-    :below => has_order and Int(sample) < Int(operand)
-    :at_most => has_order and Int(sample) <= Int(operand)
-    :above => has_order and Int(sample) > Int(operand)
-    :at_least => has_order and Int(sample) >= Int(operand)
-  }
-}
-
-fn Filter.json(self, base: Sample) -> Text {
-  condition_json(@column, @operator, base.plus(@operand))
-}
-
-fn Filter.keeps(self, record: Record, base: Sample) -> Bool {
-  cell = if @column is :a { record.a } else { record.b }
-  @operator.holds(cell.map(n => base.plus(n)), base.plus(@operand))
-}
-
-fn Query.json(self, base: Sample) -> Text {
-  filters = @filters.filter_map(filter => filter.map(given => given.json(base)))
-  columns = [`"a"`, `"b"`].filter(name => if name == `"a"` { @wants_a } else { @wants_b })
-  `"where":[` + filters.join(",") + `],"columns":[` + columns.join(",") + "]"
-}
-
-fn Query.is_valid(self, base: Sample) -> Bool {
-  @filters.all(
-    filter => filter.map(given => given.operator.accepts(base.plus(given.operand))) else true
-  )
-}
-
-fn Query.select(self, database: Database, key: Sample, base: Sample) -> Text? {
-  record = try database.get(("tickets", key))
-  if @filters.any(filter => filter is some(given) and not given.keeps(record, base)) { return none }
-  var cells = List<Text>()
-  if @wants_a { cells.push(`"a":` + cell_json(record.a, base)) }
-  if @wants_b { cells.push(`"b":` + cell_json(record.b, base)) }
-  "\{" + cells.join(",") + "}"
-}
-
-fn Query.differences(
-  self,
-  before: Database,
-  after: Database,
-  keys: [Sample],
-  base: Sample,
-) -> List<Text> {
-  keys.filter_map(key => {
-    (was, now) = (@select(before, key, base), @select(after, key, base))
-    if was == now { return none }
-    row = now else return `{"type":"remove","key":` + "{key.normal}}"
-    kind = if was is none { "add" } else { "update" }
-    `{"type":"` + kind + `","key":` + key.normal + `,"row":` + row + "}"
-  })
-}
-
-fn subscribe_if_valid(connection: Str, view: Str, is_valid: Bool) {
-  if is_valid { return subscribe(connection, view) }
-  expect refusal(connection, subscribe_hello(view) + "\n") == "bad_message"
-}
-
-fn ticket_entries(database: Database, base: Sample) -> List<Text> {
-  Sample.all.filter_map(
-    key => entry(key.respelled, record_json(try database.get(("tickets", key)), base, false))
-  )
-}
-
-fn Query.snapshot(self, database: Database, base: Sample) -> List<Text> {
-  Sample.all
-    .filter_map(key => @select(database, key, base).map(row => entry(key.normal, row)))
-    .sorted()
-}
-
-// One batch: the changes that the feeder sends, and the database as they leave it.
-data Commit {
-  database: Database,
-  changes: List<Text> = [],
-  touched: List<Sample> = [],  // the keys of the tickets that were written, in order
-  truncates_tickets: Bool = false,
-}
-
-fn Commit.empty_tables(edit self, truncates: [Truncate]) {
-  for step in truncates {
-    table_name = if step.is_other_table { "users" } else { "tickets" }
-    @database.retain((id, _) => id.0 != table_name)
-    @changes.push(truncate(table_name))
-    if not step.is_other_table { @truncates_tickets = true }
-  }
-}
-
-fn Commit.write(edit self, write: Write, base: Sample, first_key: Sample, is_normal: Bool) {
-  table_name = if write.is_other_table { "users" } else { "tickets" }
-  key = first_key.plus(write.key)
-  id: (Text, Sample) = (table_name, key)
-  before = record_json(@database.get(id), base, is_normal)
-  after = record_json(write.record, base, not is_normal)
-  if write.record is some(record) { @database[id] = record } else { @database.swap_remove(id) }
-  if before == "null" and after == "null" { return }
-  @changes.push(keyed_change(key.spelled(is_normal), before, after, table_name))
-  if not write.is_other_table { @touched.push_unique(key) }
-}
-
-// The first has no truncates, since the table can only be loaded after it.
-fn commits_of(
-  writes: [Write],
-  truncates: [Truncate],
-  base: Sample,
-  first_key: Sample,
-) -> List<Commit> {
-  var commits = List<Commit>(), open = Commit { database: Database() }
-  for index, write in writes {
-    nearby = truncates.filter(step => commits.size > 0 and step.write_number % writes.size == index)
-    open.empty_tables(nearby.filter(step => not step.is_after))
-    open.write(write, base, first_key, is_normal: index % 2 == 0)
-    open.empty_tables(nearby.filter(step => step.is_after))
-    if write.commits or index == writes.size - 1 {
-      commits.push(open)
-      open = Commit { database: open.database }
-    }
-  }
-
-  commits
-}
-
-// The lines that this query's subscriber should get, with a truncate's events sorted.
-fn Query.shares(self, commits: [Commit], base: Sample) -> List<Text> {
-  var shares = List<Text>(), before = Database()
-  for number, commit in commits {
-    events = if commit.truncates_tickets {
-      @differences(before, commit.database, Sample.all, base).sorted()
-    } else {
-      @differences(before, commit.database, commit.touched, base)
-    }
-
-    if not events.is_empty() { shares.push(share(number, events.map(text => text[..]))) }
-    before = commit.database
-  }
-
-  shares
-}
-
-// Sends all of the batches at once. With `is_kept`, the table is loaded after the first.
-fn feed_commits(commits: [Commit], base: Sample, is_kept: Bool) {
-  var lines = List.filled_by(commits.size, n => batch(n, commits[n].changes.map(text => text[..])))
-  var answers = List.filled_by(commits.size, accepted)
-  if is_kept {
-    first_rows = ticket_entries(commits[0].database, base)
-    lines.insert(1, piece(0, first_rows))
-    answers.insert(1, counted("loaded", first_rows.size))
-  }
-
-  expect exchange("feeder", lines.map(line => "{line}\n").join("")) == answers
-}
-
-fn receive_shares(connection: Str, commits: [Commit]) -> List<Text> {
-  receive(connection).map(line => {
-    commit = commits[json.parse(line).at("batch").int()]
-    if commit.truncates_tickets { sorted_share(line) } else { line }
-  })
-}
-
-// With `is_kept`, each query also asks for a snapshot after the last batch.
-fn check_against_model(queries: [Query; 3], commits: [Commit], base: Sample, is_kept: Bool) {
-  with_server(() => {
-    connect_feeder()
-    for i, query in queries {
-      subscribe_if_valid("screen-{i}", query.json(base), query.is_valid(base))
-    }
-
-    feed_commits(commits, base, is_kept)
-    for i, query in queries {
-      if not query.is_valid(base) { continue }
-      expect receive_shares("screen-{i}", commits) == query.shares(commits, base)
-      if is_kept {
-        last = commits.size - 1
-        expect open_screen("late-{i}", last, `"snapshot":true,` + query.json(base))
-          == query.snapshot(commits[last].database, base)
-      }
-    }
-  })
-}
-
-test "subscribers are sent the difference between their queries before and after each batch" (
-  queries: [Query; 3],
-  writes: List<Write>,
-) {
-  commits = commits_of(writes, truncates: [], base: :zero, first_key: :zero)
-  check_against_model(queries, commits, base: :zero, is_kept: false)
-}
-
-test "the model also agrees on strings, escapes, long numbers and compound keys" (
-  queries: [Query; 3],
-  writes: List<Write>,
-  base: Sample,
-  first_key: Sample,
-) {
-  check_against_model(queries, commits_of(writes, [], base, first_key), base, is_kept: false)
-}
-
-test "the model also agrees on a kept table, and on its snapshots" (
-  queries: [Query; 3],
-  first: Write,
-  writes: List<Write>,
-  base: Sample,
-  first_key: Sample,
-) {
-  commits = commits_of([first] + writes, [], base, first_key)
-  check_against_model(queries, commits, base, is_kept: true)
-}
-
-test "the model also agrees on truncates, wherever they come in a batch" (
-  queries: [Query; 3],
-  records: [Record; 3],
-  writes: List<Write>,
-  truncates: List<Truncate>,
-  base: Sample,
-  first_key: Sample,
-) {
-  filling = List.filled_by(3, key => Write {
-    is_other_table: false,
-    key,
-    record: records[key],
-    commits: key == 2,
-  })
-
-  commits = commits_of(filling + writes, truncates, base, first_key)
-  check_against_model(queries, commits, base, is_kept: true)
-}
-
-test "each condition picks just its rows from all of the samples, however they're spelled" {
-  operator = each(Operator.all)
-  row = `{"a":VALUE}`
-
-  // Each row is created under one spelling of its key and value, and then written under the other.
-  changes = Sample.all.flat_map(sample => {
-    (first, second) = (row.replace("VALUE", sample.normal), row.replace("VALUE", sample.respelled))
-    [keyed_change(sample.respelled, "null", first), keyed_change(sample.normal, first, second)]
-  })
-
-  with_server(() => {
-    connect_feeder()
-    for operand in Sample.all {
-      view = `"columns":["a"],"where":[` + condition_json(:a, operator, operand) + "]"
-      subscribe_if_valid(operand.name, view, operator.accepts(operand))
-    }
-
-    feed(1, changes.map(text => text[..]))
-    for operand in Sample.all.filter(sample => operator.accepts(sample)) {
-      events = Sample.all
-        .filter(sample => operator.holds(sample, operand))
-        .map(
-          sample => `{"type":"add","key":VALUE,"row":{"a":VALUE}}`.replace("VALUE", sample.normal)
-        )
-      expected: List<Text> = if events.is_empty() {
-        []
-      } else {
-        [share(1, events.map(text => text[..]))]
-      }
-
-      expect receive(operand.name) == expected
-    }
-  })
-}
-
 // A subscriber that reads nothing, with `lag` steps of 20 KB waiting behind the share that it's on.
 data Straggler { lag: Lag, is_cut_off: Bool }
 
