@@ -3,11 +3,13 @@ import tasks
 import server/scenarios { send_sigterm, wait, write_bytes }
 import ../main { with_server }
 import ./clients {
-  Joiner, connect_feeder, exchange, feed, join_during_race, receive, refusal, send, subscribe,
+  Joiner, connect_feeder, exchange, feed, join_during_race, load, receive, refusal, send, subscribe,
 }
 import ./messages {
-  accepted, added, batch, change, duplicate, error_code, feed_hello, share, subscribe_hello, ticket,
+  accepted, added, all_titles, batch, change, duplicate, error_code, feed_hello, jam, share,
+  subscribe_hello, ticket, truncate,
 }
+import ./setups { with_first_batch }
 
 with scenarios
 
@@ -90,6 +92,16 @@ test "a subscriber gets no earlier, repeated, refused or unfinished batch, nor a
   })
 }
 
+test "the names of tables and columns are case-sensitive" {
+  with_first_batch(() => {
+    view = `"columns":["title","Title"],"where":[{"column":"Status","op":"=","value":null}]`
+    subscribe("screen", view, "t")
+    feed(11, [change(1, "null", jam, "T"), change(2, "null", jam, "t")])
+    expect receive("screen")
+      == [share(11, [`{"type":"add","key":2,"row":{"title":"Jam","Title":null}}`])]
+  })
+}
+
 test "a column's name is escaped in a share" {
   name = each(`"q\""`, `"back\\"`, `"line\nbreak"`, `"\u0000"`, `"é😀"`, `"a\":1,\"b"`)
   with_server(() => {
@@ -118,6 +130,25 @@ test "when the feeder skips a batch, every subscriber gets what came before and 
     subscribe("again")
     feed(4, [change(4, "null", ticket("open", "Leak"))])
     expect receive("again") == [share(4, [added(4, "Leak")])]
+  })
+}
+
+test "a subscriber that's cut off twice is told of whichever came first" {
+  first = each("reloaded", "missed_batches")
+  with_first_batch(() => {
+    load(10, [], "t")
+    subscribe("screen", all_titles, "t")
+    title = "x".repeat(200_000)  // This is too long for its socket.
+    feed(11, [change(1, "null", ticket("open", title), "t")])
+    if first == "reloaded" { load(11, [], "t") }
+    feed(13, [])
+    if first == "missed_batches" { feed(14, [truncate("t")]) }
+
+    reply = write_bytes("screen", "", 1s)
+    text = reply.bytes().utf8_lossy()
+    lines = text.lines()
+    expect lines.size == 2 and lines[0] == share(11, [added(1, title)])
+    expect error_code(lines[1]) == first and reply.is_closed()
   })
 }
 

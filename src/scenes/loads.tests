@@ -8,10 +8,11 @@ import ./clients {
   receive_kinds, refusal, send, subscribe, time_of,
 }
 import ./messages {
-  batch, change, counted, duplicate, entry, error_code, feed_hello, ink, jam, keyed_change, piece,
-  screen_view, share, snapshot_rows, subscribe_hello, untitled,
+  all_titles, batch, change, counted, duplicate, entry, error_code, feed_hello, ink, jam,
+  keyed_change, piece, removed, screen_view, share, snapshot_rows, subscribe_hello, titled,
+  untitled,
 }
-import ./setups { fall_behind, first_snapshot, three_tickets, with_tickets }
+import ./setups { fall_behind, first_snapshot, three_tickets, with_first_batch, with_tickets }
 
 with scenarios
 
@@ -72,6 +73,24 @@ test "another feeder's batch makes a load stale" {
     expect send("loader", piece(10, [], has_more: true)) == [counted("loading", 0)]
     feed(11, [])
     expect refusal("loader", piece(as_of, [], has_more) + "\n") == "stale_load"
+  })
+}
+
+test "a duplicate between two pieces is ignored, and the load goes on" {
+  with_first_batch(() => {
+    expect send("feeder", piece(10, [entry("1", jam)], true, "t")) == [counted("loading", 1, "t")]
+    expect send("feeder", batch(10, [change(3, "null", jam, "t")])) == [duplicate(10)]
+    expect send("feeder", piece(10, [entry("2", jam)], false, "t")) == [counted("loaded", 2, "t")]
+    expect open_screen("screen", 10, `"snapshot":true,` + all_titles, "t")
+      == [titled(1, "Jam"), titled(2, "Jam")]
+  })
+}
+
+test "a piece that's both of another table and stale is a bad message" {
+  with_first_batch(() => {
+    expect send("feeder", piece(10, [entry("1", jam)], true, "t")) == [counted("loading", 1, "t")]
+    expect refusal("feeder", piece(9, [], false, "u") + "\n") == "bad_message"
+    expect send("next", feed_hello) == [`{"type":"ready","last_batch":10}`]
   })
 }
 
@@ -217,5 +236,16 @@ test "a batch that skips a number isn't checked, and every table is forgotten" {
     expect_not_loaded("too-soon")
     load(12, [])
     expect open_screen("late", 12).is_empty()
+  })
+}
+
+test "loading a table that was forgotten cuts nobody off" {
+  with_first_batch(() => {
+    load(10, [entry("1", jam)], "t")
+    feed(12, [])
+    subscribe("screen", all_titles, "t")
+    load(12, [entry("2", jam)], "t")
+    feed(13, [change(2, jam, "null", "t")])
+    expect receive("screen") == [share(13, [removed(2)])]
   })
 }

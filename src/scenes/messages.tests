@@ -40,6 +40,7 @@ pub fn counted(kind: Str, count: Int, table_name: Str = "tickets") -> Text {
   json.object().put("type", kind).put("table", table_name).put("rows", count).finish()
 }
 
+pub const all_titles = `"columns":["title"]`
 pub const open_titles = `"where":[{"column":"status","op":"=","value":"open"}],"columns":["title"]`
 pub const screen_view = `"snapshot":true,` + open_titles
 

@@ -17,11 +17,18 @@ pub const first_snapshot: List<Text> = [
   `{"key":3,"row":{"title":null}}`,
 ]
 
-// Starts with the three tickets loaded as of batch 10, and with screen "a" past its snapshot.
-pub fn with_tickets(scenario: fn()) {
+// Starts with "feeder" connected, and with an empty batch 10 accepted.
+pub fn with_first_batch(scenario: fn()) {
   with_server(() => {
     connect_feeder()
     feed(10, [])
+    scenario()
+  })
+}
+
+// Starts with the three tickets loaded as of batch 10, and with screen "a" past its snapshot.
+pub fn with_tickets(scenario: fn()) {
+  with_first_batch(() => {
     load(10, three_tickets)
     expect open_screen("a", 10) == first_snapshot
     scenario()
