@@ -7,8 +7,9 @@ import sys
 from pathlib import Path
 
 sys.path.insert(0, str(Path(__file__).resolve().parent.parent / "test"))
-from clients import broker, subscriber
-from shortages import Screen, StubbornFeeder, batch, share
+from helpers.clients import Screen, broker, subscriber
+from helpers.messages import batch, share
+from helpers.shortages import StubbornFeeder
 
 KEYS = range(100_000)
 

@@ -8,8 +8,8 @@ from pathlib import Path
 
 sys.path.insert(0, str(Path(__file__).resolve().parent.parent / "test"))
 from catching_up import a_large_batch_comes_beside_snapshots
-from clients import broker
 from departures import screens_leave_a_truncate, screens_leave_their_snapshots
+from helpers.clients import broker
 from refreshes import a_table_is_refreshed
 from sign_ins import a_screen_is_on_a_slow_link, many_screens_read_at_once
 

@@ -7,8 +7,8 @@ import sys
 from pathlib import Path
 
 sys.path.insert(0, str(Path(__file__).resolve().parent.parent / "test"))
-from clients import broker
-from memory import rows_of_flags, stalled_subscribers_fill_memory
+from helpers.clients import broker
+from helpers.shortages import rows_of_flags, stalled_subscribers_fill_memory
 
 # A row wastes the most when it has just outgrown a power of two.
 for column_count in [9, 17, 33]:

@@ -10,7 +10,8 @@ from pathlib import Path
 from statistics import median
 
 sys.path.insert(0, str(Path(__file__).resolve().parent.parent / "test"))
-from clients import Feeder, broker, condition, creation, subscriber
+from helpers.clients import Feeder, broker, subscriber
+from helpers.messages import condition, creation
 
 ROWS = 100_000
 NEIGHBORS = 20

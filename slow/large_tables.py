@@ -7,11 +7,13 @@ import sys
 from pathlib import Path
 
 sys.path.insert(0, str(Path(__file__).resolve().parent.parent / "test"))
-from catching_up import feed_promptly
-from clients import broker, condition, creation, line, subscriber
-from crowds import TRUNCATE, load, ticket, within
-from shortages import WIDE_ROW, StubbornFeeder, share, wide_batch
-from snapshots import first_feeder, piece
+from helpers.clients import broker, feed_promptly, first_feeder, subscriber
+from helpers.messages import (
+    TRUNCATE, WIDE_ROW, condition, creation, line, piece, share, ticket, wide_batch,
+)
+from helpers.shortages import StubbornFeeder
+from helpers.tables import load
+from helpers.timing import within
 
 
 def feeder_of_wide_rows(count):

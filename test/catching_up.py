@@ -3,29 +3,12 @@
 import json
 import time
 
-from clients import broker, condition, creation, line, subscriber
-from crowds import (
-    TITLE, TRUNCATE, at_once, feeder_of_tickets, hang_up, screen_of, serving_time, ticket, within,
+from helpers.clients import (
+    broker, expect_still_connected, feed_promptly, hang_up, read_snapshot, subscriber,
 )
-from snapshots import read_snapshot
-
-
-def feed_promptly(feeder, changes):
-    feeder.number += 1
-    request = line({"batch": feeder.number, "changes": changes})
-    with within(10):
-        assert feeder.ask(request) == {"type": "accepted", "batch": feeder.number}
-
-
-def creations(table, keys):
-    return [creation(table, key, ticket(key)) for key in keys]
-
-
-def expect_still_connected(feeder, screens):
-    """A skipped batch shows that nobody was dropped, or sent anything more."""
-    feeder.number += 1
-    feeder.feed([])
-    assert all(screen.read()["code"] == "missed_batches" for screen in screens)
+from helpers.messages import TITLE, TRUNCATE, condition, creations, line
+from helpers.tables import feeder_of_tickets, screen_of
+from helpers.timing import at_once, serving_time
 
 
 def a_large_batch_comes_beside_snapshots(rows):

@@ -2,8 +2,9 @@
 """Has each kind of subscriber use up the built broker's memory or time, and checks who is dropped."""
 import socket
 
-from clients import Feeder, broker, condition, creation, subscriber
-from shortages import Screen, StubbornFeeder, batch, share
+from helpers.clients import Feeder, Screen, broker, subscriber
+from helpers.messages import batch, condition, creation, share
+from helpers.shortages import StubbornFeeder
 
 COSTLY = [f"c{n}" for n in range(2000)]
 

@@ -6,7 +6,8 @@ Work takes no time in a simulation, so these need the real program.
 import time
 from concurrent.futures import ThreadPoolExecutor
 
-from clients import Feeder, broker, condition, creation, line, subscriber
+from helpers.clients import Feeder, broker, subscriber
+from helpers.messages import condition, creation, line
 
 
 def a_share_comes_before_later_work(batch_count, rows):

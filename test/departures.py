@@ -5,11 +5,10 @@ import struct
 import time
 from itertools import product
 
-from clients import broker, condition, creation, subscriber
-from crowds import (
-    TITLE, TRUNCATE, at_once, feeder_of_tickets, hang_up, screen_of, serving_time, ticket, within,
-)
-from snapshots import read_snapshot
+from helpers.clients import broker, hang_up, read_snapshot, subscriber
+from helpers.messages import TITLE, TRUNCATE, condition, creation, ticket
+from helpers.tables import feeder_of_tickets, screen_of
+from helpers.timing import at_once, serving_time, within
 
 OWNERS = 10_000
 

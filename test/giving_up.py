@@ -5,9 +5,9 @@ from concurrent.futures import ThreadPoolExecutor
 from itertools import pairwise
 from string import ascii_letters
 
-from clients import Feeder, broker, creation, line, subscriber
-from crowds import TRUNCATE, hang_up, serving_time
-from snapshots import first_feeder, piece
+from helpers.clients import Feeder, broker, first_feeder, hang_up, subscriber
+from helpers.messages import TRUNCATE, creation, line, piece
+from helpers.timing import serving_time
 
 ROW = dict.fromkeys(ascii_letters[:33], 1)
 PIECES = [piece(dict.fromkeys(range(n, 200_000, 10), ROW), more=True) for n in range(10)]
@@ -107,7 +107,6 @@ WAYS = [
     a_waiting_truncate_is_abandoned, a_waiting_truncate_is_cut_off,
 ]
 
-if __name__ == "__main__":
-    for way in WAYS:
-        with broker("--max-backlog", "100000") as process:
-            no_step_takes_most_of_the_time(process, way)
+for way in WAYS:
+    with broker("--max-backlog", "100000") as process:
+        no_step_takes_most_of_the_time(process, way)

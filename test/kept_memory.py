@@ -1,8 +1,9 @@
 #!/usr/bin/env python3
 """Fills the built broker's memory with kept rows and snapshots, and checks that batches get in."""
-from clients import Feeder, broker, line, subscriber
-from shortages import WIDE_ROW, Screen, StubbornFeeder, batch, share, wide_batch
-from snapshots import first_feeder, kept_tables, piece, read_snapshot, try_to_load
+from helpers.clients import Feeder, Screen, broker, first_feeder, read_snapshot, subscriber
+from helpers.messages import batch, line, piece, share, wide_batch
+from helpers.shortages import StubbornFeeder
+from helpers.tables import kept_tables, try_to_load
 
 
 def a_table_outgrows_memory():

@@ -2,7 +2,8 @@
 """Runs the built broker on real sockets, with the largest messages and many subscribers."""
 from concurrent.futures import ThreadPoolExecutor
 
-from clients import Feeder, broker, condition, creation, line, subscriber
+from helpers.clients import Feeder, broker, subscriber
+from helpers.messages import condition, creation, line
 
 MAX_HELLO = 64 << 10
 MAX_BATCH = 16 << 20

@@ -5,9 +5,10 @@ import time
 from concurrent.futures import ThreadPoolExecutor
 from contextlib import suppress
 
-from clients import Feeder, broker, subscriber
-from shortages import WIDE_ROW, Screen, StubbornFeeder, share, wide_batch
-from snapshots import first_feeder, kept_tables, piece, read_snapshot, try_to_load
+from helpers.clients import Feeder, Screen, broker, first_feeder, read_snapshot, subscriber
+from helpers.messages import WIDE_ROW, piece, share, wide_batch
+from helpers.shortages import StubbornFeeder
+from helpers.tables import kept_tables, try_to_load
 
 
 def wide_piece(keys, **members):

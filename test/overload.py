@@ -5,9 +5,8 @@ import time
 from concurrent.futures import ThreadPoolExecutor
 from contextlib import suppress
 
-from clients import (
-    FEEDER_TOKEN, PORT, Client, Feeder, broker, condition, creation, line, subscriber,
-)
+from helpers.clients import FEEDER_TOKEN, PORT, Client, Feeder, broker, subscriber
+from helpers.messages import condition, creation, line
 
 
 def stalled_subscribers_take_turns():

@@ -1,10 +1,11 @@
 #!/usr/bin/env python3
 """Checks that the built broker drops no screen for the time that it takes over a large table."""
-from catching_up import creations, expect_still_connected, feed_promptly
-from clients import broker, condition, subscriber
-from crowds import TITLE, TRUNCATE, at_once, feeder_of_tickets, hang_up, screen_of
-from shortages import Screen, share
-from snapshots import kept_tables, read_snapshot
+from helpers.clients import (
+    Screen, broker, expect_still_connected, feed_promptly, hang_up, read_snapshot, subscriber,
+)
+from helpers.messages import TITLE, TRUNCATE, condition, creations, share
+from helpers.tables import feeder_of_tickets, kept_tables, screen_of
+from helpers.timing import at_once
 
 
 def expect_removals(screen, keys):

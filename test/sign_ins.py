@@ -4,9 +4,10 @@ import threading
 import time
 from contextlib import suppress
 
-from clients import Feeder, broker, creation, line, subscriber
-from crowds import TITLE, at_once, feeder_of_tickets, ticket
-from shortages import WIDE_ROW, share
+from helpers.clients import Feeder, broker, subscriber
+from helpers.messages import TITLE, WIDE_ROW, creation, line, share, ticket
+from helpers.tables import feeder_of_tickets
+from helpers.timing import at_once
 
 
 def length_of_line(client):

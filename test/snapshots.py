@@ -2,44 +2,11 @@
 """Runs the built broker with large tables, and with many snapshots while batches flow."""
 import time
 from concurrent.futures import ThreadPoolExecutor
-from contextlib import suppress
 
-from clients import Feeder, broker, condition, line, subscriber
+from helpers.clients import broker, first_feeder, read_snapshot, subscriber
+from helpers.messages import condition, piece
 
 MAX_PIECE = 16 << 20
-
-
-def first_feeder():
-    feeder = Feeder()
-    feeder.number = 9
-    feeder.feed([])
-    return feeder
-
-
-def kept_tables():
-    return Feeder().greeting.get("loaded")
-
-
-def piece(rows, more=False, table="t", as_of=10, size=0):
-    entries = [{"key": key, "row": row} for key, row in rows.items()]
-    return line({"load": table, "as_of": as_of, "rows": entries, "more": more}, size)
-
-
-def try_to_load(feeder, request):
-    """Returns false if the piece doesn't fit, which ends the connection."""
-    with suppress(ConnectionError):
-        answer = feeder.ask(request)
-        assert answer["type"] != "error" or answer["code"] == "busy", answer
-        return answer["type"] != "error"
-    return False
-
-
-def read_snapshot(client):
-    message = client.read()
-    assert (message["type"], message["batch"]) == ("snapshot", client.greeting["last_batch"])
-    rows = {entry["key"]: entry["row"] for entry in message["rows"]}
-    assert len(rows) == len(message["rows"])
-    return rows
 
 
 def largest_piece():
@@ -102,8 +69,7 @@ def snapshots_while_batches_flow():
     assert all(client.read()["code"] == "missed_batches" for client in owners + [stalled])
 
 
-if __name__ == "__main__":
-    with broker(STET_MEMORY="1500M"):
-        largest_piece()
-    with broker(STET_MEMORY="1500M"):
-        snapshots_while_batches_flow()
+with broker(STET_MEMORY="1500M"):
+    largest_piece()
+with broker(STET_MEMORY="1500M"):
+    snapshots_while_batches_flow()

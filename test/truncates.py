@@ -2,10 +2,10 @@
 """Truncates large tables in the built broker, and checks that their memory comes back."""
 import time
 
-from clients import Feeder, broker, condition, creation, subscriber
-from memory import stalled_subscribers_fill_memory
-from shortages import Screen, StubbornFeeder, batch, share
-from snapshots import first_feeder, kept_tables, piece, read_snapshot
+from helpers.clients import Feeder, Screen, broker, first_feeder, read_snapshot, subscriber
+from helpers.messages import batch, condition, creation, piece, share
+from helpers.shortages import StubbornFeeder, stalled_subscribers_fill_memory
+from helpers.tables import kept_tables
 
 MAX_BATCH = 16 << 20
 
