@@ -9,7 +9,7 @@ from pathlib import Path
 sys.path.insert(0, str(Path(__file__).resolve().parent.parent / "test"))
 from helpers.clients import broker, feed_promptly, first_feeder, subscriber
 from helpers.messages import (
-    TRUNCATE, WIDE_ROW, condition, creation, line, piece, share, ticket, wide_batch,
+    WIDE_ROW, batch, condition, creation, piece, share, ticket, truncate, wide_batch,
 )
 from helpers.shortages import StubbornFeeder
 from helpers.tables import load
@@ -18,7 +18,7 @@ from helpers.timing import within
 
 def feeder_of_wide_rows(count):
     feeder = first_feeder()
-    load(feeder, count, lambda _: WIDE_ROW)
+    load(feeder, range(count), lambda _: WIDE_ROW)
     return feeder
 
 
@@ -26,7 +26,7 @@ def a_table_is_truncated(has_screen):
     feeder = feeder_of_wide_rows(6_000_000)
     if has_screen:
         screen = subscriber("t", ["c0"], [condition("c0", "=", 0)])
-    feed_promptly(feeder, [TRUNCATE])
+    feed_promptly(feeder, [truncate()])
     if has_screen:
         assert screen.input.readline().count(b'{"type":"remove","key":') == 6_000_000
     feed_promptly(feeder, [creation("t", 1, {"c0": 0})])
@@ -46,12 +46,12 @@ def a_table_is_forgotten():
 def a_table_is_replaced(count, row_at):
     """The rows are the same, so the screen stays. A batch is waiting behind the last piece."""
     feeder = first_feeder()
-    load(feeder, count, row_at)
+    load(feeder, range(count), row_at)
     screen = subscriber("t", [])
-    load(feeder, count, row_at, is_finished=False)
+    load(feeder, range(count), row_at, is_finished=False)
     with within(10):
-        batch = line({"batch": 11, "changes": [creation("t", -1, {})]})
-        assert feeder.ask(piece({}) + batch) == {"type": "loaded", "table": "t", "rows": count}
+        request = batch(11, [creation("t", -1, {})])
+        assert feeder.ask(piece({}) + request) == {"type": "loaded", "table": "t", "rows": count}
         assert feeder.read() == {"type": "accepted", "batch": 11}
     assert screen.input.readline() == share(11, "add", [-1], {})
 

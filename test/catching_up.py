@@ -6,7 +6,7 @@ import time
 from helpers.clients import (
     broker, expect_still_connected, feed_promptly, hang_up, read_snapshot, subscriber,
 )
-from helpers.messages import TITLE, TRUNCATE, condition, creations, line
+from helpers.messages import TITLE, batch, condition, costly_where, creations, truncate
 from helpers.tables import feeder_of_tickets, screen_of
 from helpers.timing import at_once, serving_time
 
@@ -29,12 +29,12 @@ def a_large_batch_comes_beside_snapshots(rows):
 def live_screens_stay_prompt(process, work):
     """A large batch gets in and out again, while the crowd has minutes of work left."""
     feeder, live = feeder_of_tickets(100_000), subscriber("u", [])
-    where = [condition("n", "<", 0.5)] * 63 + [condition("n", "=", 1)]
+    where = costly_where(condition("n", "=", 1))
     members = {"snapshot": work == "snapshot"}
     crowd = list(at_once(lambda _: subscriber("t", [], where, **members), range(2500)))
     assert all(screen.greeting["type"] == "subscribed" for screen in crowd)
-    request = line({"batch": 12, "changes": creations("u", range(80_000))})
-    feeder.feed([TRUNCATE] if work == "truncate" else [])
+    request = batch(12, creations("u", range(80_000)))
+    feeder.feed([truncate()] if work == "truncate" else [])
     began = serving_time(process)
     assert feeder.ask(request) == {"type": "accepted", "batch": 12}
     share = live.input.readline()

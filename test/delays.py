@@ -7,19 +7,18 @@ import time
 from concurrent.futures import ThreadPoolExecutor
 
 from helpers.clients import Feeder, broker, subscriber
-from helpers.messages import condition, creation, line
+from helpers.messages import batch, condition, costly_where, creation
 
 
 def a_share_comes_before_later_work(batch_count, rows):
     """A removal is followed by batches that take a while, and that give its subscriber nothing."""
-    costly = [condition("n", ">", 0.5)] * 63
-    screen = subscriber("tickets", [], costly + [condition("status", "=", "open")])
-    ticket = {"n": 1, "status": "open"}
-    noise = [creation("tickets", key, {"n": 1.5}) for key in range(2, 10_002)]
-    closing = [{"table": "tickets", "key": 1, "before": ticket, "after": None}]
-    reopening = [creation("tickets", 1, ticket)]
+    screen = subscriber("tickets", [], costly_where(condition("status", "=", "open")))
+    row = {"n": 0, "status": "open"}
+    noise = [creation("tickets", key, {"n": 0.4}) for key in range(2, 10_002)]
+    closing = [{"table": "tickets", "key": 1, "before": row, "after": None}]
+    reopening = [creation("tickets", 1, row)]
     batches = [noise, closing] + [noise[:rows]] * batch_count + [reopening]
-    stream = b"".join(line({"batch": n, "changes": changes}) for n, changes in enumerate(batches))
+    stream = b"".join(batch(n, changes) for n, changes in enumerate(batches))
 
     feeder = Feeder()
     with ThreadPoolExecutor(2) as pool:
@@ -39,8 +38,8 @@ def conditions_on_a_long_value(value, test):
     bystander = subscriber("users", [])
     feeder = Feeder(timeout=10)
     feeder.number += 1
-    batch = line({"batch": feeder.number, "changes": [creation("files", 1, {"body": "VALUE"})]})
-    assert feeder.ask(batch.replace(b'"VALUE"', value))["type"] == "accepted"
+    request = batch(feeder.number, [creation("files", 1, {"body": "VALUE"})])
+    assert feeder.ask(request.replace(b'"VALUE"', value))["type"] == "accepted"
     _, seconds = timed(lambda: (feeder.feed([creation("users", 1, {})]), bystander.read()))
     assert seconds < 1, (test, seconds)
     for client in filters:
@@ -74,7 +73,7 @@ def stalled_subscribers_are_cut_off_together():
     with ThreadPoolExecutor(1) as pool:
         feeding = pool.submit(timed, pass_the_limit)
         while not feeding.done():
-            receipt, wait = timed(lambda: standby.ask(line({"batch": 1, "changes": []})))
+            receipt, wait = timed(lambda: standby.ask(batch(1, [])))
             assert receipt == {"type": "duplicate", "batch": 1}
             longest_wait = max(longest_wait, wait)
             time.sleep(0.01)

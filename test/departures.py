@@ -5,8 +5,8 @@ import struct
 import time
 from itertools import product
 
-from helpers.clients import broker, hang_up, read_snapshot, subscriber
-from helpers.messages import TITLE, TRUNCATE, condition, creation, ticket
+from helpers.clients import broker, hang_up, read_snapshot, read_sorted_events, subscriber
+from helpers.messages import TITLE, condition, costly_where, creations, removals, truncate
 from helpers.tables import feeder_of_tickets, screen_of
 from helpers.timing import at_once, serving_time, within
 
@@ -31,14 +31,12 @@ def screens_leave_a_truncate(rows):
     feeder = feeder_of_tickets(rows, OWNERS)
     screens = [screen_of(owner) for owner in range(300)]
     staying = screens.pop(7)
-    feeder.feed([TRUNCATE])
+    feeder.feed([truncate()])
     time.sleep(3)
     for screen in screens:
         hang_up(screen)
     with within(5):
-        events = staying.read()["events"]
-    events.sort(key=lambda event: event["key"])
-    assert events == [{"type": "remove", "key": key} for key in range(7, rows, OWNERS)]
+        assert read_sorted_events(staying, 11) == removals(range(7, rows, OWNERS))
 
 
 def reset(client):
@@ -54,7 +52,7 @@ def say_goodbye(client):
 def leaving_ends_any_work(process, work, leave):
     """They have every place, and their views take long and give nothing to write."""
     feeder = feeder_of_tickets(20_000)
-    where = [condition("n", "<", 0.5)] * 63 + [condition("n", "=", 1)]
+    where = costly_where(condition("n", "=", 1))
 
     def take_every_place(**members):
         screens = list(at_once(lambda _: subscriber("t", [], where, **members), range(120)))
@@ -63,10 +61,10 @@ def leaving_ends_any_work(process, work, leave):
 
     screens = take_every_place(snapshot=work == "snapshot")
     if work == "truncate":
-        feeder.feed([TRUNCATE])
+        feeder.feed([truncate()])
     if work == "batches":
         for first in range(-20_000, 0, 1000):
-            feeder.feed([creation("t", key, ticket(key)) for key in range(first, first + 1000)])
+            feeder.feed(creations("t", range(first, first + 1000)))
     for screen in screens:
         leave(screen)
     left_at = serving_time(process)

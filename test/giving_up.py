@@ -6,7 +6,7 @@ from itertools import pairwise
 from string import ascii_letters
 
 from helpers.clients import Feeder, broker, first_feeder, hang_up, subscriber
-from helpers.messages import TRUNCATE, creation, line, piece
+from helpers.messages import batch, creation, piece, truncate
 from helpers.timing import serving_time
 
 ROW = dict.fromkeys(ascii_letters[:33], 1)
@@ -32,7 +32,7 @@ def stall_before_truncate(feeder):
     finish(feeder)
     screen = subscriber("t", ["a"])
     feeder.feed([creation("t", -1, {"a": "x" * 10_000_000})])
-    feeder.feed([TRUNCATE])
+    feeder.feed([truncate()])
     return screen
 
 
@@ -51,7 +51,7 @@ def it_is_replaced(feeder):
 
 def it_is_truncated(feeder):
     finish(feeder)
-    return lambda: feeder.feed([TRUNCATE])
+    return lambda: feeder.feed([truncate()])
 
 
 def a_number_is_skipped(feeder):
@@ -93,7 +93,7 @@ def no_step_takes_most_of_the_time(process, prepare):
     with ThreadPoolExecutor(1) as pool:
         letting_go = pool.submit(lambda: (let_go(), time.sleep(1)))
         while not letting_go.done():
-            assert probe.ask(line({"batch": 1, "changes": []}))["type"] == "duplicate"
+            assert probe.ask(batch(1, []))["type"] == "duplicate"
             answered_at.append(serving_time(process))
             time.sleep(0.005)
     letting_go.result()

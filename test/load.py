@@ -3,10 +3,9 @@
 from concurrent.futures import ThreadPoolExecutor
 
 from helpers.clients import Feeder, broker, subscriber
-from helpers.messages import condition, creation, line
+from helpers.messages import MAX_FEEDER_LINE, batch, condition, creation
 
 MAX_HELLO = 64 << 10
-MAX_BATCH = 16 << 20
 
 
 def largest_batch():
@@ -14,12 +13,13 @@ def largest_batch():
     everything = subscriber("tickets", ["n"])
     first_few = subscriber("tickets", [], [condition("n", "<", 3)] * 64)
     feeder = Feeder()
-    feeder.feed([creation("tickets", n, {"status": "open", "n": n}) for n in range(rows)], MAX_BATCH)
+    changes = [creation("tickets", n, {"status": "open", "n": n}) for n in range(rows)]
+    feeder.feed(changes, MAX_FEEDER_LINE)
     assert everything.read()["events"] == [
         {"type": "add", "key": n, "row": {"n": n}} for n in range(rows)
     ]
     assert [event["key"] for event in first_few.read()["events"]] == [0, 1, 2]
-    assert feeder.ask(line({"batch": 9, "changes": []}, MAX_BATCH + 1))["code"] == "too_long"
+    assert feeder.ask(batch(9, [], MAX_FEEDER_LINE + 1))["code"] == "too_long"
 
 
 def largest_subscription():

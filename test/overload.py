@@ -6,7 +6,7 @@ from concurrent.futures import ThreadPoolExecutor
 from contextlib import suppress
 
 from helpers.clients import FEEDER_TOKEN, PORT, Client, Feeder, broker, subscriber
-from helpers.messages import condition, creation, line
+from helpers.messages import batch, condition, creation, line
 
 
 def stalled_subscribers_take_turns():
@@ -36,7 +36,7 @@ def a_backlog_fills_memory():
     feeder.feed([creation("users", 1, {})])
     for number in range(2, 2000):
         changes = [creation("files", number, row)]
-        answer = feeder.ask(line({"batch": number, "changes": changes}))
+        answer = feeder.ask(batch(number, changes))
         if answer["type"] != "accepted":
             break
         assert reader.read()["batch"] == number
@@ -51,7 +51,7 @@ def a_backlog_fills_memory():
         time.sleep(0.1)
         feeder = Feeder()
         assert feeder.greeting["last_batch"] == number - 1
-        answer = feeder.ask(line({"batch": number, "changes": changes}))
+        answer = feeder.ask(batch(number, changes))
     assert reader.read()["batch"] == number
 
     feeder.number = number
@@ -118,7 +118,7 @@ def strangers_take_every_connection():
         assert time.monotonic() < deadline, "the feeder is shut out"
         time.sleep(0.2)
     assert time.monotonic() < deadline
-    receipt = feeder.ask(line({"batch": 1, "changes": [creation("t", 1, {"a": 1})]}))
+    receipt = feeder.ask(batch(1, [creation("t", 1, {"a": 1})]))
     assert receipt == {"type": "accepted", "batch": 1}
     assert screen.read()["events"] == [{"type": "add", "key": 1, "row": {"a": 1}}]
 

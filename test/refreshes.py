@@ -1,18 +1,12 @@
 #!/usr/bin/env python3
 """Checks that the built broker drops no screen for the time that it takes over a large table."""
 from helpers.clients import (
-    Screen, broker, expect_still_connected, feed_promptly, hang_up, read_snapshot, subscriber,
+    Screen, broker, expect_still_connected, feed_promptly, hang_up, read_snapshot,
+    read_sorted_events, subscriber,
 )
-from helpers.messages import TITLE, TRUNCATE, condition, creations, share
+from helpers.messages import TITLE, condition, costly_where, creations, removals, share, truncate
 from helpers.tables import feeder_of_tickets, kept_tables, screen_of
 from helpers.timing import at_once
-
-
-def expect_removals(screen, keys):
-    message = screen.read()
-    assert (message["type"], message.get("batch")) == ("changes", 11), message
-    events = sorted(message["events"], key=lambda event: event["key"])
-    assert events == [{"type": "remove", "key": key} for key in keys]
 
 
 def a_table_is_refreshed(rows):
@@ -20,7 +14,7 @@ def a_table_is_refreshed(rows):
 
     def watch(owner):
         screen = screens[owner]
-        expect_removals(screen, range(owner, rows, 200))
+        assert read_sorted_events(screen, 11) == removals(range(owner, rows, 200))
         for number, keys in refills.items():
             received = screen.input.readline()
             assert received == share(number, "add", keys[owner::200], TITLE), received[:100]
@@ -28,7 +22,7 @@ def a_table_is_refreshed(rows):
     feeder = feeder_of_tickets(rows)
     screens = [screen_of(owner) for owner in range(200)]
     watching = at_once(watch, range(200))
-    feed_promptly(feeder, [TRUNCATE])
+    feed_promptly(feeder, [truncate()])
     for keys in refills.values():
         feed_promptly(feeder, creations("t", keys))
     list(watching)
@@ -39,11 +33,11 @@ def a_table_is_refreshed(rows):
 def only_the_screens_own_delay_counts(work):
     """The crowd's views take longer than a hold, and two other screens are to blame themselves."""
     feeder, numbers = feeder_of_tickets(40_000), range(12, 16)
-    where = [condition("n", "<", 0.5)] * 63 + [condition("owner", "=", 7)]
+    where = costly_where(condition("owner", "=", 7))
     members = {"snapshot": work == "snapshot"}
     crowd = list(at_once(lambda _: subscriber("t", ["title"], where, **members), range(30)))
     stalled, slow = [Screen(["title"], pace, snapshot=True) for pace in [0, 300_000]]
-    feeder.feed([TRUNCATE] if work == "truncate" else [])
+    feeder.feed([truncate()] if work == "truncate" else [])
     for number in numbers:
         feed_promptly(feeder, creations("t", range(-200 * number, -200 * (number - 1))))
 
@@ -55,7 +49,7 @@ def only_the_screens_own_delay_counts(work):
         if work == "snapshot":
             assert read_snapshot(screen) == dict.fromkeys(range(7, 40_000, 200), TITLE)
         else:
-            expect_removals(screen, range(7, 40_000, 200))
+            assert read_sorted_events(screen, 11) == removals(range(7, 40_000, 200))
         for number in numbers:
             received = screen.input.readline()
             assert received == share(number, "add", [7 - 200 * number], TITLE), received[:100]
@@ -65,7 +59,7 @@ def only_the_screens_own_delay_counts(work):
 def a_live_screen_is_slowed_by_a_crowd():
     """It watches another table, and alone it would catch up well within a hold."""
     feeder, keys = feeder_of_tickets(100_000), range(80_000)
-    where = [condition("n", "<", 0.5)] * 63 + [condition("owner", "=", 7)]
+    where = costly_where(condition("owner", "=", 7))
     live = subscriber("u", ["title"], where)
     crowd = list(at_once(lambda _: subscriber("t", [], where, snapshot=True), range(100)))
     feed_promptly(feeder, creations("u", keys))

@@ -1,55 +1,32 @@
 #!/usr/bin/env python3
 """Truncates large tables in the built broker, and checks that their memory comes back."""
-import time
-
-from helpers.clients import Feeder, Screen, broker, first_feeder, read_snapshot, subscriber
-from helpers.messages import batch, condition, creation, piece, share
+from helpers.clients import (
+    Feeder, Screen, broker, first_feeder, read_snapshot, read_sorted_events, subscriber,
+)
+from helpers.messages import MAX_FEEDER_LINE, batch, creation, removals, share, ticket, truncate
 from helpers.shortages import StubbornFeeder, stalled_subscribers_fill_memory
-from helpers.tables import kept_tables
-
-MAX_BATCH = 16 << 20
-
-
-def truncate(table="t"):
-    return {"table": table, "truncate": True}
-
-
-def load(feeder, rows, piece_count, table="t"):
-    keys = list(rows)
-    for n in range(piece_count):
-        some = {key: rows[key] for key in keys[n::piece_count]}
-        answer = feeder.ask(piece(some, n < piece_count - 1, table, feeder.number))
-    assert answer == {"type": "loaded", "table": table, "rows": len(rows)}, answer
-
-
-def read_sorted_events(client, number):
-    message = client.read()
-    assert (message["type"], message["batch"]) == ("changes", number)
-    return sorted(message["events"], key=lambda event: event["key"])
-
-
-def removals(keys):
-    return [{"type": "remove", "key": key} for key in keys]
+from helpers.tables import kept_tables, load, screen_of
+from helpers.timing import within
 
 
 def a_large_table_is_emptied_promptly():
     feeder = first_feeder()
-    load(feeder, {key: {"owner": key % 200, "title": "x" * 100} for key in range(200_000)}, 20)
-    screen = subscriber("t", ["title"], [condition("owner", "=", 7)], snapshot=True)
+    load(feeder, range(200_000), ticket, piece_rows=10_000)
+    screen = screen_of(7, snapshot=True)
     assert len(read_snapshot(screen)) == 1000
-    began = time.monotonic()
-    feeder.feed([truncate()])
-    assert time.monotonic() - began < 2
+    with within(2):
+        feeder.feed([truncate()])
     assert read_sorted_events(screen, 11) == removals(range(7, 200_000, 200))
 
 
 def largest_batch_refills_a_million_rows():
     """Its share is one line, and is far longer than a batch may be."""
     feeder = first_feeder()
-    load(feeder, {key: {"n": 0} for key in range(1_000_000)}, 10)
+    load(feeder, range(1_000_000), lambda _: {"n": 0}, piece_rows=100_000)
     screen = subscriber("t", ["n"])
     rows = {key: {"n": key % 2} for key in range(800_000, 1_070_000)}
-    feeder.feed([truncate()] + [creation("t", key, row) for key, row in rows.items()], MAX_BATCH)
+    refill = [creation("t", key, row) for key, row in rows.items()]
+    feeder.feed([truncate()] + refill, MAX_FEEDER_LINE)
     assert read_sorted_events(screen, 11) == (
         removals(range(800_000))
         + [{"type": "update", "key": key, "row": {"n": 1}} for key in range(800_001, 1_000_000, 2)]
@@ -60,28 +37,28 @@ def largest_batch_refills_a_million_rows():
 
 def largest_batches_of_truncates():
     feeder = first_feeder()
-    load(feeder, {1: {}}, 1)
+    load(feeder, [1])
     screen = subscriber("t", [])
-    feeder.feed([truncate(f"t{n}") for n in range(465_000)], MAX_BATCH)
-    feeder.feed([truncate()] * 559_000, MAX_BATCH)
+    feeder.feed([truncate(f"t{n}") for n in range(465_000)], MAX_FEEDER_LINE)
+    feeder.feed([truncate()] * 559_000, MAX_FEEDER_LINE)
     assert read_sorted_events(screen, 12) == removals([1])
 
 
 def truncated_rows_are_freed():
     """The table takes over half of the room for rows, so it can't be there twice."""
-    feeder, rows = first_feeder(), dict.fromkeys(range(400), {"a": "x" * 100_000})
+    feeder, keys = first_feeder(), range(400)
     screens = []
     for _ in range(4):
-        load(feeder, rows, 40)
+        load(feeder, keys, lambda _: {"a": "x" * 100_000}, piece_rows=10)
         screens.append(subscriber("t", []))
         feeder.feed([truncate()])
-        assert read_sorted_events(screens[-1], feeder.number) == removals(rows)
+        assert read_sorted_events(screens[-1], feeder.number) == removals(keys)
 
 
 def a_stalled_subscriber_holds_truncated_rows():
     """It's dropped when their memory is needed, and the table stays kept."""
     feeder = first_feeder()
-    load(feeder, {f"{key:100000}": {} for key in range(400)}, 40)
+    load(feeder, [f"{key:100000}" for key in range(400)], piece_rows=10)
     stalled = Screen([], pace=0)
     feeder.feed([truncate()])
     screen, expected = Screen([]), []
@@ -98,7 +75,7 @@ def a_stalled_subscriber_holds_truncated_rows():
 
 
 def waiting_truncates_fill_memory(subscriber_count):
-    load(first_feeder(), {}, 1, "files")
+    load(first_feeder(), [], table="files")
     stalled_subscribers_fill_memory(subscriber_count, [truncate("files")])
     assert kept_tables() == ["files"]
 

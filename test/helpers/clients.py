@@ -7,7 +7,7 @@ import threading
 import time
 from contextlib import contextmanager, suppress
 
-from helpers.messages import line
+from helpers.messages import batch, line
 from helpers.timing import within
 
 PORT = int(os.environ["PORT"])
@@ -63,14 +63,14 @@ class Feeder(Client):
 
     def feed(self, changes, size=0):
         self.number += 1
-        answer = self.ask(line({"batch": self.number, "changes": changes}, size))
+        answer = self.ask(batch(self.number, changes, size))
         assert answer == {"type": "accepted", "batch": self.number}, answer
 
     def try_to_feed(self, changes):
         """Returns false if the broker is short of memory, which ends the connection."""
         self.number += 1
         with suppress(ConnectionError):
-            answer = self.ask(line({"batch": self.number, "changes": changes}))
+            answer = self.ask(batch(self.number, changes))
             if answer == {"type": "accepted", "batch": self.number}:
                 return True
             assert answer["code"] == "busy", answer
@@ -86,7 +86,7 @@ def first_feeder():
 
 def feed_promptly(feeder, changes):
     feeder.number += 1
-    request = line({"batch": feeder.number, "changes": changes})
+    request = batch(feeder.number, changes)
     with within(10):
         assert feeder.ask(request) == {"type": "accepted", "batch": feeder.number}
 
@@ -102,6 +102,13 @@ def read_snapshot(client):
     rows = {entry["key"]: entry["row"] for entry in message["rows"]}
     assert len(rows) == len(message["rows"])
     return rows
+
+
+def read_sorted_events(client, number):
+    """A truncate's events come in any order, so this sorts them by key."""
+    message = client.read()
+    assert (message["type"], message.get("batch")) == ("changes", number), message
+    return sorted(message["events"], key=lambda event: event["key"])
 
 
 def expect_still_connected(feeder, screens):

@@ -1,8 +1,8 @@
 """The lines that the scripts send and expect, and the rows that are in them."""
 import json
 
+MAX_FEEDER_LINE = 16 << 20
 TITLE = {"title": "x" * 100}
-TRUNCATE = {"table": "t", "truncate": True}
 WIDE_ROW = {f"c{n}": n for n in range(20)}
 
 
@@ -11,8 +11,8 @@ def line(message, size=0):
     return json.dumps(message, separators=(",", ":")).encode().ljust(size) + b"\n"
 
 
-def batch(number, changes):
-    return line({"batch": number, "changes": changes})
+def batch(number, changes, size=0):
+    return line({"batch": number, "changes": changes}, size)
 
 
 def piece(rows, more=False, table="t", as_of=10, size=0):
@@ -25,16 +25,29 @@ def share(number, kind, keys, row):
     return line({"type": "changes", "batch": number, "events": events})
 
 
+def removals(keys):
+    return [{"type": "remove", "key": key} for key in keys]
+
+
 def condition(column, op, value):
     return {"column": column, "op": op, "value": value}
+
+
+def costly_where(last):
+    """As many conditions as a view may have. A row whose `n` is under 0.5 is put to all of them."""
+    return [condition("n", "<", 0.5)] * 63 + [last]
 
 
 def creation(table, key, row):
     return {"table": table, "key": key, "before": None, "after": row}
 
 
-def ticket(key, owners=200):
-    return {"owner": key % owners, "n": 0, **TITLE}
+def truncate(table="t"):
+    return {"table": table, "truncate": True}
+
+
+def ticket(key, owners=200, n=0):
+    return {"owner": key % owners, "n": n, **TITLE}
 
 
 def creations(table, keys):

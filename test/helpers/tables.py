@@ -4,15 +4,16 @@ from contextlib import suppress
 from helpers.clients import Feeder, first_feeder, subscriber
 from helpers.messages import condition, piece, ticket
 
-PIECE_ROWS = 50_000
 
-
-def load(feeder, count, row_at, is_finished=True):
-    for start in range(0, count, PIECE_ROWS):
-        end = min(start + PIECE_ROWS, count)
-        rows = {key: row_at(key) for key in range(start, end)}
-        answer = feeder.ask(piece(rows, end < count or not is_finished, as_of=feeder.number))
-        assert answer.get("rows") == end, answer
+def load(feeder, keys, row_at=lambda _: {}, piece_rows=50_000, table="t", is_finished=True):
+    """Loads a row for each of the keys. Even an empty table takes one piece."""
+    for start in range(0, max(len(keys), 1), piece_rows):
+        end = min(start + piece_rows, len(keys))
+        more = end < len(keys) or not is_finished
+        rows = {key: row_at(key) for key in keys[start:end]}
+        answer = feeder.ask(piece(rows, more, table, feeder.number))
+        kind = "loading" if more else "loaded"
+        assert answer == {"type": kind, "table": table, "rows": end}, answer
 
 
 def try_to_load(feeder, request):
@@ -30,7 +31,7 @@ def kept_tables():
 
 def feeder_of_tickets(count, owners=200):
     feeder = first_feeder()
-    load(feeder, count, lambda key: ticket(key, owners))
+    load(feeder, range(count), lambda key: ticket(key, owners))
     return feeder
 
 
