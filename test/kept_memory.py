@@ -34,7 +34,7 @@ def old_snapshots_fill_memory(count, are_read):
             number += 1
             change = {"table": "t", "key": key, "before": version(n), "after": version(n + 1)}
             feeder.feed(batch(number, [change]))
-    assert (feeder.refusals == 0) == are_read
+    assert (not feeder.refusals) == are_read
     late = subscriber("t", ["a"], snapshot=True)
     assert read_snapshot(late) == dict.fromkeys(keys, version(count))
 

@@ -7,6 +7,7 @@ from contextlib import suppress
 
 from helpers.clients import FEEDER_TOKEN, PORT, Client, Feeder, broker, subscriber
 from helpers.messages import batch, condition, creation, line
+from helpers.shortages import feeder_beside_stalled
 
 
 def stalled_subscribers_take_turns():
@@ -43,17 +44,18 @@ def a_backlog_fills_memory():
     assert answer == busy("the broker is short of memory"), answer
     assert feeder.input.read() == b""
 
+    def reconnect():
+        again = Feeder()
+        assert again.greeting["last_batch"] == number - 1
+        return again
+
     # One retry may not do, since the system can take more bytes for a subscriber that isn't reading.
-    deadline = time.monotonic() + 5
-    while answer["type"] != "accepted":
-        assert answer == busy("the broker is short of memory"), answer
-        assert time.monotonic() < deadline
-        time.sleep(0.1)
-        feeder = Feeder()
-        assert feeder.greeting["last_batch"] == number - 1
-        answer = feeder.ask(batch(number, changes))
+    stubborn = feeder_beside_stalled(reconnect)
+    stubborn.feed(batch(number, changes))
+    assert all(refusal == answer for refusal in stubborn.refusals), stubborn.refusals
     assert reader.read()["batch"] == number
 
+    feeder = stubborn.connection
     feeder.number = number
     for retried in range(number + 1, number + 100):
         feeder.feed([creation("files", retried, row)])

@@ -24,7 +24,7 @@ def nobody_is_behind(rows):
     screen, feeder = Screen(["c1"]), StubbornFeeder()
     for request in rows.batches:
         feeder.feed(request)
-    assert feeder.refusals == 0
+    assert not feeder.refusals
     assert not screen.is_dropped(rows.narrow)
 
 
@@ -40,8 +40,8 @@ def a_slow_reader_fills_memory(rows, speeds_up):
 
 
 def a_batch_can_never_fit():
-    screen, feeder = Screen(["c1"]), StubbornFeeder()
-    assert not feeder.try_to_feed(wide_batch(1, range(64_000)))
+    screen = Screen(["c1"])
+    assert Feeder().offer(wide_batch(1, range(64_000)))["type"] != "accepted"
     time.sleep(10)
     again = Feeder()
     assert again.greeting["last_batch"] is None

@@ -1,6 +1,7 @@
 """Starts the built broker, and talks to it as a feeder or a subscriber."""
 import json
 import os
+import re
 import socket
 import subprocess
 import threading
@@ -66,15 +67,20 @@ class Feeder(Client):
         answer = self.ask(batch(self.number, changes, size))
         assert answer == {"type": "accepted", "batch": self.number}, answer
 
+    def offer(self, request):
+        """Sends a batch's line, and returns the answer. `busy` or a reset ends the connection."""
+        try:
+            answer = self.ask(request)
+        except ConnectionError:
+            return {"type": "reset"}
+        accepted = {"type": "accepted", "batch": int(re.match(rb'{"batch":(\d+)', request)[1])}
+        assert answer == accepted or answer.get("code") == "busy", answer
+        return answer
+
     def try_to_feed(self, changes):
-        """Returns false if the broker is short of memory, which ends the connection."""
+        """Returns false if the broker is short of memory."""
         self.number += 1
-        with suppress(ConnectionError):
-            answer = self.ask(batch(self.number, changes))
-            if answer == {"type": "accepted", "batch": self.number}:
-                return True
-            assert answer["code"] == "busy", answer
-        return False
+        return self.offer(batch(self.number, changes))["type"] == "accepted"
 
 
 def first_feeder():

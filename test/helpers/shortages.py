@@ -1,43 +1,33 @@
 """Fills the broker's memory, and gets a batch in when it's full."""
 import time
-from contextlib import suppress
 from string import ascii_letters
 
 from helpers.clients import Feeder, subscriber
-from helpers.messages import creation
+from helpers.messages import batch, creation
 
 MAX_SECONDS = 13  # Ten seconds, and the time to send and parse a batch.
 
 
 class StubbornFeeder:
-    """After a refusal or a reset, it waits 0.2 seconds and reconnects."""
+    """After a refusal or a reset, it waits and reconnects, as README.md tells a feeder to."""
 
-    def __init__(self, connect=Feeder):
-        self.connect, self.connection, self.refusals = connect, connect(), 0
+    def __init__(self, connect=Feeder, pause=0.2, refused_for=MAX_SECONDS):
+        self.connect, self.pause, self.refused_for = connect, pause, refused_for
+        self.connection, self.refusals = connect(), []
 
     def feed(self, request):
         began = time.monotonic()
-        while not self.try_to_feed(request):
-            self.refusals += 1
-            assert time.monotonic() - began < MAX_SECONDS, "the feeder is still refused"
-            time.sleep(0.2)
+        while (answer := self.connection.offer(request))["type"] != "accepted":
+            self.refusals.append(answer)
+            assert time.monotonic() - began < self.refused_for, "the feeder is still refused"
+            time.sleep(self.pause)
             self.connection = self.connect()
         assert time.monotonic() - began < MAX_SECONDS, "the batch was kept out for too long"
 
-    def try_to_feed(self, request):
-        with suppress(ConnectionError):
-            answer = self.connection.ask(request)
-            assert answer["type"] == "accepted" or answer["code"] == "busy", answer
-            return answer["type"] == "accepted"
-        return False
 
-
-def feed_with_retries(changes):
-    """Keeps trying, as README.md tells a feeder to, for the few seconds that rule 7 allows."""
-    deadline = time.monotonic() + 5
-    while not Feeder(timeout=10).try_to_feed(changes):
-        assert time.monotonic() < deadline, "the feeder is still refused"
-        time.sleep(0.1)
+def feeder_beside_stalled(connect=lambda: Feeder(timeout=10)):
+    """By rule 7, subscribers that aren't reading may keep its batch out for just a few seconds."""
+    return StubbornFeeder(connect, pause=0.1, refused_for=5)
 
 
 def stalled_subscribers_fill_memory(count, changes):
@@ -49,7 +39,7 @@ def stalled_subscribers_fill_memory(count, changes):
     while feeder.try_to_feed(changes):
         assert feeder.number < 100_000
 
-    feed_with_retries(changes + [creation("users", 1, {})])
+    feeder_beside_stalled().feed(batch(feeder.number, changes + [creation("users", 1, {})]))
     assert bystander.read()["events"] == [{"type": "add", "key": 1, "row": {}}]
 
 
