@@ -5,7 +5,7 @@ import time
 from contextlib import suppress
 
 from helpers.clients import Feeder, broker, subscriber
-from helpers.messages import TITLE, WIDE_ROW, creation, line, share, ticket
+from helpers.messages import TITLE, WIDE_ROW, batch, creation, line, share, ticket
 from helpers.tables import feeder_of_tickets
 from helpers.timing import at_once
 
@@ -65,8 +65,11 @@ def screens_wait_for_the_broker_in_a_shortage(rows, title_size):
     """Each waits for hundreds of others, in whichever step its turn ends. None has stopped."""
     feeder, keys, row = Feeder(), range(rows), {"title": "x" * title_size}
     screens = [subscriber("t", ["title"]) for _ in range(450)]
+
+    # This is built first. While memory is low, the listener resets a screen that waits two seconds.
+    too_large = batch(2, [creation("u", key, WIDE_ROW) for key in range(64_000)])
     feeder.feed([creation("t", key, row) for key in keys])
-    assert not feeder.try_to_feed([creation("u", key, WIDE_ROW) for key in range(64_000)])
+    assert feeder.offer(too_large)["type"] != "accepted"
 
     start, have_begun = 500_000, threading.Semaphore(0)
 
