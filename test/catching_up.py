@@ -1,6 +1,10 @@
 #!/usr/bin/env python3
-"""Has many screens go through a large table in the built broker, while batches arrive."""
+"""Has many screens go through a large table in the built broker, while batches arrive.
+
+slow/crowds_at_full_size.py runs this with --full-size.
+"""
 import json
+import sys
 import time
 
 from helpers.clients import (
@@ -44,7 +48,10 @@ def live_screens_stay_prompt(process, work):
         hang_up(screen)
 
 
-if __name__ == "__main__":
+if "--full-size" in sys.argv:
+    with broker(STET_MEMORY="1500M"):
+        a_large_batch_comes_beside_snapshots(200_000)
+else:
     with broker(STET_MEMORY="1500M"):
         a_large_batch_comes_beside_snapshots(100_000)
     for work in ["snapshot", "truncate"]:

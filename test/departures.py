@@ -1,7 +1,11 @@
 #!/usr/bin/env python3
-"""Checks that the built broker stops working for screens that have closed."""
+"""Checks that the built broker stops working for screens that have closed.
+
+slow/crowds_at_full_size.py runs this with --full-size.
+"""
 import socket
 import struct
+import sys
 import time
 from itertools import product
 
@@ -73,7 +77,13 @@ def leaving_ends_any_work(process, work, leave):
     take_every_place()
 
 
-if __name__ == "__main__":
+if "--full-size" in sys.argv:
+    for screen_count, seconds in [(300, 5), (3000, 10)]:
+        with broker(STET_MEMORY="1500M"):
+            screens_leave_their_snapshots(1_000_000, screen_count, seconds)
+    with broker(STET_MEMORY="1500M"):
+        screens_leave_a_truncate(1_000_000)
+else:
     with broker(STET_MEMORY="1500M"):
         screens_leave_their_snapshots(300_000, 300, seconds=5)
     with broker(STET_MEMORY="1500M"):

@@ -1,5 +1,10 @@
 #!/usr/bin/env python3
-"""Checks that the built broker drops no screen for the time that it takes over a large table."""
+"""Checks that the built broker drops no screen for the time that it takes over a large table.
+
+slow/crowds_at_full_size.py runs this with --full-size.
+"""
+import sys
+
 from helpers.clients import (
     Screen, broker, expect_still_connected, feed_promptly, hang_up, read_snapshot,
     read_sorted_events, subscriber,
@@ -72,7 +77,10 @@ def a_live_screen_is_slowed_by_a_crowd():
         assert received == share(number, "add", added, TITLE), received[:100]
 
 
-if __name__ == "__main__":
+if "--full-size" in sys.argv:
+    with broker(STET_MEMORY="4000M"):
+        a_table_is_refreshed(1_000_000)
+else:
     with broker("--max-backlog", "4000000", STET_MEMORY="4000M"):
         a_table_is_refreshed(400_000)
     for work in ["snapshot", "truncate"]:

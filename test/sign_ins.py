@@ -1,5 +1,9 @@
 #!/usr/bin/env python3
-"""Checks that a feeder's signing in to the built broker disconnects no screen that's reading."""
+"""Checks that a feeder's signing in to the built broker disconnects no screen that's reading.
+
+slow/crowds_at_full_size.py runs this with --full-size.
+"""
+import sys
 import threading
 import time
 from contextlib import suppress
@@ -85,7 +89,12 @@ def screens_wait_for_the_broker_in_a_shortage(rows, title_size):
     assert set(lengths) == {expected}, f"{lengths.count(None)} were reset"
 
 
-if __name__ == "__main__":
+if "--full-size" in sys.argv:
+    with broker(STET_MEMORY="1500M"):
+        many_screens_read_at_once(200_000, [3])
+    with broker(STET_MEMORY="1500M"):
+        a_screen_is_on_a_slow_link(10)
+else:
     with broker(STET_MEMORY="1500M"):
         many_screens_read_at_once(50_000, [1, 2, 3])
     with broker(STET_MEMORY="1500M"):
