@@ -1,5 +1,5 @@
 #!/usr/bin/env python3
-"""Checks that subscribers who fill the built broker's memory keep a batch out only briefly."""
+"""Checks how long the built broker lets a subscriber that reads slowly keep a batch out."""
 import time
 
 from helpers.clients import Feeder, Screen, broker

@@ -1,5 +1,5 @@
 #!/usr/bin/env python3
-"""Runs the built broker on real sockets, with the largest messages and many subscribers."""
+"""Sends the built broker its largest batch and subscription, a burst, and many subscribers."""
 from concurrent.futures import ThreadPoolExecutor
 
 from helpers.clients import Feeder, broker, subscriber

@@ -1,5 +1,5 @@
 #!/usr/bin/env python3
-"""Has each kind of subscriber use up the built broker's memory or time, and checks who is dropped."""
+"""Checks which subscribers the built broker drops, when some use up its memory or its time."""
 import socket
 
 from helpers.clients import Feeder, Screen, broker, subscriber

@@ -1,5 +1,5 @@
 #!/usr/bin/env python3
-"""Fills the built broker's memory, and checks that it goes on serving those who aren't to blame."""
+"""Checks that the built broker recovers at once when subscribers that don't read fill memory."""
 from helpers.clients import broker
 from helpers.messages import creation
 from helpers.shortages import rows_of_flags, stalled_subscribers_fill_memory
