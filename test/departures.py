@@ -7,6 +7,7 @@ import socket
 import struct
 import sys
 import time
+from contextlib import suppress
 from itertools import product
 
 from helpers.clients import broker, hang_up, read_snapshot, read_sorted_events, subscriber
@@ -41,6 +42,25 @@ def screens_leave_a_truncate(rows):
         hang_up(screen)
     with within(5):
         assert read_sorted_events(staying, 11) == removals(range(7, rows, OWNERS))
+
+
+def only_a_close_breaks_off_a_snapshot():
+    """Closing just the sending side counts. Sending a line is refused only after the snapshot."""
+    feeder_of_tickets(200_000)
+    closing = subscriber("t", ["title"], snapshot=True)
+    assert closing.greeting["type"] == "subscribed", closing.greeting
+    closing.socket.shutdown(socket.SHUT_WR)
+    rest = bytearray()
+    with suppress(ConnectionResetError):  # A line that's broken off ends in a reset.
+        while chunk := closing.input.read1():
+            rest += chunk
+    assert b"\n" not in rest and b'"error"' not in rest, rest[-100:]
+
+    talking = subscriber("t", ["title"], snapshot=True)
+    talking.socket.sendall(b"hello\n")
+    assert read_snapshot(talking) == dict.fromkeys(range(200_000), TITLE)
+    assert talking.read()["code"] == "bad_message"
+    assert talking.input.read() == b""
 
 
 def reset(client):
@@ -88,6 +108,8 @@ else:
         screens_leave_their_snapshots(300_000, 300, seconds=5)
     with broker(STET_MEMORY="1500M"):
         screens_leave_a_truncate(300_000)
+    with broker(STET_MEMORY="1500M"):
+        only_a_close_breaks_off_a_snapshot()
     for work, leave in product(["snapshot", "truncate", "batches"], [hang_up, reset, say_goodbye]):
         with broker(STET_MEMORY="64M") as process:
             leaving_ends_any_work(process, work, leave)

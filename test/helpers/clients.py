@@ -14,17 +14,15 @@ from helpers.timing import within
 PORT = int(os.environ["PORT"])
 FEEDER_TOKEN = "feeder-token-0123456789"
 SUBSCRIBER_TOKEN = "screen-token-0123456789"
+LISTEN = ["--listen", f"127.0.0.1:{PORT}"]
+TOKENS = {"FEEDER_TOKENS": f"db:{FEEDER_TOKEN}", "SUBSCRIBER_TOKENS": f"screen:{SUBSCRIBER_TOKEN}"}
 
 
 @contextmanager
 def broker(*options, **variables):
     process = subprocess.Popen(
-        [os.environ["PROGRAM"], "--listen", f"127.0.0.1:{PORT}", *options],
-        env={
-            "FEEDER_TOKENS": f"db:{FEEDER_TOKEN}",
-            "SUBSCRIBER_TOKENS": f"screen:{SUBSCRIBER_TOKEN}",
-            **variables,
-        },
+        [os.environ["PROGRAM"], *LISTEN, *options],
+        env={**TOKENS, **variables},
         stdout=subprocess.PIPE,
     )
     try:
