@@ -12,6 +12,7 @@ import tasks
 import ./changes { Effect }
 import ./holds { Tally }
 import ./inbox { BatchNumber, Cutoff, Delivery, Inbox, News }
+import ./kept { Comparison, KeptTable, KeptTables }
 import ./loads { Load, LoadError }
 import ./patience { Patience }
 import ./progress { Unfinished }
@@ -27,14 +28,11 @@ type Subscriber { table_name: Text, inbox: Inbox = Inbox() }
 pub type Broker {
   pub readonly last_batch: BatchNumber? = none,
   subscribers: Table<Int, Subscriber> = Table(),
-  kept: Table<Text, Rows> = Table(),
-  loads_finished: Int = 0,
-  load_numbers: Table<Text, Int> = Table(),  // which load each kept table came from
+  kept: KeptTables = KeptTables(),
   next_id: Int = 0,
   patience: Patience = Patience(),
   shortage: Shortage = Shortage(),
   pub readonly failed_tries: Int = 0,  // how often a batch hasn't fitted, ever
-  discarded: List<Rows> = [],          // the tables that the present change has let go of
 }
   claim every id: Int { id < @next_id or not @subscribers.has(id) }
   claim every method except [publish] { @last_batch == old @last_batch }
@@ -44,7 +42,9 @@ pub type Broker {
 
   // Nothing else can alter a row in a snapshot. An unfinished load isn't here at all.
   claim every method except [publish, finish_load, relieve_shortage] {
-    every name: Text { identical(@kept.get(name), (old @kept).get(name)) }
+    every name: Text {
+      identical(@kept.tables.get(name), (old @kept).tables.get(name))
+    }
   }
 
   // A subscriber that was removed without being woken would wait for ever, with a stale view.
@@ -78,8 +78,7 @@ fn Subscriber.visit_tables(edit self, edit visitor: Visitor) { @inbox.visit_tabl
 
 fn Broker.visit_tables(edit self, edit visitor: Visitor) {
   @subscribers.visit_with_rows(edit visitor, Subscriber.visit_tables)
-  @kept.visit(edit visitor)
-  @load_numbers.visit(edit visitor)
+  @kept.visit_tables(edit visitor)
 }
 
 pub fn new() -> SharedState<Broker> { shared_state.new(Broker {}, Broker.visit_tables) }
@@ -88,7 +87,7 @@ pub fn new() -> SharedState<Broker> { shared_state.new(Broker {}, Broker.visit_t
 pub fn change<R: Owned, E>(make: pure fn(edit Broker, edit Tx) -> R fails E) -> R fails E {
   (outcome, discarded) = shared_state.change(
     Shared,
-    (state, tx) => (make(edit state, edit tx), replace(edit state.discarded, [])),
+    (state, tx) => (make(edit state, edit tx), state.kept.take_discarded()),
   )
   for table_rows in take discarded { Trash.add(table_rows) }
   outcome
@@ -135,4 +134,9 @@ fn Broker.close_inboxes(edit self, edit tx: Tx, ids: Set<Int>, reason: Cutoff) {
     @subscribers.at_to_edit(id).inbox.close(reason)
     tx.wake_all(news_signal(id))
   }
+}
+
+// Empties an inbox, and cuts it off.
+fn Broker.drop_backlog(edit self, id: Int) {
+  @kept.discard_truncated(@subscribers.at_to_edit(id).inbox.drop_backlog())
 }

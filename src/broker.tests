@@ -23,14 +23,14 @@ test "an eviction takes just the stalled, and one whose write then ends hears th
 test "new requests for snapshots don't put off forgetting, and the try that forgets is refused" {
   var state = Broker {}, tx = Tx.for_test()
   state.publish_to_tickets(1)
-  state.finish_load(edit tx, Load { table_name: "tickets", as_of: 1 })
+  state.finish_load(edit tx, Load { table_name: "tickets", as_of: 1 }, compared: none)
   began = Clock.monotonic()
   var unfinished = Unfinished()
   for tries in 0..40 {
     start = state.join("tickets", wants_snapshot: true) else return
     unfinished[start.id] = 1000 - tries
     may_wait = state.relieve_shortage(edit tx, unfinished, began + 200ms * tries)
-    if state.kept.is_empty() { expect tries >= 25 and not may_wait }
+    if state.kept.tables.is_empty() { expect tries >= 25 and not may_wait }
   }
 
   panic("the table is still kept after eight seconds")
@@ -39,7 +39,7 @@ test "new requests for snapshots don't put off forgetting, and the try that forg
 test "a batch that skips a number needs no memory for kept rows" {
   var state = Broker {}, tx = Tx.for_test()
   state.publish_to_tickets(1)
-  state.finish_load(edit tx, Load { table_name: "t", as_of: 1 })
+  state.finish_load(edit tx, Load { table_name: "t", as_of: 1 }, compared: none)
   next =
     requests.parse_batch(`{"batch":2,"changes":[{"table":"t","key":1,"before":null,"after":{}}]}`)
   expect state.memory_to_keep(next) > 0
@@ -50,12 +50,12 @@ test "a comparison isn't trusted once another feeder has loaded the table" {
   var state = Broker {}, tx = Tx.for_test()
   state.publish_to_tickets(1)
   empty = Load { table_name: "t", as_of: 1 }
-  state.finish_load(edit tx, empty)
-  compared = Comparison { load_number: state.loads_finished, is_within: true }
+  state.finish_load(edit tx, empty, compared: none)
+  compared = Comparison { load_number: state.kept.loads_finished, is_within: true }
 
   piece =
     requests.parse_piece(`{"load":"t","as_of":1,"rows":[{"key":1,"row":{}}],"more":false}`, 1000)
-  state.finish_load(edit tx, loads.extend(none, piece))
+  state.finish_load(edit tx, loads.extend(none, piece), compared: none)
   id = state.subscribe("t")
   state.finish_load(edit tx, empty, compared)
   expect state.take_news(id) is :cut_off(:reloaded)

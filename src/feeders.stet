@@ -6,8 +6,9 @@ import shared_state
 import tasks
 import server/config
 import server/listener { Connection }
-import ./broker { Batch, Comparison, Shared, WrongBefore }
+import ./broker { Batch, Shared, WrongBefore }
 import ./holds { Tally }
+import ./kept { Comparison, KeptTable }
 import ./loads { Load, LoadError, Piece }
 import ./patience { pause }
 import ./progress { Progress }
@@ -174,23 +175,22 @@ fn load_pieces(edit connection: Connection, max_backlog: Size) {
 // Returns none if the table isn't kept.
 fn compare_with_kept(load: Load, latest: Piece, earlier: Comparison?) -> Comparison? {
   loop {
-    load_number = try kept_load_number(load)
-    kept = try shared_state.read(Shared, state => state.kept_rows(load.table_name))
-    _pin = Trash.pin(kept)
+    KeptTable { rows: kept_rows, load_number } = try kept_table(load)
+    _pin = Trash.pin(kept_rows)
     is_within = cores.compute(() => {
       if earlier is some(so_far) and so_far.load_number == load_number {
-        so_far.is_within and latest.entries.all(entry => kept.has(entry.value))
+        so_far.is_within and latest.entries.all(entry => kept_rows.has(entry.value))
       } else {
-        load.rows.is_within(kept)
+        load.rows.is_within(kept_rows)
       }
     }) else fail listener.EndReason.aborted
 
-    if kept_load_number(load) == load_number { return Comparison { load_number, is_within } }
+    if kept_table(load)?.load_number == load_number { return Comparison { load_number, is_within } }
   }
 }
 
-fn kept_load_number(load: Load) -> Int? {
-  shared_state.read(Shared, state => state.load_number(load.table_name))
+fn kept_table(load: Load) -> KeptTable? {
+  shared_state.read(Shared, state => state.kept_table(load.table_name))
 }
 
 // Returns the next piece, and the load with that added.

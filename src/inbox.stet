@@ -73,8 +73,19 @@ pub fn Inbox.memory_to_grow(self) -> Int { (@queued - @taken + 1) * growth_per_d
 // What's already waiting came before the view went wrong, so it's still handed out.
 pub fn Inbox.close(edit self, reason: Cutoff) { @cutoff = @cutoff else reason }
 
-// The truncated tables that are waiting, apart from small ones, which may be very many.
-pub fn Inbox.large_tables(self) -> List<Rows> {
+// Returns the truncated tables that were waiting, for the trash. It leaves out small ones, which
+// may be very many.
+pub fn Inbox.drop_backlog(edit self) -> List<Rows> {
+  tables = @large_tables()
+  @waiting = Table()
+  @queued = @taken
+  @backlog = 0
+  @emptied_length = 0
+  @cutoff = :too_slow
+  tables
+}
+
+fn Inbox.large_tables(self) -> List<Rows> {
   var tables = List<Rows>()
   @waiting.each((_, delivery) => {
     if delivery.emptied is some(emptied) and emptied.is_slow_to_free() {
@@ -83,14 +94,6 @@ pub fn Inbox.large_tables(self) -> List<Rows> {
   })
 
   tables
-}
-
-pub fn Inbox.drop_backlog(edit self) {
-  @waiting = Table()
-  @queued = @taken
-  @backlog = 0
-  @emptied_length = 0
-  @cutoff = :too_slow
 }
 
 pub fn Inbox.has_news(self) -> Bool { @taken < @queued or @cutoff is not none }

@@ -7,6 +7,6 @@ test "an inbox keeps no delivery that it has handed out or dropped" {
 
   expect box.take_news() is :delivery(_)
   expect box.waiting.size() == 2
-  box.drop_backlog()
+  expect box.drop_backlog().is_empty()
   expect box.waiting.is_empty()
 }

@@ -58,8 +58,6 @@ pub fn Broker.cut_off_backlogs_over(edit self, limit: Int, tally: Tally) {
       }
     }
 
-    if tally.spares(id) { continue }
-    @discarded.append(@subscribers.at(id).inbox.large_tables())
-    @subscribers.at_to_edit(id).inbox.drop_backlog()
+    if not tally.spares(id) { @drop_backlog(id) }
   }
 }

@@ -1,7 +1,7 @@
 // Keeps a table once its load is whole.
 part of broker
 
-pub fn Broker.kept_names(self) -> List<Text> { @kept.keys().sorted() }
+pub fn Broker.kept_names(self) -> List<Text> { @kept.tables.keys().sorted() }
 
 pub fn Broker.admit_load(edit self, now: MonotonicTime) -> Bool { @shortage.admit_load(now) }
 
@@ -9,34 +9,30 @@ pub fn Broker.check_load(self, load: Load) fails LoadError {
   if @last_batch != load.as_of { fail LoadError.stale }
 }
 
-pub fn Broker.kept_rows(self, table_name: Str) -> Rows? { copy (try @kept.get(table_name)) }
-
-// Comparing large tables takes many seconds, so it's done a piece at a time, as they come.
-// `is_within` says whether a load's rows are all in the kept table, as load `load_number` left it.
-pub data Comparison { load_number: Int, is_within: Bool }
-
-pub fn Broker.load_number(self, table_name: Str) -> Int? { try @load_numbers.get(table_name) }
+pub fn Broker.kept_table(self, name: Str) -> KeptTable? { copy (try @kept.tables.get(name)) }
 
 // If the table was kept with other rows, its subscribers' views may be wrong.
-pub fn Broker.finish_load(edit self, edit tx: Tx, load: Load, compared: Comparison? = none)
+pub fn Broker.finish_load(edit self, edit tx: Tx, load: Load, compared: Comparison?)
     fails LoadError {
   claim succeeds == (old @last_batch == load.as_of)
   claim if fails { identical(self, old self) }
-  claim if succeeds { identical(@kept.get(load.table_name), some(load.rows)) }
-  claim every name: Text {
-    name == load.table_name or identical(@kept.get(name), (old @kept).get(name))
+  claim if succeeds {
+    @kept.loads_finished > (old @kept).loads_finished
+      and @kept.tables.get(load.table_name) is some(now)
+      and identical(now.rows, load.rows)
+      and now.load_number == @kept.loads_finished
   }
 
-  claim if succeeds { @loads_finished > old @loads_finished }
-  claim if succeeds { @load_number(load.table_name) == @loads_finished }
+  claim every name: Text {
+    name == load.table_name or identical(@kept.tables.get(name), (old @kept).tables.get(name))
+  }
 
-  spec differs = (old @kept).get(load.table_name) is some(was)
-    and if compared is some(given)
-        and (old self).load_number(load.table_name) == given.load_number {
-          not given.is_within or was.count != load.rows.count
-        } else {
-          true
-        }
+  spec differs = (old @kept).tables.get(load.table_name) is some(was)
+    and if compared is some(given) and was.load_number == given.load_number {
+      not given.is_within or was.rows.count != load.rows.count
+    } else {
+      true
+    }
 
   claim every id: Int {
     was = (old @subscribers).get(id)
@@ -45,20 +41,11 @@ pub fn Broker.finish_load(edit self, edit tx: Tx, load: Load, compared: Comparis
   }
 
   @check_load(load)
-  if @kept.get(load.table_name) is some(earlier) and not @is_same(earlier, load, compared) {
+  if @kept.tables.get(load.table_name) is some(earlier)
+      and not earlier.is_same_as(load.rows, compared) {
     readers = @ids_where(subscriber => subscriber.table_name == load.table_name)
     @close_inboxes(edit tx, readers, :reloaded)
   }
 
-  if @kept.get(load.table_name) is some(earlier) { @discarded.push(earlier) }
-  @kept.put(load.table_name, load.rows)
-  @loads_finished += 1
-  @load_numbers.put(load.table_name, @loads_finished)
-}
-
-fn Broker.is_same(self, earlier: Rows, load: Load, compared: Comparison?) -> Bool {
-  compared is some(given)
-    and given.is_within
-    and @load_number(load.table_name) == given.load_number
-    and earlier.count == load.rows.count
+  @kept.load(load.table_name, load.rows)
 }

@@ -18,8 +18,8 @@ pub data WrongBefore { table_name: Text, key: Value }
 
 spec fn has_wrong_before(state: Broker, batch: Batch) -> Bool {
   state.last_batch is some(last) and batch.number == last + 1 and any name, effect in batch.tables {
-    state.kept.get(name) is some(kept)
-      and not rows.starts_from(effect.before_truncate else effect.net, kept)
+    state.kept.tables.get(name) is some(table)
+      and not rows.starts_from(effect.before_truncate else effect.net, table.rows)
   }
 }
 
@@ -29,77 +29,32 @@ pub fn Broker.check_batch(self, batch: Batch) fails WrongBefore {
 
   if not @is_next(batch) { return }
   for table_name, effect in batch.tables {
-    if @kept.get(table_name) is some(kept)
-        and kept.find_wrong_before(effect.opening()) is some(key) {
+    if @kept.tables.get(table_name) is some(table)
+        and table.rows.find_wrong_before(effect.opening()) is some(key) {
       fail WrongBefore { table_name, key }
     }
   }
-}
-
-spec fn is_updated(was: Rows?, now: Rows?, batch: Batch, table_name: Text) -> Bool {
-  if was is some(before) and batch.tables.get(table_name) is some(changes) {
-    now is some(after) and rows.is_applied(before, after, changes.value)
-  } else {
-    identical(now, was)
-  }
-}
-
-fn update_kept(edit kept: Table<Text, Rows>, batch: Batch) {
-  claim every name: Text {
-    is_updated((old kept).get(name), kept.get(name), batch, name)
-  }
-
-  for table_name, effect in batch.tables {
-    invariant every name: Text {
-      if _rest.has(name) {
-        identical(kept.get(name), (old kept).get(name))
-      } else {
-        is_updated((old kept).get(name), kept.get(name), batch, name)
-      }
-    }
-
-    if edit kept.get_to_edit(table_name) is some(its_rows) { its_rows.apply(effect.value) }
-  }
-}
-
-fn truncated_tables(kept: Table<Text, Rows>, batch: Batch) -> List<Rows> {
-  var tables = List<Rows>()
-  for table_name, effect in batch.tables {
-    if effect.truncates() and kept.get(table_name) is some(its_rows) { tables.push(its_rows) }
-  }
-
-  tables
-}
-
-fn forget_all(
-  edit kept: Table<Text, Rows>,
-  edit load_numbers: Table<Text, Int>,
-  edit discarded: List<Rows>,
-) {
-  kept.each((_, its_rows) => discarded.push(its_rows))
-  kept = Table()
-  load_numbers = Table()
 }
 
 spec fn truncates(batch: Batch, table_name: Str) -> Bool {
   batch.tables.get(table_name) is some(effect) and effect.before_truncate is not none
 }
 
-spec fn part_for(batch: Batch, kept: Table<Text, Rows>, table_name: Str) -> [Delivery] {
+spec fn part_for(batch: Batch, known: Table<Text, KeptTable>, table_name: Str) -> [Delivery] {
   effect = batch.tables.get(table_name) else return []
-  if truncates(batch, table_name) and kept.get(table_name) is some(its_rows) {
-    [Delivery { number: batch.number, size: batch.size, effect, emptied: Frozen.of(its_rows) }]
+  if truncates(batch, table_name) and known.get(table_name) is some(table) {
+    [Delivery { number: batch.number, size: batch.size, effect, emptied: Frozen.of(table.rows) }]
   } else {
     [Delivery { number: batch.number, size: batch.size, effect }]
   }
 }
 
-spec fn empties_unknown_rows(batch: Batch, kept: Table<Text, Rows>, table_name: Str) -> Bool {
-  truncates(batch, table_name) and not kept.has(table_name)
+spec fn empties_unknown_rows(batch: Batch, known: Table<Text, KeptTable>, table_name: Str) -> Bool {
+  truncates(batch, table_name) and not known.has(table_name)
 }
 
 spec fn is_row_kept(state: Broker, table_name: Text, key: Value) -> Bool {
-  state.kept.get(table_name) is some(kept) and kept.row_at(key) is not none
+  state.kept.tables.get(table_name) is some(table) and table.rows.row_at(key) is not none
 }
 
 spec fn deletes(batch: Batch, table_name: Text, key: Value) -> Bool {
@@ -118,7 +73,7 @@ pub fn Broker.publish(edit self, edit tx: Tx, batch: Batch) -> Receipt fails Wro
   claim if succeeds and result is :accepted { @shortage.began is none and @shortage.sweep is none }
 
   spec is_gap = old @last_batch is some(last) and batch.number > last + 1
-  spec known = if is_gap { Table<Text, Rows>() } else { old @kept }
+  spec known = if is_gap { Table<Text, KeptTable>() } else { (old @kept).tables }
 
   // An accepted batch is owed once to each subscriber of its tables, and to nobody else.
   claim every id: Int {
@@ -144,9 +99,9 @@ pub fn Broker.publish(edit self, edit tx: Tx, batch: Batch) -> Receipt fails Wro
   claim every name: Text {
     if succeeds and result is :accepted {
       if is_gap {
-        not @kept.has(name)
+        not @kept.tables.has(name)
       } else {
-        is_updated((old @kept).get(name), @kept.get(name), batch, name)
+        kept.is_updated(old @kept, @kept, batch.tables, name)
       }
     }
   }
@@ -165,12 +120,11 @@ pub fn Broker.publish(edit self, edit tx: Tx, batch: Batch) -> Receipt fails Wro
   if @last_batch is some(last) and batch.number - last > 1 {
     // Nobody knows what the skipped batches changed, so any view or kept row may now be wrong.
     @close_inboxes(edit tx, @ids_where(_ => true), :missed_batches)
-    forget_all(edit @kept, edit @load_numbers, edit @discarded)
+    @kept.forget_all()
   }
 
   @deliver(edit tx, batch)  // This comes first, since a truncate hands on the rows as they were.
-  @discarded.append(truncated_tables(@kept, batch))
-  update_kept(edit @kept, batch)
+  @kept.apply(batch.tables)
   @last_batch = batch.number
   @shortage = Shortage()
   :accepted
@@ -180,10 +134,10 @@ spec fn is_delivered(
   was: Subscriber,
   now: Subscriber,
   batch: Batch,
-  kept: Table<Text, Rows>,
+  known: Table<Text, KeptTable>,
 ) -> Bool {
-  is_also_owed(was, now, part_for(batch, kept, was.table_name))
-    and if empties_unknown_rows(batch, kept, was.table_name) {
+  is_also_owed(was, now, part_for(batch, known, was.table_name))
+    and if empties_unknown_rows(batch, known, was.table_name) {
       now.inbox.cutoff == (was.inbox.cutoff else :truncated)
     } else {
       now.inbox.cutoff == was.inbox.cutoff
@@ -198,7 +152,7 @@ fn Broker.deliver(edit self, edit tx: Tx, batch: Batch) {
       if readers.has(other) and not _rest.has(other) {
         (old @subscribers).get(other) is some(was)
           and @subscribers.get(other) is some(now)
-          and is_delivered(was, now, batch, @kept)
+          and is_delivered(was, now, batch, @kept.tables)
       } else {
         identical(@subscribers.get(other), (old @subscribers).get(other))
       }
@@ -208,8 +162,8 @@ fn Broker.deliver(edit self, edit tx: Tx, batch: Batch) {
     effect = batch.tables[subscriber.table_name]
     var delivery = Delivery { number: batch.number, size: batch.size, effect }
     if effect.truncates() {
-      if @kept.get(subscriber.table_name) is some(its_rows) {
-        delivery.emptied = Frozen.of(its_rows)
+      if @kept.tables.get(subscriber.table_name) is some(table) {
+        delivery.emptied = Frozen.of(table.rows)
       } else {
         subscriber.inbox.close(:truncated)  // Nobody knows which removals it's owed.
       }
@@ -232,7 +186,7 @@ pub fn Broker.memory_to_keep(self, batch: Batch) -> Int {
   if not @is_next(batch) { return 0 }
   var total = 0
   for table_name, effect in batch.tables {
-    if not @kept.has(table_name) { continue }
+    if not @kept.tables.has(table_name) { continue }
     for key, change in effect.net {
       if change.after is some(row) { total += rows.memory_to_keep(key, row) }
     }

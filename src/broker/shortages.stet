@@ -10,7 +10,7 @@ pub fn Broker.begin_shortage(edit self, now: MonotonicTime) {
   @shortage.begin(now)
 }
 
-pub fn Broker.has_given_up_all(self) -> Bool { @shortage.has_cleared and @kept.is_empty() }
+pub fn Broker.has_given_up_all(self) -> Bool { @shortage.has_cleared and @kept.tables.is_empty() }
 
 // How many bytes of batches and truncated rows a subscriber has yet to get through.
 spec fn bytes_behind(state: Broker, unfinished: Unfinished, id: Int) -> Int {
@@ -68,16 +68,16 @@ pub fn Broker.relieve_shortage(
 
   // Tables are forgotten all together, after five seconds, with nobody left behind, and by a try
   // that's refused. After the sweep, no subscriber can put that off.
-  claim identical(@kept, was.kept)
-    or (@kept.is_empty() and not result and shortage.is_time_up(was.shortage, now))
+  claim identical(@kept.tables, was.kept.tables)
+    or (@kept.tables.is_empty() and not result and shortage.is_time_up(was.shortage, now))
   claim every id: Int {
-    identical(@kept, was.kept) or bytes_behind(self, unfinished, id) == 0
+    identical(@kept.tables, was.kept.tables) or bytes_behind(self, unfinished, id) == 0
   }
 
   claim if shortage.is_sweep_over(was.shortage, now) { @shortage.has_cleared }
   claim if shortage.is_sweep_over(was.shortage, now)
       and shortage.is_memory_freed(was.shortage, now) {
-    @kept.is_empty()
+    @kept.tables.is_empty()
   }
 
   @failed_tries += 1
@@ -88,8 +88,8 @@ pub fn Broker.relieve_shortage(
   @evict(edit tx, dropped)
   is_anyone_behind = lags.any((_, lag) => lag < least)
   if @shortage.is_last_resort(now, not dropped.is_empty(), is_anyone_behind)
-      and not @kept.is_empty() {
-    forget_all(edit @kept, edit @load_numbers, edit @discarded)
+      and not @kept.tables.is_empty() {
+    @kept.forget_all()
     return false
   }
 

@@ -14,11 +14,11 @@ pub data Start { id: Int, last_batch: BatchNumber?, snapshot: Rows? }
 // The snapshot is taken in the step that opens the inbox, so no batch can come between them.
 // Returns none if one is wanted of a table that isn't kept.
 pub fn Broker.join(edit self, table_name: Str, wants_snapshot: Bool) -> Start? {
-  claim (result is none) == (wants_snapshot and not @kept.has(table_name))
+  claim (result is none) == (wants_snapshot and not @kept.tables.has(table_name))
   claim if result is some(start) {
     start.last_batch == @last_batch
       and if wants_snapshot {
-        identical(start.snapshot, @kept.get(table_name))
+        identical(start.snapshot, @kept.tables.get(table_name)?.rows)
       } else {
         start.snapshot is none
       }
@@ -30,7 +30,7 @@ pub fn Broker.join(edit self, table_name: Str, wants_snapshot: Bool) -> Start? {
     identical(self, old self)
   }
 
-  snapshot: Rows? = if wants_snapshot { try @kept_rows(table_name) } else { none }
+  snapshot: Rows? = if wants_snapshot { (try @kept_table(table_name)).rows } else { none }
   Start { id: @subscribe(table_name), last_batch: @last_batch, snapshot }
 }
 
@@ -51,7 +51,7 @@ fn Broker.subscribe(edit self, table_name: Str) -> Int {
 pub fn Broker.unsubscribe(edit self, id: Int) {
   claim not @subscribers.has(id) and keeps_others(old self, self, id)
 
-  if @subscribers.get(id) is some(leaving) { @discarded.append(leaving.inbox.large_tables()) }
+  if @subscribers.has(id) { @drop_backlog(id) }
   @subscribers.remove(id)
 }
 
