@@ -53,22 +53,39 @@ pub spec fn is_sweep_over(shortage: Shortage, now: MonotonicTime) -> Bool {
   is_time_up(shortage, now) and shortage.sweep is some(sweep) and now - sweep.began >= 2s
 }
 
-// Call this when a batch hasn't fitted. It returns the least lag for which a subscriber is to be
-// dropped, or none while they all still have time.
-pub fn Shortage.lag_to_drop(edit self, now: MonotonicTime, greatest_lag: Size) -> Int? {
+// Call this when a batch hasn't fitted. The first such try after the subscribers' time is up begins
+// the sweep.
+pub fn Shortage.record_failed_try(edit self, now: MonotonicTime, greatest_lag: Size) {
   claim @began == (old @began else now)
-  claim (result is not none) == is_time_up(old self, now)
-  claim if result is some(least) and old @sweep is none {
-    least == greatest_lag and @sweep is some(sweep) and sweep.began == now
+  claim if is_time_up(old self, now) and old @sweep is none {
+    @sweep == Sweep { began: now, first_lag: greatest_lag }
+  } else {
+    @sweep == old @sweep
   }
-
-  claim if is_sweep_over(old self, now) { result == 0 }
 
   @begin(now)
   if @has_met_load { @loads_barred_until = now + time_to_bar_loads }
-  if now - (@began else now) < time_to_make_room { return none }
-  sweep = @sweep else Sweep { began: now, first_lag: greatest_lag }
-  @sweep = sweep
+  if @sweep is none and @has_given_time(now) {
+    @sweep = Sweep { began: now, first_lag: greatest_lag }
+  }
+}
+
+fn Shortage.has_given_time(self, now: MonotonicTime) -> Bool {
+  @began is some(began) and now - began >= time_to_make_room
+}
+
+// Returns the least lag for which a subscriber is to be dropped, or none while they all still have
+// time.
+pub fn Shortage.lag_to_drop(self, now: MonotonicTime) -> Int? {
+  claim (result is not none) == (is_time_up(self, now) and @sweep is not none)
+  claim if result is some(least) and @sweep is some(sweep) and sweep.began == now {
+    least == sweep.first_lag
+  }
+
+  claim if is_sweep_over(self, now) { result == 0 }
+
+  if not @has_given_time(now) { return none }
+  sweep = try @sweep
   time_left = sweep_time - (now - sweep.began)
   if time_left <= 0s { 0 } else { sweep.first_lag * time_left.ms() / sweep_time.ms() }
 }
@@ -77,20 +94,23 @@ pub spec fn is_memory_freed(shortage: Shortage, now: MonotonicTime) -> Bool {
   shortage.has_cleared and now >= (shortage.freed_at else now)
 }
 
-// Call this after the dropping. Returns whether subscribers have no more room to give.
+// Call this after each try's dropping.
 //
 // Those who are dropped come back for a snapshot, and are behind again at once. So once a try has
 // left nobody behind, later drops aren't waited for.
-pub fn Shortage.is_last_resort(
+pub fn Shortage.record_drops(
   edit self,
   now: MonotonicTime,
   has_dropped: Bool,
   is_anyone_behind: Bool,
-) -> Bool {
+) {
   if has_dropped and not @has_cleared { @freed_at = now + time_to_free_memory }
-  if is_anyone_behind { return false }
-  @has_cleared = true
-  now >= (@freed_at else now)
+  if not is_anyone_behind { @has_cleared = true }
+}
+
+// Whether those who were dropped may still have their memory.
+pub fn Shortage.is_waiting_for_dropped(self, now: MonotonicTime) -> Bool {
+  @freed_at is some(freed_at) and now < freed_at
 }
 
 // A load that's begun again after each try could take whatever room had been made, for ever. So

@@ -83,12 +83,16 @@ pub fn Broker.relieve_shortage(
   @failed_tries += 1
   tx.wake_all(batch_kept_out)
   lags = @lags(unfinished)
-  least = @shortage.lag_to_drop(now, greatest(lags)) else return false
+  @shortage.record_failed_try(now, greatest(lags))
+  least = @shortage.lag_to_drop(now) else return false
+
   dropped = Set.of(lags.keys().filter(id => lags[id] >= least))
-  @evict(edit tx, dropped)
   is_anyone_behind = lags.any((_, lag) => lag < least)
-  if @shortage.is_last_resort(now, not dropped.is_empty(), is_anyone_behind)
-      and not @kept.tables.is_empty() {
+  @evict(edit tx, dropped)
+  @shortage.record_drops(now, not dropped.is_empty(), is_anyone_behind)
+
+  is_last_resort = not is_anyone_behind and not @shortage.is_waiting_for_dropped(now)
+  if is_last_resort and not @kept.tables.is_empty() {
     @kept.forget_all()
     return false
   }
