@@ -10,7 +10,6 @@ part broker/subscribing, broker/publishing, broker/loading, broker/backlogs, bro
 import shared_state { SharedState, Table, Tx, Visitor }
 import tasks
 import ./changes { Effect }
-import ./holds { Tally }
 import ./inbox { BatchNumber, Cutoff, Delivery, Inbox, News }
 import ./kept { Comparison, KeptTable, KeptTables }
 import ./loads { Load, LoadError }

@@ -6,11 +6,10 @@ import shared_state
 import tasks
 import server/config
 import server/listener { Connection }
-import ./broker { Batch, Shared, WrongBefore }
-import ./holds { Tally }
+import ./broker { Batch, Shared, WrongBefore, is_duplicate }
+import ./holds
 import ./kept { Comparison, KeptTable }
 import ./loads { Load, LoadError, Piece }
-import ./patience { pause }
 import ./progress { Progress }
 import ./replies { Refusal }
 import ./requests
@@ -31,9 +30,6 @@ const time_to_measure_memory = 25ms
 unique type StopAlarm {} cleanup relieve_shortage()
 
 pub fn serve(edit connection: Connection, max_backlog: Size) {
-  // Nobody is cut off to make room for a batch that will be ignored.
-  claim before cut_off_backlogs_over(_, _) { last is_duplicate(_) returned false }
-
   with_alarm(() => greet(edit connection))
   loop {
     with_alarm(() => publish_batches(edit connection, max_backlog))
@@ -67,7 +63,7 @@ fn publish_batches(edit connection: Connection, max_backlog: Size) {
 
   while not is_piece_next(edit connection) {
     batch = parse(read_line(edit connection), requests.parse_batch)
-    if has_backlog_over(max_backlog) or lacks_memory_for(batch) {
+    if holds.is_needed(max_backlog) or lacks_memory_for(batch) {
       make_room(edit connection, batch, max_backlog)
     }
 
@@ -79,10 +75,10 @@ fn publish_batches(edit connection: Connection, max_backlog: Size) {
 fn make_room(edit connection: Connection, batch: Batch, max_backlog: Size) {
   shared_state.read(Shared, state => state.check_batch(batch))  // Nobody pays for a wrong batch.
   wait_for_trash(edit connection, () => lacks_memory_for(batch))
-  if has_backlog_over(max_backlog) {
+  if holds.is_needed(max_backlog) {
     connection.flush()
     if lacks_memory_for(batch) { begin_shortage() }  // The hold is also time to make room.
-    shrink_backlogs(batch, max_backlog)
+    holds.hold(batch, max_backlog)
   }
 
   while lacks_memory_for(batch) {
@@ -254,42 +250,6 @@ fn parse<T: Copy + Owned, E: Copy>(line: [u8], parser: pure fn([u8]) -> T fails 
   cores.compute(() => parser(line)) else fail listener.EndReason.aborted
 }
 
-fn is_duplicate(batch: Batch) -> Bool {
-  shared_state.read(Shared, state => state.has_had(batch.number))
-}
-
-fn has_backlog_over(limit: Int) -> Bool {
-  shared_state.read(Shared, state => state.has_backlog_over(limit))
-}
-
-// Waits for subscribers to catch up, and cuts off those that don't. They have to get down to half
-// of the limit, so that one that barely reads can't delay every batch.
-fn shrink_backlogs(batch: Batch, max_backlog: Size) {
-  goal = max_backlog / 2
-  began = Clock.monotonic()
-  var tally = Tally()
-  while not is_duplicate(batch) {  // Another feeder may get it in during any pause.
-    if tally.is_time_up(Clock.monotonic() - began) { return cut_off_backlogs_over(goal, tally) }
-
-    if not extend_hold(goal) {
-      // Any that are still behind didn't get their whole time, so they only have to fit the limit.
-      return cut_off_backlogs_over(max_backlog, Tally())
-    }
-
-    wait(pause)
-    tally.add_pause(Writes.held_up(), Progress.catching_up())
-  }
-}
-
 fn wait(time: Duration) {
   if tasks.sleep(time) is not :woke { fail listener.EndReason.aborted }
-}
-
-fn extend_hold(limit: Int) -> Bool {
-  (stalled, now) = (Writes.stalled(), Clock.monotonic())
-  broker.change((state, _) => state.extend_hold(limit, stalled, now))
-}
-
-fn cut_off_backlogs_over(limit: Int, tally: Tally) {
-  broker.change((state, _) => state.cut_off_backlogs_over(limit, tally))
 }

@@ -1,11 +1,13 @@
 // How long feeders may still wait for subscribers that have stopped reading. All subscribers draw
 // on one allowance, so they gain nothing by taking turns or by connecting again.
 
+// Feeders wait in pauses of this length, and pay for each.
 pub const pause = 10ms
-pub const max_pauses = 500
 
-// How long it takes to earn a pause back. The whole allowance takes a minute.
-const recovery = 120ms
+// The allowance is five seconds of pauses. All of it is earned back in a minute, and so one pause
+// in 120 ms.
+const time_to_earn_all = 1m
+const time_to_earn_pause = 120ms
 
 pub type Patience {
   whole_at: MonotonicTime = MonotonicTime.distant_past(),    // when every pause is earned back
@@ -20,8 +22,8 @@ pub fn Patience.spend(edit self, now: MonotonicTime) -> Bool {
   claim result or old @whole_at - now > 59s  // It's refused only when nearly all has been spent.
 
   if now < @paid_until { return true }
-  whole_at = max(@whole_at, now) + recovery
-  if whole_at - now > recovery * max_pauses { return false }
+  whole_at = max(@whole_at, now) + time_to_earn_pause
+  if whole_at - now > time_to_earn_all { return false }
   @whole_at = whole_at
   @paid_until = now + pause
   true

@@ -38,10 +38,10 @@ spec fn is_cut_off_if_over(was: Subscriber, now: Subscriber, limit: Int, is_spar
 }
 
 // A subscriber with a backlog isn't waiting for news, so it needs no waking.
-pub fn Broker.cut_off_backlogs_over(edit self, limit: Int, tally: Tally) {
+pub fn Broker.cut_off_backlogs_over(edit self, limit: Int, is_spared: pure fn(Int) -> Bool) {
   claim every id: Int {
     if (old @subscribers).get(id) is some(was) {
-      @subscribers.get(id) is some(now) and is_cut_off_if_over(was, now, limit, tally.spares(id))
+      @subscribers.get(id) is some(now) and is_cut_off_if_over(was, now, limit, is_spared(id))
     }
   }
 
@@ -53,11 +53,11 @@ pub fn Broker.cut_off_backlogs_over(edit self, limit: Int, tally: Tally) {
           and if _rest.has(other) {
             identical(now, was)
           } else {
-            is_cut_off_if_over(was, now, limit, tally.spares(other))
+            is_cut_off_if_over(was, now, limit, is_spared(other))
           }
       }
     }
 
-    if not tally.spares(id) { @drop_backlog(id) }
+    if not is_spared(id) { @drop_backlog(id) }
   }
 }

@@ -10,6 +10,10 @@ pub fn Broker.has_had(self, number: BatchNumber) -> Bool {
   @last_batch is some(last) and number <= last
 }
 
+pub fn is_duplicate(batch: Batch) -> Bool {
+  shared_state.read(Shared, state => state.has_had(batch.number))
+}
+
 fn Broker.is_next(self, batch: Batch) -> Bool {
   @last_batch is some(last) and batch.number - last == 1
 }
