@@ -1,8 +1,11 @@
 // Writes what the broker sends. Each message is a JSON object on a line of its own.
 import json
+import server/listener { Connection }
 import ./broker { Receipt, WrongBefore }
-import ./inbox { BatchNumber }
+import ./inbox { BatchNumber, Cutoff }
 import ./loads { Load, LoadError }
+import ./output { Output }
+import ./views { Cells, Event }
 
 pub type ErrorCode =
   | bad_message
@@ -41,6 +44,15 @@ pub fn refusal_of_load(cause: LoadError) -> Refusal {
   }
 }
 
+pub fn refusal_of_cutoff(reason: Cutoff) -> Refusal {
+  match reason {
+    :too_slow => Refusal { code: :too_slow, message: "you fell too far behind" }
+    :missed_batches => Refusal { code: :missed_batches, message: "the feeder skipped a batch" }
+    :reloaded => Refusal { code: :reloaded, message: "the table was loaded with different rows" }
+    :truncated => Refusal { code: :reloaded, message: "the table was truncated, and isn't loaded" }
+  }
+}
+
 pub fn ready(last_batch: BatchNumber?, kept_names: [Text]) -> Text {
   start = message("ready").put("last_batch", last_batch)
   line(if kept_names.is_empty() { start } else { start.put("loaded", kept_names) })
@@ -62,3 +74,73 @@ pub fn receipt(outcome: Receipt, number: BatchNumber) -> Text {
 fn message(kind: Str) -> json.Writer { json.object().put("type", kind) }
 
 fn line(take writer: json.Writer) -> Text { writer.finish() + "\n" }
+
+// Writes one subscriber's snapshot and shares, which are too long to build whole, a row at a time.
+pub type RowWriter {
+  pub output: Output,
+  labels: List<Text>,      // what goes before each column's value
+  has_rows: Bool = false,  // whether the present line has any yet
+}
+
+pub fn RowWriter.new(take output: Output, columns: [Text]) -> RowWriter {
+  RowWriter { output, labels: columns.map(column => json.quote(column) + ":") }
+}
+
+pub fn RowWriter.begin_snapshot(edit self, number: BatchNumber) {
+  @output.add(`{"type":"snapshot","batch":` + "{number}" + `,"rows":[`)
+}
+
+pub fn RowWriter.add_snapshot_row(edit self, edit connection: Connection, key: Str, cells: Cells) {
+  @output.add(if @has_rows { `,{"key":` } else { `{"key":` })
+  @has_rows = true
+  @output.add_value(edit connection, key)
+  @add_cells(edit connection, cells)
+  @output.add("}")
+}
+
+pub fn RowWriter.end_snapshot(edit self) {
+  @output.add("]}\n")
+  @has_rows = false
+}
+
+// A share's line begins with its first event, since an empty one isn't sent.
+pub fn RowWriter.add_event(
+  edit self,
+  edit connection: Connection,
+  number: BatchNumber,
+  key: Str,
+  event: Event,
+) {
+  if @has_rows {
+    @output.add(",")
+  } else {
+    @output.add(`{"type":"changes","batch":` + "{number}" + `,"events":[`)
+    @has_rows = true
+  }
+
+  @output.add(match event {
+    :add(_) => `{"type":"add","key":`
+    :update(_) => `{"type":"update","key":`
+    :remove => `{"type":"remove","key":`
+  })
+
+  @output.add_value(edit connection, key)
+  if event is :add(cells) | :update(cells) { @add_cells(edit connection, cells) }
+  @output.add("}")
+}
+
+pub fn RowWriter.end_share(edit self) {
+  if @has_rows { @output.add("]}\n") }
+  @has_rows = false
+}
+
+fn RowWriter.add_cells(edit self, edit connection: Connection, cells: Cells) {
+  @output.add(`,"row":{`)
+  for index, cell in cells {
+    if index > 0 { @output.add(",") }
+    @output.add(@labels[index])
+    @output.add_value(edit connection, cell)
+  }
+
+  @output.add("}")
+}
