@@ -4,7 +4,7 @@ import tasks
 import server/listener
 import ./broker { Batch, Shared, is_duplicate }
 import ./patience { pause }
-import ./progress { Progress }
+import ./turns { Crowd }
 import ./writes { Writes }
 
 const hold_time = 5s
@@ -34,7 +34,7 @@ pub fn hold(batch: Batch, max_backlog: Size) {
     }
 
     if tasks.sleep(pause) is not :woke { fail listener.EndReason.aborted }
-    tally.add_pause(Writes.held_up(), Progress.catching_up())
+    tally.add_pause(Writes.held_up(), Crowd.ids())
   }
 }
 

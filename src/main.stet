@@ -15,7 +15,7 @@ import ./places { Places }
 import ./progress { Progress }
 import ./talk
 import ./trash { Trash }
-import ./turns { Line }
+import ./turns { Crowd, Line }
 import ./writes { Writes }
 import ./subscribers
 
@@ -47,6 +47,7 @@ fn main() {
       Writes = writes.new(),
       Progress = progress.new(),
       Trash = trash.new(),
+      Crowd = turns.new_crowd(),
       Line = turns.new_line(),
       Places = take vacancies {
     has_listened = listener.serve(

@@ -16,17 +16,12 @@ import ./writes { Writes }
 
 const rows_per_report = 256  // how often a subscriber reports its progress through a share
 
-// A task's turn ends after about a thousand calls of `yield_now`, even if its time isn't up. So one
-// call for each row would leave a cheap view with a fraction of the time that a costly one gets.
-const cells_per_yield = 32
-
 // However the connection ends, even in a panic, this is dropped, and that frees its inbox.
 unique type Subscription { id: Int } cleanup unsubscribe(id)
 
 fn unsubscribe(id: Int) {
   Writes.finish(id)
   Progress.finish(id)
-  Progress.end_catching_up(id)
   broker.change((state, _) => state.unsubscribe(id))
 }
 
@@ -102,11 +97,12 @@ fn wait_for_news(edit connection: Connection, id: Int) {
 }
 
 // Puts a snapshot's or a batch's rows through a subscriber's view, and sends what comes out.
-type Sender { subscriber_id: Int, writer: RowWriter, turns: Turns, cells_since_yield: Size = 0 }
+type Sender { subscriber_id: Int, writer: RowWriter, turns: Turns }
 
 fn Sender.new(subscriber_id: Int, view: View) -> Sender {
   writer = RowWriter(Output(subscriber_id), view.columns)
-  Sender { subscriber_id, writer, turns: Turns(subscriber_id) }
+  turns = Turns(subscriber_id, cells_per_row: 1 + view.columns.size + view.conditions.size)
+  Sender { subscriber_id, writer, turns }
 }
 
 fn Sender.send_share(edit self, edit connection: Connection, view: View, delivery: Delivery) {
@@ -116,7 +112,7 @@ fn Sender.send_share(edit self, edit connection: Connection, view: View, deliver
   if delivery.emptied is some(emptied) {
     @turns.begin_table()
     emptied.each(entry => {
-      @begin_row(edit connection, view, delivery, rows_done)
+      @begin_row(edit connection, delivery, rows_done)
       rows_done += 1
       event = view.event(entry.row, none) else return
       if net.has(entry.key) { return }  // It was created again, so it's dealt with below.
@@ -127,7 +123,7 @@ fn Sender.send_share(edit self, edit connection: Connection, view: View, deliver
   }
 
   for key, change in net {
-    @begin_row(edit connection, view, delivery, rows_done)
+    @begin_row(edit connection, delivery, rows_done)
     rows_done += 1
     event = if delivery.emptied?.get(key) is some(replaced) {
       view.event(replaced.row, change.after)
@@ -145,15 +141,9 @@ fn Sender.send_share(edit self, edit connection: Connection, view: View, deliver
 }
 
 // Call this before each row of a share, whether or not it gives an event.
-fn Sender.begin_row(
-  edit self,
-  edit connection: Connection,
-  view: View,
-  delivery: Delivery,
-  rows_done: Int,
-) {
+fn Sender.begin_row(edit self, edit connection: Connection, delivery: Delivery, rows_done: Int) {
   @report_progress(delivery.size + delivery.emptied_length(), delivery.row_count(), rows_done)
-  @take_turns(edit connection, view, rows_done)
+  if @turns.reach_row(rows_done) { check_for_close(edit connection, @subscriber_id) }
   @writer.output.flush_if_due(edit connection)
 }
 
@@ -169,7 +159,7 @@ fn Sender.send_snapshot(
   @turns.begin_table()
   snapshot.each(entry => {
     @report_progress(snapshot.length, snapshot.count, rows_done)
-    @take_turns(edit connection, view, rows_done)
+    if @turns.reach_row(rows_done) { check_for_close(edit connection, @subscriber_id) }
     rows_done += 1
     cells = view.select(entry.row) else return
     @writer.add_snapshot_row(edit connection, entry.key.json, cells)
@@ -184,15 +174,6 @@ fn Sender.send_snapshot(
 fn Sender.report_progress(self, size: Size, rows: Size, rows_done: Int) {
   if rows_done % rows_per_report != 0 { return }
   Progress.report(@subscriber_id, (size * (rows - rows_done)).ceil_div(rows))
-}
-
-// Call this before each row.
-fn Sender.take_turns(edit self, edit connection: Connection, view: View, rows_done: Int) {
-  @turns.reach_row(rows_done)
-  @cells_since_yield += 1 + view.columns.size + view.conditions.size
-  if @cells_since_yield < cells_per_yield { return }
-  @cells_since_yield = 0
-  if @turns.pass_if_over() { check_for_close(edit connection, @subscriber_id) }
 }
 
 // A write would show it too, but a narrow view may have nothing to write for minutes.
