@@ -1,6 +1,8 @@
 // How far each subscriber has got with the batch that it has taken from its inbox, which stays in
 // memory until it's done. As with `writes`, a change to the Broker would be too slow for this.
 
+const rows_per_report = 256
+
 pub shared port Progress = Shares { report, finish, unfinished }
 
 // For each subscriber that's on a share or a snapshot, about how many bytes of its rows are left.
@@ -15,3 +17,23 @@ pub fn Shares.report(edit self, id: Int, bytes_left: Size) { @left[id] = bytes_l
 pub fn Shares.finish(edit self, id: Int) { @left.swap_remove(id) }
 
 pub fn Shares.unfinished(self) -> Unfinished { @left }
+
+// One subscriber's way through a share or a snapshot. It counts as unfinished until this is
+// dropped. `length` is about how long all of the rows are, in bytes.
+pub unique type Pass { subscriber_id: Int, length: Size, row_count: Size, rows_done: Size = 0 }
+  cleanup Progress.finish(subscriber_id)
+
+pub fn Pass.new(subscriber_id: Int, length: Size, row_count: Size) -> Pass {
+  Pass { subscriber_id, length, row_count }
+}
+
+// Call this before each row. Returns how many came before it.
+pub fn Pass.count_row(edit self) -> Size {
+  rows_done = @rows_done
+  if rows_done % rows_per_report == 0 {
+    Progress.report(@subscriber_id, (@length * (@row_count - rows_done)).ceil_div(@row_count))
+  }
+
+  @rows_done += 1
+  rows_done
+}
