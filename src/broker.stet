@@ -14,7 +14,7 @@ import ./inbox { BatchNumber, Cutoff, Delivery, Inbox, News }
 import ./kept { Comparison, KeptTable, KeptTables }
 import ./loads { Load, LoadError }
 import ./patience { Patience }
-import ./progress { Unfinished }
+import ./progress { BytesLeft }
 import ./rows { Rows }
 import ./shortage { Shortage }
 import ./trash { Trash }

@@ -25,7 +25,7 @@ test "new requests for snapshots don't put off forgetting, and the try that forg
   state.publish_to_tickets(1)
   state.finish_load(edit tx, Load { table_name: "tickets", as_of: 1 }, compared: none)
   began = Clock.monotonic()
-  var unfinished = Unfinished()
+  var unfinished = BytesLeft()
   for tries in 0..40 {
     start = state.join("tickets", wants_snapshot: true) else return
     unfinished[start.id] = 1000 - tries

@@ -10,12 +10,13 @@ const max_write_size = 128 << 10
 // output waits for no more than this many rows to be looked at, whether or not they give an event.
 const max_rows_per_flush = 256
 
-pub type Output {
+// Dropping this ends the timing of a write that was broken off.
+pub unique type Output {
   subscriber_id: Int,
   pending: Text = "",
   rows_since_flush: Size = 0,
-  pub readonly is_mid_line: Bool = false,  // whether what's been sent may end partway through one
-}
+  pub readonly is_mid_line: Bool = false,  // what's been sent may end partway through a line
+} cleanup Writes.finish(subscriber_id)
 
 pub fn Output.new(subscriber_id: Int) -> Output { Output { subscriber_id } }
 

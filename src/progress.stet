@@ -6,9 +6,9 @@ const rows_per_report = 256
 pub shared port Progress = Shares { report, finish, unfinished }
 
 // For each subscriber that's on a share or a snapshot, about how many bytes of its rows are left.
-pub type Unfinished = Map<Int, Size>
+pub type BytesLeft = Map<Int, Size>
 
-pub type Shares { left: Unfinished = Map() }
+pub type Shares { left: BytesLeft = Map() }
 
 pub fn new() -> Shares { Shares {} }
 
@@ -16,7 +16,7 @@ pub fn Shares.report(edit self, id: Int, bytes_left: Size) { @left[id] = bytes_l
 
 pub fn Shares.finish(edit self, id: Int) { @left.swap_remove(id) }
 
-pub fn Shares.unfinished(self) -> Unfinished { @left }
+pub fn Shares.unfinished(self) -> BytesLeft { @left }
 
 // One subscriber's way through a share or a snapshot. It counts as unfinished until this is
 // dropped. `length` is about how long all of the rows are, in bytes.

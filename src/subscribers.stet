@@ -8,15 +8,12 @@ import ./inbox { News }
 import ./replies { Refusal }
 import ./shares { Sender, Snapshot }
 import ./views { View }
-import ./writes { Writes }
+import ./writes
 
 // However the connection ends, even in a panic, this is dropped, and that frees its inbox.
 unique type Subscription { id: Int } cleanup unsubscribe(id)
 
-fn unsubscribe(id: Int) {
-  Writes.finish(id)
-  broker.change((state, _) => state.unsubscribe(id))
-}
+fn unsubscribe(id: Int) { broker.change((state, _) => state.unsubscribe(id)) }
 
 pub fn serve(edit connection: Connection, view: View, wants_snapshot: Bool) {
   var start = broker.change((state, _) => state.join(view.table_name, wants_snapshot))

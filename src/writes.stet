@@ -14,7 +14,7 @@ pub const stall_time: Duration = 250ms
 const tick_time = 10ms
 const write_begun = tasks.Notify.new()
 
-pub shared port Writes = Unfinished { begin, finish, needs_ticks, tick, stalled, held_up }
+pub shared port Writes = OpenWrites { begin, finish, needs_ticks, tick, stalled, held_up }
 
 data Write { socket: net.ConnId, waited: Duration = 0s }
 
@@ -22,31 +22,31 @@ fn Write.is_waiting(self) -> Bool { Net.unacked_bytes(@socket) > 0 }
 
 fn Write.has_waited(self, time: Duration) -> Bool { @waited >= time and @is_waiting() }
 
-pub type Unfinished { writes: Map<Int, Write> = Map() }
+pub type OpenWrites { writes: Map<Int, Write> = Map() }
 
-pub fn new() -> Unfinished { Unfinished {} }
+pub fn new() -> OpenWrites { OpenWrites {} }
 
-pub fn Unfinished.begin(edit self, id: Int, socket: net.ConnId) {
+pub fn OpenWrites.begin(edit self, id: Int, socket: net.ConnId) {
   @writes[id] = Write { socket }
   write_begun.wake_all()
 }
 
-pub fn Unfinished.finish(edit self, id: Int) { @writes.swap_remove(id) }
+pub fn OpenWrites.finish(edit self, id: Int) { @writes.swap_remove(id) }
 
-pub fn Unfinished.needs_ticks(self) -> Bool { @writes.any((_, write) => write.waited < stall_time) }
+pub fn OpenWrites.needs_ticks(self) -> Bool { @writes.any((_, write) => write.waited < stall_time) }
 
-pub fn Unfinished.tick(edit self) {
+pub fn OpenWrites.tick(edit self) {
   for _, edit write in @writes {
     if write.waited < stall_time and write.is_waiting() { write.waited += tick_time }
   }
 }
 
-pub fn Unfinished.stalled(self) -> Set<Int> { @waiting_for(stall_time) }
+pub fn OpenWrites.stalled(self) -> Set<Int> { @waiting_for(stall_time) }
 
 // Any write may happen to be on its way at one tick, so it takes two to show a reader's pace.
-pub fn Unfinished.held_up(self) -> Set<Int> { @waiting_for(tick_time * 2) }
+pub fn OpenWrites.held_up(self) -> Set<Int> { @waiting_for(tick_time * 2) }
 
-fn Unfinished.waiting_for(self, time: Duration) -> Set<Int> {
+fn OpenWrites.waiting_for(self, time: Duration) -> Set<Int> {
   Set.of(@writes.filter_map((id, write) => if write.has_waited(time) { id } else { none }))
 }
 

@@ -13,7 +13,7 @@ pub fn Broker.begin_shortage(edit self, now: MonotonicTime) {
 pub fn Broker.has_given_up_all(self) -> Bool { @shortage.has_cleared and @kept.tables.is_empty() }
 
 // How many bytes of batches and truncated rows a subscriber has yet to get through.
-spec fn bytes_behind(state: Broker, unfinished: Unfinished, id: Int) -> Int {
+spec fn bytes_behind(state: Broker, unfinished: BytesLeft, id: Int) -> Int {
   subscriber = state.subscribers.get(id) else return 0
   subscriber.inbox.backlog + subscriber.inbox.emptied_length + (unfinished.get(id) else 0)
 }
@@ -23,7 +23,7 @@ spec fn is_cut_off(state: Broker, id: Int) -> Bool {
 }
 
 // One that's cut off will never catch up, so it's behind all that aren't.
-spec fn is_as_far_behind(state: Broker, unfinished: Unfinished, id: Int, other: Int) -> Bool {
+spec fn is_as_far_behind(state: Broker, unfinished: BytesLeft, id: Int, other: Int) -> Bool {
   bytes_behind(state, unfinished, id) > 0
     and if is_cut_off(state, id) == is_cut_off(state, other) {
       bytes_behind(state, unfinished, id) >= bytes_behind(state, unfinished, other)
@@ -38,7 +38,7 @@ spec fn is_as_far_behind(state: Broker, unfinished: Unfinished, id: Int, other: 
 pub fn Broker.relieve_shortage(
   edit self,
   edit tx: Tx,
-  unfinished: Unfinished,
+  unfinished: BytesLeft,
   now: MonotonicTime,
 ) -> Bool {
   spec was = old self
@@ -101,7 +101,7 @@ pub fn Broker.relieve_shortage(
 }
 
 // Returns a lag for each subscriber that keeps a batch in memory. The greater, the further behind.
-fn Broker.lags(self, unfinished: Unfinished) -> Map<Int, Size> {
+fn Broker.lags(self, unfinished: BytesLeft) -> Map<Int, Size> {
   claim every id: Int { result.has(id) == (bytes_behind(self, unfinished, id) > 0) }
   claim every id: Int, other: Int {
     if result.has(other) and is_as_far_behind(self, unfinished, id, other) {
