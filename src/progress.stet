@@ -18,17 +18,25 @@ pub fn Shares.finish(edit self, id: Int) { @left.swap_remove(id) }
 
 pub fn Shares.unfinished(self) -> BytesLeft { @left }
 
-// One subscriber's way through a share or a snapshot. It counts as unfinished until this is
-// dropped. `length` is about how long all of the rows are, in bytes.
-pub unique type Pass { subscriber_id: Int, length: Size, row_count: Size, rows_done: Size = 0 }
-  cleanup Progress.finish(subscriber_id)
+// Counts one subscriber's way through each share or snapshot. It lasts as long as the connection,
+// since a cleanup for each share would slow small ones down.
+pub unique type Meter {
+  subscriber_id: Int,
+  length: Size = 0,  // about how long all of the rows are, in bytes
+  row_count: Size = 0,
+  rows_done: Size = 0,
+} cleanup Progress.finish(subscriber_id)
 
-pub fn Pass.new(subscriber_id: Int, length: Size, row_count: Size) -> Pass {
-  Pass { subscriber_id, length, row_count }
+pub fn Meter.new(subscriber_id: Int) -> Meter { Meter { subscriber_id } }
+
+pub fn Meter.begin(edit self, length: Size, row_count: Size) {
+  @length = length
+  @row_count = row_count
+  @rows_done = 0
 }
 
 // Call this before each row. Returns how many came before it.
-pub fn Pass.count_row(edit self) -> Size {
+pub fn Meter.count_row(edit self) -> Size {
   rows_done = @rows_done
   if rows_done % rows_per_report == 0 {
     Progress.report(@subscriber_id, (@length * (@row_count - rows_done)).ceil_div(@row_count))
@@ -37,3 +45,5 @@ pub fn Pass.count_row(edit self) -> Size {
   @rows_done += 1
   rows_done
 }
+
+pub fn Meter.finish(self) { Progress.finish(@subscriber_id) }

@@ -3,7 +3,7 @@ import tasks
 import server/listener { Connection }
 import ./inbox { BatchNumber, Delivery }
 import ./output { Output }
-import ./progress { Pass }
+import ./progress { Meter }
 import ./replies { RowWriter }
 import ./rows { Entry, Rows }
 import ./trash { Pin, Trash }
@@ -17,55 +17,51 @@ pub fn Snapshot.new(as_of: BatchNumber, table_rows: Rows) -> Snapshot {
   Snapshot { as_of, rows: table_rows, pin: Trash.pin(table_rows) }
 }
 
-pub type Sender { subscriber_id: Int, view: read View, writer: RowWriter, turns: Turns }
+pub type Sender { view: read View, writer: RowWriter, meter: Meter, turns: Turns }
 
 pub fn Sender.new(subscriber_id: Int, view: View) -> Sender {
   Sender {
-    subscriber_id,
     view,
     writer: RowWriter(Output(subscriber_id), view.columns),
+    meter: Meter(subscriber_id),
     turns: Turns(subscriber_id, cells_per_row: 1 + view.columns.size + view.conditions.size),
   }
 }
 
 pub fn Sender.send_snapshot(edit self, edit connection: Connection, take snapshot: Snapshot) {
-  var pass = Pass(@subscriber_id, snapshot.rows.length, snapshot.rows.count)
+  @meter.begin(snapshot.rows.length, snapshot.rows.count)
   @writer.begin_snapshot(snapshot.as_of)
-  @go_through_table(edit connection, edit pass, snapshot.rows, (sender, link, entry) => {
+  @go_through_table(edit connection, snapshot.rows, (sender, link, entry) => {
     cells = sender.view.select(entry.row) else return
     sender.writer.add_snapshot_row(edit link, entry.key.json, cells)
   })
 
   @writer.end_snapshot()
+  @meter.finish()
 }
 
 pub fn Sender.send_share(edit self, edit connection: Connection, delivery: Delivery) {
-  var pass = Pass(@subscriber_id, delivery.size + delivery.emptied_length(), delivery.row_count())
+  @meter.begin(delivery.size + delivery.emptied_length(), delivery.row_count())
   if delivery.emptied is some(emptied) {
-    @send_truncate(edit connection, edit pass, delivery, emptied.value)
+    @send_truncate(edit connection, delivery, emptied.value)
   } else {
     for key, change in delivery.effect.net {
-      @begin_change(edit connection, edit pass)
+      @begin_change(edit connection)
       event = @view.event(change.before, change.after) else continue
       @writer.add_event(edit connection, delivery.number, key.json, event)
     }
   }
 
   @writer.end_share()
+  @meter.finish()
 }
 
 // The subscriber is sent the difference between the `emptied` rows and those that the batch then
 // created.
-fn Sender.send_truncate(
-  edit self,
-  edit connection: Connection,
-  edit pass: Pass,
-  delivery: Delivery,
-  emptied: Rows,
-) {
+fn Sender.send_truncate(edit self, edit connection: Connection, delivery: Delivery, emptied: Rows) {
   _pin = Trash.pin(emptied)
   refill = delivery.effect.net
-  @go_through_table(edit connection, edit pass, emptied, (sender, link, entry) => {
+  @go_through_table(edit connection, emptied, (sender, link, entry) => {
     sender.writer.output.flush_if_due(edit link)
     removal = sender.view.event(entry.row, none) else return
     if refill.has(entry.key) { return }  // It was created again, so it's dealt with below.
@@ -73,7 +69,7 @@ fn Sender.send_truncate(
   })
 
   for key, change in refill {
-    @begin_change(edit connection, edit pass)
+    @begin_change(edit connection)
     event = if emptied.get(key) is some(replaced) {
       @view.event(replaced.row, change.after)
     } else {
@@ -86,16 +82,16 @@ fn Sender.send_truncate(
   }
 }
 
+// Visits each of a table's rows, taking turns as one that's catching up.
 fn Sender.go_through_table(
   edit self,
   edit connection: Connection,
-  edit pass: Pass,
   table_rows: Rows,
   visit: fn(edit Sender, edit Connection, Entry) fails listener.EndReason,
 ) {
   @turns.begin_table()
   table_rows.each(entry => {
-    @begin_row(edit connection, edit pass)
+    @begin_row(edit connection)
     visit(edit self, edit connection, entry)
   })
 
@@ -103,13 +99,14 @@ fn Sender.go_through_table(
 }
 
 // Call this before each row, whether or not anything is sent for it.
-fn Sender.begin_row(edit self, edit connection: Connection, edit pass: Pass) {
-  rows_done = pass.count_row()
+fn Sender.begin_row(edit self, edit connection: Connection) {
+  rows_done = @meter.count_row()
   if @turns.reach_row(rows_done) { check_for_close(edit connection) }
 }
 
-fn Sender.begin_change(edit self, edit connection: Connection, edit pass: Pass) {
-  @begin_row(edit connection, edit pass)
+// A share's rows also count toward a flush. A snapshot's needn't, as no whole line waits before it.
+fn Sender.begin_change(edit self, edit connection: Connection) {
+  @begin_row(edit connection)
   @writer.output.flush_if_due(edit connection)
 }
 
